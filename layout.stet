@@ -147,3 +147,23 @@ fn NameFormat.texts(self, chars: [Char], cuts: Cuts) -> List<Text> {
 
   texts
 }
+
+// Builds a name from a text for each :value part and a text for each :field part.
+fn NameFormat.spell(self, dimensions: [Text], field_texts: [Text]) -> Text {
+  var name = "", values_used = 0, fields_used = 0
+  for part in @parts {
+    match part {
+      :literal(text) => name.add(text)
+      :value(_, _) => {
+        name.add(dimensions[values_used])
+        values_used += 1
+      }
+      :field(_) => {
+        name.add(field_texts[fields_used])
+        fields_used += 1
+      }
+    }
+  }
+
+  name
+}

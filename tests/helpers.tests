@@ -1,4 +1,4 @@
-import reshape { Layout, Part, Shape }
+import reshape { Layout, Part, Record, Shape }
 
 // The parts of a name such as sales_2023_north.
 pub fn sales_parts(measure: Shape = :text, year: Shape = :digits) -> List<Part> {
@@ -9,3 +9,11 @@ pub fn sales_layout() -> Layout { Layout.new(sales_parts(), keys: ["store"]) }
 
 // Any part may hold an underscore, so a name with a third underscore is ambiguous.
 pub fn loose_layout() -> Layout { Layout.new(sales_parts(year: :text), keys: ["store"]) }
+
+// Reads a record from each line, such as "store=A sales=10 returns=".
+pub fn records(lines: [Str]) -> List<Record> {
+  lines.map(line => Map.of(line.words().list(), field => {
+    (name, value) = field.cut('=')
+    (copy name, copy (value else panic("a field needs an =")))
+  }))
+}
