@@ -167,3 +167,14 @@ fn NameFormat.spell(self, dimensions: [Text], field_texts: [Text]) -> Text {
 
   name
 }
+
+// Returns the first dimension whose value in this row doesn't have its part's shape.
+fn NameFormat.first_misfit(self, row: Record) -> Text? {
+  for i, part in @parts {
+    if part is :value(name, _) and row.get(name) is some(value) {
+      if not @pieces[i].fits(value.char_list()) { return name }
+    }
+  }
+
+  none
+}

@@ -15,7 +15,7 @@ pub fn Layout.to_long(self, records: [Record]) -> Reshaped fails Refusal {
 
   ambiguous =
     roles.filter_map((_, role) => if role is :whole(ambiguity) { ambiguity } else { none })
-  Reshaped { records: rows, ambiguous }
+  Reshaped { records: rows, ambiguous, conflicts: [] }
 }
 
 fn Layout.rows_of(self, record: Record, roles: Map<Text, WideRole>) -> List<Record> {

@@ -1,12 +1,13 @@
 // Converts between wide records, which have a field for each measurement, such as sales_2023_north,
 // and long records, which have a row for each year and region.
 //
-// Describe the names with `Layout.new`, and then call `to_long`.
+// Describe the names with `Layout.new`, and then call `to_long` or `to_wide`.
 
 pub module
 
-part layout, roles, long
+part layout, roles, long, wide
 
+import ./src/cell { Entry }
 import ./src/pattern { Cuts, Piece }
 
 // Fields by name. An absent cell has no entry, and an empty one holds "".
@@ -16,6 +17,22 @@ pub data Reshaped {
   records: List<Record>,
   // Each name that can be read two ways, once. None of them was split.
   ambiguous: List<Ambiguity>,
+  conflicts: List<Conflict>,
+}
+
+// A cell that several values compete for. It's the `field` of the wide record that has these
+// `keys`.
+pub data Conflict { keys: Record, field: Text, contenders: List<Contender> }
+
+// A value, and the index in the input of the record that had it.
+pub data Contender { index: Int, value: Text }
+
+Conflict is Shown {
+  fn text(self) -> Text {
+    keys = @keys.map((key, value) => "{key}={value}").join(", ")
+    values = @contenders.map(contender => "\"{contender.value}\" at index {contender.index}")
+    "{@field} of ({keys}) could be {values.join(" or ")}"
+  }
 }
 
 // Why records couldn't be reshaped without losing a value or changing its meaning.
@@ -26,6 +43,12 @@ pub type Refusal =
   | stray_field(Text)
   // A wide field's name, and the long name that wouldn't lead back to it.
   | irreversible(Text, Text)
+  // The index of a row that has a measure, and a dimension that it lacks.
+  | missing_dimension(Int, Text)
+  // A row's index, a dimension, and its value, which doesn't have that part's shape.
+  | misfit(Int, Text, Text)
+  // A row's index, and the key that one of its measurements would be named as.
+  | overwrites_key(Int, Text)
 
 Refusal is Shown {
   fn text(self) -> Text {
@@ -37,6 +60,11 @@ Refusal is Shown {
       :irreversible(name, long_name) => {
         "{name} would become {long_name}, which has another meaning in a long row"
       }
+      :missing_dimension(index, name) => "the row at index {index} has no {name}"
+      :misfit(index, name, value) => {
+        "the row at index {index} has the {name} \"{value}\", which doesn't fit that part's shape"
+      }
+      :overwrites_key(index, name) => "the row at index {index} would overwrite the key {name}"
     }
   }
 }

@@ -1,0 +1,22 @@
+// Decides what becomes of the values that land in one cell of a wide record.
+
+// A field is either :copied under its own name, or :measured. Two measured values have the same
+// number if they have the same measure and dimensions.
+pub type Origin = copied | measured(Int)
+
+// `index` is the position in the input of the record that the value came from.
+pub data Entry { index: Int, origin: Origin, value: Str }
+
+// In an :agreed cell, every entry has the cell's value.
+pub type Verdict = agreed | contested
+
+// Going long repeats a copied field in each row, so equal copies are one value. Equal measurements
+// aren't, since they may be two sales of the same amount.
+pub fn judge(entries: [Entry]) -> Verdict {
+  require not entries.is_empty()
+
+  first = entries[0]
+  if entries.size == 1 { return :agreed }
+  if entries.all(entry => entry.origin is :copied and entry.value == first.value) { return :agreed }
+  :contested
+}

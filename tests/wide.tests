@@ -1,0 +1,95 @@
+import reshape { Conflict, Contender, Layout }
+import ./helpers { loose_layout, records, sales_layout, sales_parts }
+
+test "rows with the same keys become one record, wherever they are" {
+  wide = sales_layout().to_wide(records([
+    "store=A year=2023 region=north sales=10 returns=1",
+    "store=B year=2024 region=south sales=7",
+    "returns=2 region=south year=2024 store=A",
+  ]))
+
+  expect wide.ambiguous.is_empty() and wide.conflicts.is_empty()
+  expect wide.records == records([
+    "store=A sales_2023_north=10 returns_2023_north=1 returns_2024_south=2",
+    "store=B sales_2024_south=7",
+  ])
+}
+
+test "absent and empty stay apart, in cells and in keys" {
+  wide = sales_layout().to_wide(records([
+    "store= year=2023 region=north sales=",
+    "year=2023 region=north returns=1",
+    "store=C year=2023 region=north",
+  ]))
+
+  expect wide.records == records(["store= sales_2023_north=", "returns_2023_north=1", "store=C"])
+}
+
+test "rows that compete for a cell are reported, even if they agree or one is empty" {
+  rival = each("12", "10", "")
+  wide = sales_layout().to_wide(records([
+    "store=A year=2023 region=north sales=10",
+    "store=B year=2023 region=north sales=3",
+    "store=A year=2023 region=north sales={rival} returns=1",
+  ]))
+
+  contenders = [Contender { index: 0, value: "10" }, Contender { index: 2, value: rival }]
+  keys = records(["store=A"])[0]
+  expect wide.conflicts == [Conflict { keys, field: "sales_2023_north", contenders }]
+  expect wide.records == records(["store=A returns_2023_north=1", "store=B sales_2023_north=3"])
+}
+
+test "the copies of a kept field have to agree" {
+  wide = Layout.new(sales_parts(), keys: ["store"], keep: ["city", "boss"]).to_wide(records([
+    "store=A city=Oslo boss=Ann year=2023 region=north sales=1",
+    "store=A city=Oslo boss=Bo year=2024 region=north sales=2",
+  ]))
+
+  expect wide.records == records(["store=A city=Oslo sales_2023_north=1 sales_2024_north=2"])
+  expect wide.conflicts.map(conflict => "{conflict}")
+    == [`boss of (store=A) could be "Ann" at index 0 or "Bo" at index 1`]
+}
+
+test "a new name that can be read two ways is written, and reported" {
+  wide = loose_layout().to_wide(records(["year=2023 region=north_east sales=1"]))
+  expect wide.records == records(["sales_2023_north_east=1"])
+  expect wide.ambiguous.map(ambiguity => ambiguity.name) == ["sales_2023_north_east"]
+}
+
+test "different measurements that spell one name compete for its cell" {
+  wide = loose_layout().to_wide(records([
+    "year=2023 region=north_east sales=1",
+    "year=2023_north region=east sales=2",
+  ]))
+
+  expect wide.records == records([""])
+  expect wide.ambiguous.size == 1
+  expect wide.conflicts.map(conflict => conflict.field) == ["sales_2023_north_east"]
+}
+
+test "a measurement competes with a kept field of its name" {
+  layout = Layout.new(sales_parts(), keys: [], keep: ["sales_2023_all"])
+  wide = layout.to_wide(records(["sales_2023_all=9 year=2023 region=all sales=9"]))
+  expect wide.conflicts.map(conflict => conflict.field) == ["sales_2023_all"]
+}
+
+test "a measurement with no place to go is refused" {
+  layout = Layout.new(sales_parts(), keys: ["id_1_a"])
+  expect layout.to_wide(records(["", "year=1 sales=1"])) fails :missing_dimension(1, "region")
+  expect layout.to_wide(records(["year=n/a region=a sales=1"])) fails :misfit(0, "year", "n/a")
+  expect layout.to_wide(records(["year=1 region= sales=1"])) fails :misfit(0, "region", "")
+  expect layout.to_wide(records(["year=1 region=a id=1"])) fails :overwrites_key(0, "id_1_a")
+}
+
+test "going long and then wide restores the records" {
+  original = records([
+    "store=A sales_2023_north=10 returns_2024_south= net_sales_2023_north=5",
+    "store=B net_sales_2023_north=",
+    "store= sales_007_north=1",
+    "",
+  ])
+
+  layout = each(sales_layout(), loose_layout())
+  wide = layout.to_wide(layout.to_long(original).records)
+  expect wide.records == original and wide.conflicts.is_empty()
+}

@@ -1,0 +1,107 @@
+part of reshape
+
+// The values that land in each cell of one wide record.
+type Cells { by_name: Map<Text, List<Entry>> = Map() }
+
+// Gathers the rows that have the same keys into one record, in the order that they first appear.
+// A cell that several rows compete for is left absent, and is reported.
+pub fn Layout.to_wide(self, rows: [Record]) -> Reshaped fails Refusal {
+  var names = Names {}, groups = Map<List<Text?>, Cells>()
+  for index, row in rows {
+    edit cells = groups.get_or_insert(@identity(row), Cells {})
+    var point: Int? = none
+    for name, value in row {
+      field = names.field_number(self, name)
+      match names.fields.value_at(field) {
+        :dimension => {}
+        :whole(_) => cells.add(name, Entry { index, origin: :copied, value })
+        :measure(_) => {
+          at = point else names.point_number(self, index, row)
+          point = at
+          number = names.measurement_number(self, index, at, field)
+          cells.add(names.measurements.value_at(number), Entry {
+            index,
+            origin: :measured(number),
+            value,
+          })
+        }
+      }
+    }
+  }
+
+  var records = List<Record>(), conflicts = List<Conflict>()
+  for identity, cells in groups {
+    var record = Record()
+    for name, entries in cells.by_name {
+      match cell.judge(entries) {
+        :agreed => record[name] = entries[0].value
+        :contested => conflicts.push(@conflict(identity, name, entries))
+      }
+    }
+
+    records.push(record)
+  }
+
+  Reshaped { records, ambiguous: names.ambiguous.values(), conflicts }
+}
+
+fn Cells.add(edit self, name: Str, take entry: Entry) {
+  @by_name.get_or_insert(name, []).push(entry)
+}
+
+// The value of each key. An absent key is a different identity from an empty one.
+fn Layout.identity(self, record: Record) -> List<Text?> { @keys.map(key => record.get(key)) }
+
+fn Layout.conflict(self, identity: [Text?], field: Str, entries: [Entry]) -> Conflict {
+  var keys = Record()
+  for i, key in @keys {
+    if identity[i] is some(value) { keys[key] = value }
+  }
+
+  contenders = entries.map(entry => Contender { index: entry.index, value: entry.value })
+  Conflict { keys, field, contenders }
+}
+
+// What has been learned about the names so far, so that each is read and spelled only once. An
+// entry's number is its position in its map.
+type Names {
+  fields: Map<Text, LongRole> = Map(),
+  // A point is a value for each dimension.
+  points: Set<List<Text>> = Set(),
+  // The wide name for each point and measure, by their numbers.
+  measurements: Map<(Int, Int), Text> = Map(),
+  ambiguous: Map<Text, Ambiguity> = Map(),
+}
+
+fn Names.field_number(edit self, layout: Layout, name: Str) -> Int {
+  if @fields.position(name) is some(number) { return number }
+
+  role = layout.long_role(name)
+  if role is :whole(some(ambiguity)) { @ambiguous[name] = ambiguity }
+  @fields.position_or_insert(name, role)
+}
+
+// A row without measures needn't have dimensions, so this is only called for a row that has one.
+fn Names.point_number(edit self, layout: Layout, index: Int, row: Record) -> Int fails Refusal {
+  point: List<Text> = layout.dimensions.map(name => {
+    row.get(name) else fail Refusal.missing_dimension(index, name)
+  })
+
+  if @points.position(point) is some(number) { return number }
+
+  // A name that was built from such a value couldn't be split again.
+  if layout.wide.first_misfit(row) is some(name) { fail :misfit(index, name, row[name]) }
+  @points.put(point)
+  @points.size - 1
+}
+
+fn Names.measurement_number(edit self, layout: Layout, index: Int, point: Int, field: Int) -> Int
+    fails Refusal {
+  if @measurements.position((point, field)) is some(number) { return number }
+
+  :measure(field_texts) = @fields.value_at(field) else panic("the field is a measure")
+  name = layout.wide.spell(@points.key_at(point), field_texts)
+  if layout.keys.has(name) { fail :overwrites_key(index, name) }
+  if layout.wide.parse(name) is :ambiguous(ambiguity) { @ambiguous[name] = ambiguity }
+  @measurements.position_or_insert((point, field), name)
+}
