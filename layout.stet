@@ -49,17 +49,21 @@ pub type Layout {
   dimensions: List<Text>,
   keys: List<Text>,
   keep: List<Text>,
+  record_number: Text?,
 }
 
 // - `parts` spells out a wide field's name, from left to right.
 // - `keys` are the fields that tell one wide record from another.
 // - `keep` lists other fields that are never split, and are copied to each of a record's rows.
+// - `record_number` names a field that going long adds, to number the records from 1, and that
+//   going wide uses as one more key and then drops. It's for records that `keys` can't tell apart.
 // - `value_field` names the long field for measurements if no part is a :field.
 // - `joiner` goes between the :field parts in a long field's name, if there are several.
 pub fn Layout.new(
   parts: [Part],
   keys: [Text],
   keep: [Text] = [],
+  record_number: Str? = none,
   value_field: Str = "value",
   joiner: Str = "_",
 ) -> Layout fails LayoutError {
@@ -87,12 +91,21 @@ pub fn Layout.new(
     added_fields.push(value_field)
   }
 
+  if record_number is some(name) { added_fields.push(name) }
+
   var taken = Set.of(keys + keep)
   for name in added_fields {
     if not taken.add(name) { fail :repeated_name(name) }
   }
 
-  Layout { wide: NameFormat.new(parts), long: NameFormat.new(long_parts), dimensions, keys, keep }
+  Layout {
+    wide: NameFormat.new(parts),
+    long: NameFormat.new(long_parts),
+    dimensions,
+    keys,
+    keep,
+    record_number,
+  }
 }
 
 // Returns how a wide field's name reads, which is a quick way to try out a layout.

@@ -5,9 +5,9 @@
 
 pub module
 
-part layout, roles, long, wide
+part layout, roles, groups, long, wide
 
-import ./src/cell { Entry }
+import ./src/cell { Entry, Origin }
 import ./src/pattern { Cuts, Piece }
 
 // Fields by name. An absent cell has no entry, and an empty one holds "".

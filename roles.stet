@@ -8,7 +8,7 @@ type WideRole = whole(Ambiguity?) | measurement(Destination)
 type Destination { dimensions: List<Text>, name: Text }
 
 // What a field's name means in a long row. A :measure holds the text of each :field part.
-type LongRole = whole(Ambiguity?) | dimension | measure(List<Text>)
+type LongRole = whole(Ambiguity?) | dimension | record_number | measure(List<Text>)
 
 fn Layout.is_listed(self, name: Str) -> Bool { @keys.has(name) or @keep.has(name) }
 
@@ -25,7 +25,7 @@ fn Layout.wide_role(self, name: Str) -> WideRole fails Refusal {
 
   match @long_role(name) {
     :whole(_) => :whole(ambiguity)
-    :dimension => fail :name_taken(name)
+    :dimension | :record_number => fail :name_taken(name)
     :measure(_) => fail :stray_field(name)
   }
 }
@@ -44,6 +44,7 @@ fn Layout.destination(self, name: Str, texts: [Text]) -> Destination fails Refus
 fn Layout.long_role(self, name: Str) -> LongRole {
   if @is_listed(name) { return :whole(none) }
   if @dimensions.has(name) { return :dimension }
+  if @record_number == name { return :record_number }
 
   // Going long leaves an ambiguous name in the rows, where it mustn't be taken for a measure.
   if @wide.parse(name) is :ambiguous(ambiguity) { return :whole(ambiguity) }

@@ -1,41 +1,17 @@
 part of reshape
 
-// The values that land in each cell of one wide record.
-type Cells { by_name: Map<Text, List<Entry>> = Map() }
-
 // Gathers the rows that have the same keys into one record, in the order that they first appear.
 // A cell that several rows compete for is left absent, and is reported.
 pub fn Layout.to_wide(self, rows: [Record]) -> Reshaped fails Refusal {
-  var names = Names {}, groups = Map<List<Text?>, Cells>()
-  for index, row in rows {
-    edit cells = groups.get_or_insert(@identity(row), Cells {})
-    var point: Int? = none
-    for name, value in row {
-      field = names.field_number(self, name)
-      match names.fields.value_at(field) {
-        :dimension => {}
-        :whole(_) => cells.add(name, Entry { index, origin: :copied, value })
-        :measure(_) => {
-          at = point else names.point_number(self, index, row)
-          point = at
-          number = names.measurement_number(self, index, at, field)
-          cells.add(names.measurements.value_at(number), Entry {
-            index,
-            origin: :measured(number),
-            value,
-          })
-        }
-      }
-    }
-  }
+  var names = Names {}, records = List<Record>(), conflicts = List<Conflict>()
+  for indexes in @group(rows) {
+    var cells = Cells {}, record = Record()
+    for index in indexes { @place(index, rows[index], edit names, edit cells) }
 
-  var records = List<Record>(), conflicts = List<Conflict>()
-  for identity, cells in groups {
-    var record = Record()
     for name, entries in cells.by_name {
       match cell.judge(entries) {
         :agreed => record[name] = entries[0].value
-        :contested => conflicts.push(@conflict(identity, name, entries))
+        :contested => conflicts.push(@conflict(rows, name, entries))
       }
     }
 
@@ -45,21 +21,25 @@ pub fn Layout.to_wide(self, rows: [Record]) -> Reshaped fails Refusal {
   Reshaped { records, ambiguous: names.ambiguous.values(), conflicts }
 }
 
-fn Cells.add(edit self, name: Str, take entry: Entry) {
-  @by_name.get_or_insert(name, []).push(entry)
-}
+// Adds each of a row's values to the cell that it lands in.
+fn Layout.place(self, index: Int, row: Record, edit names: Names, edit cells: Cells) fails Refusal {
+  from row
 
-// The value of each key. An absent key is a different identity from an empty one.
-fn Layout.identity(self, record: Record) -> List<Text?> { @keys.map(key => record.get(key)) }
-
-fn Layout.conflict(self, identity: [Text?], field: Str, entries: [Entry]) -> Conflict {
-  var keys = Record()
-  for i, key in @keys {
-    if identity[i] is some(value) { keys[key] = value }
+  var known_point: Int? = none
+  for name, value in row {
+    field = names.field_number(self, name)
+    match names.fields.value_at(field) {
+      :dimension | :record_number => {}
+      :whole(_) => cells.add(name, Entry { index, origin: :copied, value })
+      :measure(_) => {
+        point = known_point else names.point_number(self, index, row)
+        known_point = point
+        number = names.measurement_number(self, index, point, field)
+        entry = Entry { index, origin: :measured(number), value }
+        cells.add(names.measurements.value_at(number), entry)
+      }
+    }
   }
-
-  contenders = entries.map(entry => Contender { index: entry.index, value: entry.value })
-  Conflict { keys, field, contenders }
 }
 
 // What has been learned about the names so far, so that each is read and spelled only once. An

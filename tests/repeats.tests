@@ -1,0 +1,39 @@
+import reshape { Layout, Record }
+import ./helpers { records, sales_layout, sales_parts }
+
+fn twins() -> List<Record> {
+  records([
+    "store=A sales_2023_north=1 sales_2024_north=5",
+    "store=B sales_2023_north=2",
+    "store=A sales_2023_north=3",
+  ])
+}
+
+fn numbered_layout() -> Layout {
+  Layout.new(sales_parts(), keys: ["store"], record_number: "n")
+}
+
+test "going long keeps the rows of records with the same keys, and reports where they compete" {
+  long = sales_layout().to_long(twins())
+  expect long.records.map(row => row["sales"]) == ["1", "5", "2", "3"]
+  expect long.conflicts.map(conflict => "{conflict}")
+    == [`sales_2023_north of (store=A) could be "1" at index 0 or "3" at index 2`]
+}
+
+test "a record number keeps such records apart" {
+  long = numbered_layout().to_long(twins())
+  expect long.conflicts.is_empty()
+  expect long.records.map(row => row["n"]) == ["1", "1", "2", "3"]
+  expect numbered_layout().to_wide(long.records).records == twins()
+}
+
+test "a conflict among numbered rows names the number" {
+  wide = numbered_layout().to_wide(records(["n=7 year=1 region=a x=1", "n=7 year=1 region=a x=2"]))
+  expect wide.conflicts.map(conflict => conflict.keys) == records(["n=7"])
+}
+
+test "the record number needs a name of its own" {
+  expect Layout.new(sales_parts(), keys: ["n"], record_number: "n") fails :repeated_name("n")
+  expect numbered_layout().to_long(records(["n=1"])) fails :name_taken("n")
+  expect numbered_layout().to_long(records(["n_1_a=1"])) fails :irreversible("n_1_a", "n")
+}
