@@ -3,15 +3,30 @@ part of reshape
 // Gathers the rows that have the same keys into one record, in the order that they first appear.
 // A cell that several rows compete for is left absent, and is reported.
 pub fn Layout.to_wide(self, rows: [Record]) -> Reshaped fails Refusal {
+  @to_wide_combining(rows, (_, _) => none)
+}
+
+// Like `to_wide`, but asks `combine` about each cell that has several values for one measurement.
+// It gets the long field's name and the values in row order, and returns the cell's value, or none
+// to have the conflict reported. reshape/combine has some to choose from.
+pub fn Layout.to_wide_combining(self, rows: [Record], combine: fn(Str, [Text]) -> Text?) -> Reshaped
+    fails Refusal {
   var names = Names {}, records = List<Record>(), conflicts = List<Conflict>()
   for indexes in @group(rows) {
     var cells = Cells {}, record = Record()
     for index in indexes { @place(index, rows[index], edit names, edit cells) }
 
     for name, entries in cells.by_name {
-      match cell.judge(entries) {
-        :agreed => record[name] = entries[0].value
-        :contested => conflicts.push(@conflict(rows, name, entries))
+      settled: Text? = match cell.judge(entries) {
+        :agreed => entries[0].value
+        :repeated(number) =>
+          combine(names.measure_of(number), entries.map(entry => copy entry.value))
+        :contested => none
+      }
+
+      match take settled {
+        some(value) => record[name] = value
+        none => conflicts.push(@conflict(rows, name, entries))
       }
     }
 
@@ -84,4 +99,10 @@ fn Names.measurement_number(edit self, layout: Layout, index: Int, point: Int, f
   if layout.keys.has(name) { fail :overwrites_key(index, name) }
   if layout.wide.parse(name) is :ambiguous(ambiguity) { @ambiguous[name] = ambiguity }
   @measurements.position_or_insert((point, field), name)
+}
+
+// Returns the name of the long field that a measurement came from.
+fn Names.measure_of(self, measurement: Int) -> Str {
+  (_, field) = @measurements.key_at(measurement)
+  @fields.key_at(field)
 }

@@ -7,8 +7,9 @@ pub type Origin = copied | measured(Int)
 // `index` is the position in the input of the record that the value came from.
 pub data Entry { index: Int, origin: Origin, value: Str }
 
-// In an :agreed cell, every entry has the cell's value.
-pub type Verdict = agreed | contested
+// In an :agreed cell, every entry has the cell's value. A :repeated one has several values for the
+// one measurement with this number, which the user may combine.
+pub type Verdict = agreed | repeated(Int) | contested
 
 // Going long repeats a copied field in each row, so equal copies are one value. Equal measurements
 // aren't, since they may be two sales of the same amount.
@@ -18,5 +19,9 @@ pub fn judge(entries: [Entry]) -> Verdict {
   first = entries[0]
   if entries.size == 1 { return :agreed }
   if entries.all(entry => entry.origin is :copied and entry.value == first.value) { return :agreed }
+  if first.origin is :measured(number) and entries.all(entry => entry.origin == first.origin) {
+    return :repeated(number)
+  }
+
   :contested
 }

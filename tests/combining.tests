@@ -1,0 +1,40 @@
+import reshape { Layout, Record }
+import reshape/combine
+import ./helpers { loose_layout, records, sales_layout, sales_parts }
+
+fn repeats() -> List<Record> {
+  records([
+    "store=A year=1 region=n sales=10 note=early",
+    "store=A year=2 region=n sales=n/a",
+    "store=A year=1 region=n sales=2.5 note=late",
+  ])
+}
+
+test "a combiner settles the cells that it can, and the rest are reported" {
+  wide = sales_layout().to_wide_combining(repeats(), combine.sum)
+  expect wide.records == records(["store=A sales_1_n=12.5 sales_2_n=n/a"])
+  expect wide.conflicts.map(conflict => conflict.field) == ["note_1_n"]
+}
+
+test "each measure can have its own rule" {
+  wide = sales_layout().to_wide_combining(repeats(), (measure, values) => {
+    if measure == "sales" { combine.sum(measure, values) } else { values.join(";") }
+  })
+
+  expect wide.records == records(["store=A sales_1_n=12.5 sales_2_n=n/a note_1_n=early;late"])
+  expect wide.conflicts.is_empty()
+}
+
+test "the copies of a kept field are never added up" {
+  layout = Layout.new(sales_parts(), keys: [], keep: ["staff", "area"])
+  rows = records(["staff=4 area=1 year=1 region=n x=1", "staff=4 area=2 year=1 region=n x=1"])
+  wide = layout.to_wide_combining(rows, combine.sum)
+  expect wide.records == records(["staff=4 x_1_n=2"])
+  expect wide.conflicts.map(conflict => conflict.field) == ["area"]
+}
+
+test "different measurements that spell one name are never combined" {
+  rows = records(["year=a region=b_c x=1", "year=a_b region=c x=2"])
+  wide = loose_layout().to_wide_combining(rows, combine.sum)
+  expect wide.conflicts.map(conflict => conflict.field) == ["x_a_b_c"]
+}
