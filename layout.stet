@@ -125,7 +125,7 @@ fn Shape.piece(self) -> Piece {
     :digits => :digits
     :exact_digits(count) => :exact_digits(count)
     :without(banned) => :without(banned.char_list())
-    :one_of(words) => :one_of(Set.of(words.map(word => word.char_list())))
+    :one_of(words) => :one_of(Words.new(words))
   }
 }
 
@@ -135,7 +135,7 @@ type NameFormat { parts: List<Part>, pieces: List<Piece> } where parts.size == p
 fn NameFormat.new(all_parts: [Part]) -> NameFormat {
   parts = all_parts.filter(part => part != :literal(""))
   pieces = parts.map(part => match part {
-    :literal(text) => Shape.one_of([text]).piece()
+    :literal(text) => Piece.one_of(Words.new([text]))
     :value(_, shape) | :field(shape) => shape.piece()
   })
 

@@ -8,7 +8,7 @@ pub module
 part layout, roles, groups, long, wide
 
 import ./src/cell { Entry, Origin }
-import ./src/pattern { Cuts, Piece }
+import ./src/pattern { Cuts, Piece, Words }
 
 // Fields by name. An absent cell has no entry, and an empty one holds "".
 pub type Record = Map<Text, Text>

@@ -32,8 +32,13 @@ fn Layout.wide_role(self, name: Str) -> WideRole fails Refusal {
 
 fn Layout.destination(self, name: Str, texts: [Text]) -> Destination fails Refusal {
   var dimensions = List<Text>(), field_texts = List<Text>()
-  for i, part in @wide.parts.filter(part => part is not :literal(_)) {
-    if part is :value(_, _) { dimensions.push(texts[i]) } else { field_texts.push(texts[i]) }
+  for part in @wide.parts {
+    next = dimensions.size + field_texts.size
+    match part {
+      :literal(_) => {}
+      :value(_, _) => dimensions.push(texts[next])
+      :field(_) => field_texts.push(texts[next])
+    }
   }
 
   long_name = @long.spell([], field_texts)

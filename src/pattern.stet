@@ -1,7 +1,20 @@
 // Finds the ways in which a name can be cut into a sequence of pieces.
 
 // What one piece of a name may be. No piece is empty.
-pub type Piece = digits | exact_digits(Int) | without(List<Char>) | one_of(Set<List<Char>>)
+pub type Piece = digits | exact_digits(Int) | without(List<Char>) | one_of(Words)
+
+pub type Words { set: Set<List<Char>>, longest: Size }
+
+pub fn Words.new(texts: [Text]) -> Words {
+  var set = Set<List<Char>>(), longest: Size = 0
+  for text in texts {
+    word = text.char_list()
+    longest = max(longest, word.size)
+    set.add(word)
+  }
+
+  Words { set, longest }
+}
 
 // The positions at which a name is cut, from 0 to its size. Piece i is `cuts[i]..cuts[i + 1]`.
 pub type Cuts = List<Int>
@@ -14,7 +27,7 @@ pub fn Piece.fits(self, chars: [Char]) -> Bool {
     :digits => chars.all(c => c is '0'..='9')
     :exact_digits(count) => chars.size == count and chars.all(c => c is '0'..='9')
     :without(banned) => chars.all(c => not banned.has(c))
-    :one_of(words) => words.has(chars)
+    :one_of(words) => words.set.has(chars)
   }
 }
 
@@ -72,18 +85,13 @@ fn longest_end(piece: Piece, name: [Char], start: Int, can_follow: [Bool]) -> In
   none
 }
 
-// Returns a position that the piece can't extend beyond. Without it, a long run of digits would be
-// tested again for each later position.
+// Returns a position that the piece can't extend beyond. Without it, reading would take time cubic
+// in the name's length.
 fn Piece.reach(self, name: [Char], start: Int) -> Int {
-  for at in start..name.size {
-    is_allowed = match self {
-      :digits | :exact_digits(_) => name[at] is '0'..='9'
-      :without(banned) => not banned.has(name[at])
-      :one_of(_) => true
-    }
-
-    if not is_allowed { return at }
+  rest = name[start..]
+  start + match self {
+    :digits | :exact_digits(_) => rest.find_where(c => c is not '0'..='9') else rest.size
+    :without(banned) => rest.find_where(c => banned.has(c)) else rest.size
+    :one_of(words) => min(words.longest, rest.size)
   }
-
-  name.size
 }

@@ -1,6 +1,6 @@
 const anything: Piece = :without([])
 
-fn words(texts: [Str]) -> Piece { :one_of(Set.of(texts.map(text => text.char_list()))) }
+fn words(texts: [Text]) -> Piece { :one_of(Words.new(texts)) }
 
 fn readings(pieces: [Piece], name: Str) -> Readings { read_name(pieces, name.char_list()) }
 

@@ -1,0 +1,61 @@
+// Takes large inputs of several forms long and then wide again, and says how long each way took.
+import reshape { Layout, Record, Shape }
+import reshape/combine
+
+type Mismatch { case: Text }
+
+Mismatch is Shown {
+  fn text(self) -> Text { "wrong records for {@case}" }
+}
+
+fn sales_layout(region: Shape) -> Layout {
+  Layout.new(
+    [
+      :field(:text),
+      :literal("_"),
+      :value("year", :digits),
+      :literal("_"),
+      :value("region", region),
+    ],
+    keys: ["store"],
+  )
+}
+
+fn sales(store_count: Int, regions: [Text]) -> List<Record> {
+  List.filled_by(store_count, store => {
+    var record = Record()
+    record["store"] = "{store}"
+    for year in 2015..2025 {
+      for region in regions {
+        record["sales_{year}_{region}"] = "{store + year}"
+        record["returns_{year}_{region}"] = ""
+      }
+    }
+
+    record
+  })
+}
+
+fn round_trip(case: Str, layout: Layout, original: [Record]) {
+  start = Clock.monotonic()
+  long = layout.to_long(original)
+  middle = Clock.monotonic()
+  wide = layout.to_wide(long.records)
+  Console.print("{case}: long in {middle - start}, wide in {Clock.monotonic() - middle}")
+  if wide.records != original { fail Mismatch { case } }
+}
+
+fn main() {
+  layout = sales_layout(:text)
+  round_trip("a million cells", layout, sales(10_000, ["north", "south", "east", "west", "center"]))
+
+  counties = List.filled_by(5_000, n => "county{n}")
+  round_trip("100,000 names", sales_layout(:one_of(counties)), sales(1, counties))
+
+  long_names = ["7".repeat(5_000) + "x", "1_".repeat(2_500)]
+  round_trip("names of 5,000 characters", layout, sales(1, long_names))
+
+  row: Record = Map.of_pairs([("year", "2023"), ("region", "north"), ("sales", "0.01")])
+  total = layout.to_wide_combining(List.filled(200_000, row), combine.sum)
+  if total.records[0]["sales_2023_north"] != "2000.00" { fail Mismatch { case: "a crowded cell" } }
+}
