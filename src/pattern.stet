@@ -4,6 +4,7 @@
 pub type Piece = digits | exact_digits(Int) | without(List<Char>) | one_of(Words)
 
 pub type Words { set: Set<List<Char>>, longest: Size }
+  claim every word in @set { word.size <= @longest }
 
 pub fn Words.new(texts: [Text]) -> Words {
   var set = Set<List<Char>>(), longest: Size = 0
@@ -23,6 +24,8 @@ pub type Cuts = List<Int>
 pub type Readings = unmatched | one(Cuts) | several(Cuts, Cuts)
 
 pub fn Piece.fits(self, chars: [Char]) -> Bool {
+  claim result == (chars.size > 0 and allows(self, chars))
+
   chars.size > 0 and match self {
     :digits => chars.all(c => c is '0'..='9')
     :exact_digits(count) => chars.size == count and chars.all(c => c is '0'..='9')
@@ -34,29 +37,83 @@ pub fn Piece.fits(self, chars: [Char]) -> Bool {
 // Reads a name twice, once taking the shortest text for each piece that lets the rest fit, and once
 // the longest. Those are the same exactly when there's no other reading.
 pub fn read_name(pieces: [Piece], name: [Char]) -> Readings {
+  claim if result is :unmatched {
+    every cuts: [Int] { not is_reading(pieces, name, cuts) }
+  }
+
+  claim if result is :one(only) {
+    is_reading(pieces, name, only) and every cuts: [Int] {
+      if is_reading(pieces, name, cuts) { cuts == only }
+    }
+  }
+
+  claim if result is :several(a, b) {
+    a != b and is_reading(pieces, name, a) and is_reading(pieces, name, b)
+  }
+
   can_finish = finishing_table(pieces, name)
+  prove every cuts: [Int] {
+    if is_reading(pieces, name, cuts) { can_finish[0][0] }
+  } by {
+    if is_reading(pieces, name, cuts) { reading_is_in_table(pieces, name, can_finish, cuts, 0) }
+  }
+
   if not can_finish[0][0] { return :unmatched }
 
   shortest = walk(pieces, name, can_finish, is_greedy: false)
   longest = walk(pieces, name, can_finish, is_greedy: true)
+  prove every cuts: [Int] {
+    if shortest == longest and is_reading(pieces, name, cuts) { cuts == shortest }
+  } by {
+    if shortest == longest and is_reading(pieces, name, cuts) {
+      follows_the_only_walk(pieces, name, can_finish, shortest, cuts, pieces.size)
+    }
+  }
+
   if shortest == longest { :one(shortest) } else { :several(shortest, longest) }
 }
 
 // Item [i][start] says whether `name[start..]` can be read as `pieces[i..]`.
 fn finishing_table(pieces: [Piece], name: [Char]) -> List<List<Bool>> {
+  claim is_table(pieces, name, result, 0)
+
   var rows = List.filled(pieces.size + 1, List.filled_by(name.size + 1, at => at == name.size))
   for i in reverse 0..pieces.size {
-    rows[i] = List.filled_by(name.size + 1, start => {
-      shortest_end(pieces[i], name, start, rows[i + 1]) is not none
-    })
+    invariant is_table(pieces, name, rows, i)
+
+    rows[i] = finishing_row(pieces[i], name, rows[i + 1])
   }
 
   rows
 }
 
+fn finishing_row(piece: Piece, name: [Char], can_follow: [Bool]) -> List<Bool> {
+  proved require can_follow.size == name.size + 1
+  claim is_row(piece, name, can_follow, result)
+
+  var row = List<Bool>()
+  for start in 0..name.size + 1 {
+    invariant row.size == start
+    invariant every at in 0..start { row[at] == has_step(piece, name, can_follow, at) }
+
+    row.push(shortest_end(piece, name, start, can_follow) is not none)
+  }
+
+  row
+}
+
 fn walk(pieces: [Piece], name: [Char], can_finish: [List<Bool>], is_greedy: Bool) -> Cuts {
+  proved require is_table(pieces, name, can_finish, 0) and can_finish[0][0]
+  claim is_reading(pieces, name, result)
+  claim is_extreme(pieces, name, can_finish, result, is_greedy)
+
   var cuts: Cuts = [0]
   for i, piece in pieces {
+    invariant cuts.size == i + 1 and cuts[0] == 0
+    invariant 0 <= cuts[i] <= name.size and can_finish[i][cuts[i]]
+    invariant every j in 0..i { spans(pieces[j], name, cuts[j], cuts[j + 1]) }
+    invariant is_extreme(pieces, name, can_finish, cuts, is_greedy)
+
     end = if is_greedy {
       longest_end(piece, name, cuts[i], can_finish[i + 1])
     } else {
@@ -70,6 +127,13 @@ fn walk(pieces: [Piece], name: [Char], can_finish: [List<Bool>], is_greedy: Bool
 }
 
 fn shortest_end(piece: Piece, name: [Char], start: Int, can_follow: [Bool]) -> Int? {
+  proved require 0 <= start <= name.size and can_follow.size == name.size + 1
+  claim (result is not none) == has_step(piece, name, can_follow, start)
+  claim if result is some(found) { is_step(piece, name, can_follow, start, found) }
+  claim every end: Int {
+    if is_step(piece, name, can_follow, start, end) { result is some(found) and end >= found }
+  }
+
   for end in start + 1..piece.reach(name, start) + 1 {
     if can_follow[end] and piece.fits(name[start..end]) { return end }
   }
@@ -78,6 +142,13 @@ fn shortest_end(piece: Piece, name: [Char], start: Int, can_follow: [Bool]) -> I
 }
 
 fn longest_end(piece: Piece, name: [Char], start: Int, can_follow: [Bool]) -> Int? {
+  proved require 0 <= start <= name.size and can_follow.size == name.size + 1
+  claim (result is not none) == has_step(piece, name, can_follow, start)
+  claim if result is some(found) { is_step(piece, name, can_follow, start, found) }
+  claim every end: Int {
+    if is_step(piece, name, can_follow, start, end) { result is some(found) and end <= found }
+  }
+
   for end in reverse start + 1..piece.reach(name, start) + 1 {
     if can_follow[end] and piece.fits(name[start..end]) { return end }
   }
@@ -88,10 +159,118 @@ fn longest_end(piece: Piece, name: [Char], start: Int, can_follow: [Bool]) -> In
 // Returns a position that the piece can't extend beyond. Without it, reading would take time cubic
 // in the name's length.
 fn Piece.reach(self, name: [Char], start: Int) -> Int {
+  proved require 0 <= start <= name.size
+  claim start <= result <= name.size
+  claim every end: Int {
+    if spans(self, name, start, end) { end <= result }
+  }
+
   rest = name[start..]
   start + match self {
     :digits | :exact_digits(_) => rest.find_where(c => c is not '0'..='9') else rest.size
     :without(banned) => rest.find_where(c => banned.has(c)) else rest.size
     :one_of(words) => min(words.longest, rest.size)
+  }
+}
+
+// What it means to read a name: the cuts go from its start to its end, and each piece fits between
+// two of them.
+pub spec fn is_reading(pieces: [Piece], name: [Char], cuts: [Int]) -> Bool {
+  cuts.size == pieces.size + 1
+    and cuts[0] == 0
+    and cuts[pieces.size] == name.size
+    and every i in 0..pieces.size { spans(pieces[i], name, cuts[i], cuts[i + 1]) }
+}
+
+spec fn spans(piece: Piece, name: [Char], start: Int, end: Int) -> Bool {
+  0 <= start < end <= name.size and allows(piece, name[start..end])
+}
+
+spec fn allows(piece: Piece, chars: [Char]) -> Bool {
+  match piece {
+    :digits => every c in chars { '0' <= c <= '9' }
+    :exact_digits(count) => chars.size == count and every c in chars { '0' <= c <= '9' }
+    :without(banned) => every c in chars { not banned.has(c) }
+    :one_of(words) => words.set.has(chars)
+  }
+}
+
+// The rest of this file is only for the proof of `read_name`.
+
+// A step is a place for one piece, from whose end the rest of the name can be read.
+spec fn is_step(piece: Piece, name: [Char], can_follow: [Bool], start: Int, end: Int) -> Bool {
+  spans(piece, name, start, end) and end < can_follow.size and can_follow[end]
+}
+
+spec fn has_step(piece: Piece, name: [Char], can_follow: [Bool], start: Int) -> Bool {
+  any end: Int { is_step(piece, name, can_follow, start, end) }
+}
+
+spec fn is_row(piece: Piece, name: [Char], can_follow: [Bool], row: [Bool]) -> Bool {
+  row.size == name.size + 1
+    and every start in 0..row.size { row[start] == has_step(piece, name, can_follow, start) }
+}
+
+// Whether the table's rows are right from `first` on.
+spec fn is_table(pieces: [Piece], name: [Char], rows: [List<Bool>], first: Int) -> Bool {
+  rows.size == pieces.size + 1
+    and (every row in rows { row.size == name.size + 1 })
+    and (every at in 0..name.size + 1 { rows[pieces.size][at] == (at == name.size) })
+    and every i in max(first, 0)..pieces.size { is_row(pieces[i], name, rows[i + 1], rows[i]) }
+}
+
+// Whether each step that the cuts take is the longest there is, or else the shortest.
+spec fn is_extreme(
+  pieces: [Piece],
+  name: [Char],
+  rows: [List<Bool>],
+  cuts: [Int],
+  is_greedy: Bool,
+) -> Bool {
+  cuts.size <= rows.size == pieces.size + 1 and every i in 0..cuts.size - 1 {
+    every end: Int {
+      if is_step(pieces[i], name, rows[i + 1], cuts[i], end) {
+        if is_greedy { end <= cuts[i + 1] } else { end >= cuts[i + 1] }
+      }
+    }
+  }
+}
+
+proof fn reading_is_in_table(
+  pieces: [Piece],
+  name: [Char],
+  rows: [List<Bool>],
+  cuts: [Int],
+  i: Int,
+) {
+  require is_table(pieces, name, rows, 0), is_reading(pieces, name, cuts), 0 <= i <= pieces.size
+  decreases pieces.size - i
+  claim 0 <= cuts[i] <= name.size and rows[i][cuts[i]]
+
+  if i < pieces.size {
+    reading_is_in_table(pieces, name, rows, cuts, i + 1)
+    prove is_step(pieces[i], name, rows[i + 1], cuts[i], cuts[i + 1])
+  }
+}
+
+// If a walk's steps are both the shortest and the longest, any reading has to take the same ones.
+proof fn follows_the_only_walk(
+  pieces: [Piece],
+  name: [Char],
+  rows: [List<Bool>],
+  only: [Int],
+  cuts: [Int],
+  i: Int,
+) {
+  require is_table(pieces, name, rows, 0), 0 <= i <= pieces.size
+  require is_reading(pieces, name, only), is_reading(pieces, name, cuts)
+  require is_extreme(pieces, name, rows, only, true), is_extreme(pieces, name, rows, only, false)
+  decreases i
+  claim every j in 0..i + 1 { cuts[j] == only[j] }
+
+  if i > 0 {
+    follows_the_only_walk(pieces, name, rows, only, cuts, i - 1)
+    reading_is_in_table(pieces, name, rows, cuts, i)
+    prove is_step(pieces[i - 1], name, rows[i], cuts[i - 1], cuts[i])
   }
 }
