@@ -15,6 +15,23 @@ pub type Verdict = agreed | repeated(Int) | contested
 // aren't, since they may be two sales of the same amount.
 pub fn judge(entries: [Entry]) -> Verdict {
   require not entries.is_empty()
+  claim (result is :agreed)
+    == (entries.size == 1
+      or every entry in entries { entry.origin is :copied and entry.value == entries[0].value })
+
+  claim every number: Int {
+    (result == :repeated(number))
+      == (entries.size > 1 and every entry in entries { entry.origin == :measured(number) })
+  }
+
+  // Agreeing never drops a different value, nor hides a second measurement.
+  claim if result is :agreed {
+    every a in entries {
+      every b in entries { a.value == b.value }
+    }
+  }
+
+  claim if result is :agreed { entries.count(entry => entry.origin is :measured(_)) <= 1 }
 
   first = entries[0]
   if entries.size == 1 { return :agreed }
