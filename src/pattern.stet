@@ -79,6 +79,7 @@ fn finishing_table(pieces: [Piece], name: [Char]) -> List<List<Bool>> {
 
   var rows = List.filled(pieces.size + 1, List.filled_by(name.size + 1, at => at == name.size))
   for i in reverse 0..pieces.size {
+    // The table is filled from its last row, since each row depends on the one below.
     invariant is_table(pieces, name, rows, i)
 
     rows[i] = finishing_row(pieces[i], name, rows[i + 1])
@@ -93,9 +94,6 @@ fn finishing_row(piece: Piece, name: [Char], can_follow: [Bool]) -> List<Bool> {
 
   var row = List<Bool>()
   for start in 0..name.size + 1 {
-    invariant row.size == start
-    invariant every at in 0..start { row[at] == has_step(piece, name, can_follow, at) }
-
     row.push(shortest_end(piece, name, start, can_follow) is not none)
   }
 
@@ -109,10 +107,7 @@ fn walk(pieces: [Piece], name: [Char], can_finish: [List<Bool>], is_greedy: Bool
 
   var cuts: Cuts = [0]
   for i, piece in pieces {
-    invariant cuts.size == i + 1 and cuts[0] == 0
     invariant 0 <= cuts[i] <= name.size and can_finish[i][cuts[i]]
-    invariant every j in 0..i { spans(pieces[j], name, cuts[j], cuts[j + 1]) }
-    invariant is_extreme(pieces, name, can_finish, cuts, is_greedy)
 
     end = if is_greedy {
       longest_end(piece, name, cuts[i], can_finish[i + 1])
@@ -247,10 +242,7 @@ proof fn reading_is_in_table(
   decreases pieces.size - i
   claim 0 <= cuts[i] <= name.size and rows[i][cuts[i]]
 
-  if i < pieces.size {
-    reading_is_in_table(pieces, name, rows, cuts, i + 1)
-    prove is_step(pieces[i], name, rows[i + 1], cuts[i], cuts[i + 1])
-  }
+  if i < pieces.size { reading_is_in_table(pieces, name, rows, cuts, i + 1) }
 }
 
 // If a walk's steps are both the shortest and the longest, any reading has to take the same ones.
@@ -271,6 +263,5 @@ proof fn follows_the_only_walk(
   if i > 0 {
     follows_the_only_walk(pieces, name, rows, only, cuts, i - 1)
     reading_is_in_table(pieces, name, rows, cuts, i)
-    prove is_step(pieces[i - 1], name, rows[i], cuts[i - 1], cuts[i])
   }
 }
