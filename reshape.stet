@@ -13,6 +13,18 @@ import ./src/pattern { Cuts, Piece, Words }
 // Fields by name. An absent cell has no entry, and an empty one holds "".
 pub type Record = Map<Text, Text>
 
+// Returns each name that any record has, in the order that they first appear, as for a table's
+// header.
+pub fn field_names(records: [Record]) -> List<Text> {
+  var names = Set<Text>()
+  for record in records {
+    for name, _ in record { names.add(name) }
+  }
+
+  names.into_list()
+}
+
+// The new records, and what has to be looked at before they're relied on.
 pub data Reshaped {
   records: List<Record>,
   // Each name that can be read two ways, once. None of them was split.
