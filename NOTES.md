@@ -14,3 +14,18 @@
 3. A name that can be read two ways is reported, and is never split.
 4. An absent cell never turns into an empty one, nor an empty cell into an absent one.
 5. No value vanishes: it's in the new records, in a report, or was given to my combiner.
+
+## Other rules
+- Records and rows are in the order that they first appear. A round trip may reorder a record's fields.
+- A record with nothing to split becomes one row without dimensions, so that it isn't lost.
+- A row with no measure fills no cell, so its dimensions are neither checked nor kept.
+- An absent key and an empty key identify different records. With no keys, all rows are one record.
+- An unsplit field has to be equal in all of a record's rows that have it, or it's a conflict. A
+  combiner never gets it, since a sum would count it once for each row.
+- Different measurements that spell the same wide name are a conflict, even with a combiner.
+- In a long row, a name that's ambiguous as a wide name is reported and copied, and isn't a measure.
+- A name in `keys` or `keep` is never read, so it's never reported as ambiguous.
+- Indexes in reports count from 0, and record numbers from 1.
+- Names are compared exactly, with no trimming or case folding, and digits are 0 to 9.
+- `combine.sum` skips empty values, and gives an empty total if there are no others. It doesn't read
+  exponents or thousands separators.
