@@ -38,3 +38,9 @@ test "different measurements that spell one name are never combined" {
   wide = loose_layout().to_wide_combining(rows, combine.sum)
   expect wide.conflicts.map(conflict => conflict.field) == ["x_a_b_c"]
 }
+
+test "a combiner's empty value makes an empty cell, and not an absent one" {
+  rows = records(["year=1 region=n sales=", "year=1 region=n sales="])
+  wide = sales_layout().to_wide_combining(rows, combine.sum)
+  expect wide.records == records(["sales_1_n="]) and wide.conflicts.is_empty()
+}

@@ -1,4 +1,4 @@
-import reshape { Layout, Part }
+import reshape { Layout, Part, Record }
 import ./helpers { loose_layout, records, sales_layout, sales_parts }
 
 test "there's one row for each year and region" {
@@ -93,4 +93,20 @@ test "a long name has to lead back to the wide one" {
     "net_sales_2023_north",
     "net_sales_north",
   )
+}
+
+test "values go long and come back byte for byte, in cells, keys and kept fields" {
+  value = each(" 1 ", " ", "\t", "a\n", "007", "1.50", "É", "e\u{301}")
+  layout = Layout.new(sales_parts(), keys: ["store"], keep: ["city"])
+  wide: Record = Map.of_pairs([("store", value), ("city", value), ("sales_1_n", value)])
+  row: Record = Map.of_pairs([
+    ("store", value),
+    ("city", value),
+    ("year", "1"),
+    ("region", "n"),
+    ("sales", value),
+  ])
+
+  expect layout.to_long([wide]).records == [row]
+  expect layout.to_wide([row]).records == [wide]
 }

@@ -37,3 +37,39 @@ test "the record number needs a name of its own" {
   expect numbered_layout().to_long(records(["n=1"])) fails :name_taken("n")
   expect numbered_layout().to_long(records(["n_1_a=1"])) fails :irreversible("n_1_a", "n")
 }
+
+test "records that differ in any one key stay apart" {
+  layout = Layout.new(sales_parts(), keys: ["chain", "store", "till"])
+  original = records([
+    "chain=X store=A till=1 sales_1_n=1",
+    "chain=Y store=A till=1 sales_1_n=2",
+    "chain=X store=B till=1 sales_1_n=3",
+    "chain=X store=A till=2 sales_1_n=4",
+    "chain=X store=A till= sales_1_n=5",
+    "chain=X store=A sales_1_n=6",
+    "chain=X till=A sales_1_n=7",
+    "chain=XA store= till=1 sales_1_n=8",
+  ])
+
+  long = layout.to_long(original)
+  expect long.conflicts.is_empty()
+  expect layout.to_wide(long.records).records == original
+}
+
+test "the keys still count beside a record number, as in rows from two batches" {
+  batches = records(["store=A sales_1_n=1", "store=B sales_1_n=2"])
+  rows = batches.flat_map(record => numbered_layout().to_long([record]).records)
+  expect rows.map(row => row["n"]) == ["1", "1"]
+  expect numbered_layout().to_wide(rows).records == batches
+}
+
+test "going long reports an unsplit field that differs between records with the same keys" {
+  layout = Layout.new(sales_parts(), keys: ["store"], keep: ["city", "boss"])
+  long = layout.to_long(records([
+    "store=A city=Oslo boss=Ann sales_1_n=1",
+    "store=A city=Oslo boss= sales_2_n=2",
+  ]))
+
+  expect long.conflicts.map(conflict => "{conflict}")
+    == [`boss of (store=A) could be "Ann" at index 0 or "" at index 1`]
+}

@@ -1,4 +1,4 @@
-import reshape { Conflict, Contender, Layout }
+import reshape { Ambiguity, Conflict, Contender, Layout, Part }
 import ./helpers { loose_layout, records, sales_layout, sales_parts }
 
 test "rows with the same keys become one record, wherever they are" {
@@ -92,4 +92,27 @@ test "going long and then wide restores the records" {
   layout = each(sales_layout(), loose_layout())
   wide = layout.to_wide(layout.to_long(original).records)
   expect wide.records == original and wide.conflicts.is_empty()
+}
+
+test "a long name that can be read two ways is reported, and isn't split" {
+  parts: List<Part> = [:field(:text), :value("year", :exact_digits(4)), :field(:text)]
+  wide = Layout.new(parts, keys: []).to_wide(records(["year=2023 net_sales_north=1 tax_east=2"]))
+  expect wide.records == records(["net_sales_north=1 tax2023east=2"])
+  expect wide.ambiguous == [
+    Ambiguity {
+      name: "net_sales_north",
+      first: ["net", "sales_north"],
+      second: ["net_sales", "north"],
+    },
+  ]
+}
+
+test "an ambiguous wide name in the rows is reported once, and isn't a measure" {
+  wide = loose_layout().to_wide(records([
+    "net_sales_2023_north=5 year=2023 region=north sales=1",
+    "net_sales_2023_north=5 year=2024 region=north sales=2",
+  ]))
+
+  expect wide.records == records(["net_sales_2023_north=5 sales_2023_north=1 sales_2024_north=2"])
+  expect wide.ambiguous.map(ambiguity => ambiguity.name) == ["net_sales_2023_north"]
 }
