@@ -1,0 +1,194 @@
+// Compares the package with the plain version, on random layouts and records. Names are spelled
+// from a few characters, so that they often collide or can be read two ways.
+import random { Rng }
+import reshape { Part, Record, Reshaped, Shape }
+import ./plain { Expected, Plan }
+
+const values: List<Text> = ["", "x", "x", "y", " x ", "X", "07"]
+
+fn pick<T: Copy + Owned>(edit rng: Rng, items: [T]) -> T { items[rng.below(items.size)] }
+
+fn some_of(edit rng: Rng, names: [Text]) -> List<Text> { names.filter(_ => rng.below(2) == 0) }
+
+fn random_shape(edit rng: Rng) -> Shape {
+  shapes: List<Shape> = [
+    :text,
+    :digits,
+    :exact_digits(1),
+    :without("_é"),
+    :one_of(["a", "a_", "é", "k"]),
+  ]
+  pick(edit rng, shapes)
+}
+
+fn random_plan(edit rng: Rng) -> Plan {
+  var parts: List<Part> = [:value("k", random_shape(edit rng))]
+  if rng.below(2) == 0 { parts.push(:value("j", random_shape(edit rng))) }
+  for _ in 0..rng.below(3) { parts.push(:field(random_shape(edit rng))) }
+  rng.shuffle(edit parts)
+  for at in reverse 0..=parts.size {
+    is_between = 0 < at < parts.size
+    if rng.below(6) < if is_between { 4 } else { 1 } {
+      parts.insert(at, :literal(pick<Text>(edit rng, ["_", "_", "é", ""])))
+    }
+  }
+
+  Plan {
+    parts,
+    keys: some_of(edit rng, ["id", "id2", "1_1"]),
+    keep: some_of(edit rng, ["a_1", "a_a_1"]),
+    record_number: if rng.below(3) == 0 { "n" } else { none },
+    value_field: pick<Text>(edit rng, ["v", "v", "a_a", ""]),
+    joiner: pick<Text>(edit rng, ["_", "_", ".", ""]),
+  }
+}
+
+// A text that nearly always has this shape.
+fn random_text(edit rng: Rng, shape: Shape) -> Text {
+  if rng.below(30) == 0 { return pick<Text>(edit rng, ["", "_", "n", "id"]) }
+  match shape {
+    :text => pick<Text>(edit rng, ["a", "a", "1", "é", "a_1", " A"])
+    :digits => pick<Text>(edit rng, ["1", "1", "01"])
+    :exact_digits(_) => pick<Text>(edit rng, ["1", "2"])
+    :without(_) => pick<Text>(edit rng, ["a", "1", "è"])
+    :one_of(words) => pick(edit rng, words)
+  }
+}
+
+fn random_name(edit rng: Rng, parts: [Part]) -> Text {
+  texts = parts.map(part => match part {
+    :literal(text) => copy text
+    :value(_, shape) | :field(shape) => random_text(edit rng, shape)
+  })
+
+  texts.join("")
+}
+
+// A record with some of the listed fields, and some whose names are spelled from these parts.
+fn random_record(edit rng: Rng, plan: Plan, parts: [Part]) -> Record {
+  var names = (plan.keys + plan.keep).filter(_ => rng.below(5) > 0)
+  for _ in 0..rng.below(4) { names.push(random_name(edit rng, parts)) }
+  if rng.below(15) == 0 {
+    names.push(pick<Text>(edit rng, ["k", "n", "a", "?", "a_a_a_a"]))
+  }
+
+  rng.shuffle(edit names)
+  Map.of(names, name => {
+    (copy name, pick(edit rng, if plan.keys.has(name) { values[..3] } else { values[..] }))
+  })
+}
+
+fn random_row(edit rng: Rng, plan: Plan) -> Record {
+  var row = random_record(edit rng, plan, plan.long_parts())
+  for (name, shape) in plan.dimensions() {
+    if rng.below(30) > 0 { row[name] = random_text(edit rng, shape) }
+  }
+
+  if plan.record_number is some(name) and rng.below(5) > 0 { row[name] = "{rng.below(2)}" }
+  row
+}
+
+fn expect_same(plan: Plan, actual: Reshaped, expected: Expected) {
+  expect expected.refusals == []
+  expect actual.records == expected.records
+  expect actual.conflicts == expected.conflicts
+  expect actual.ambiguous.map(ambiguity => ambiguity.name).sorted()
+    == expected.ambiguous.keys().sorted()
+
+  for ambiguity in actual.ambiguous {
+    all = plain.readings(plan.parts, ambiguity.name)
+      + plain.readings(plan.long_parts(), ambiguity.name)
+    expect ambiguity.first != ambiguity.second
+    expect all.has(ambiguity.first) and all.has(ambiguity.second)
+  }
+}
+
+// How many runs met each kind of outcome, so that the inputs can't quietly become too tame.
+type Tally { refused: Int = 0, reshaped: Int = 0, ambiguous: Int = 0, contested: Int = 0 }
+
+fn Tally.add(edit self, input: [Record], expected: Expected) {
+  if not expected.refusals.is_empty() {
+    @refused += 1
+    return
+  }
+
+  if expected.records != input { @reshaped += 1 }
+  if not expected.ambiguous.is_empty() { @ambiguous += 1 }
+  if not expected.conflicts.is_empty() { @contested += 1 }
+}
+
+fn Tally.least(self) -> Int { min(min(@refused, @reshaped), min(@ambiguous, @contested)) }
+
+fn compare_long(seed: Int, runs: Int) -> Tally {
+  var rng = random.new(seed), tally = Tally {}
+  for _ in 0..runs {
+    plan = random_plan(edit rng)
+    records = List.filled_by(rng.below(5), _ => random_record(edit rng, plan, plan.parts))
+    expected = plan.to_long(records)
+    tally.add(records, expected)
+
+    layout = plan.layout()
+    long = layout.to_long(records) catch refusal {
+      expect expected.refusals.has(refusal)
+      continue
+    }
+
+    expect_same(plan, long, expected)
+
+    // What goes long is never refused on the way back, and meets just the conflicts it was told of.
+    wide = layout.to_wide(long.records)
+    expect wide.conflicts.size == long.conflicts.size
+    for early in long.conflicts {
+      expect wide.conflicts.any(late => late.keys == early.keys and late.field == early.field)
+    }
+
+    if plan.record_number is not none or wide.records.size == records.size {
+      expect wide.records == records
+    }
+  }
+
+  tally
+}
+
+// Its answer shows all that it was given, and may be empty or none.
+fn revealing(measure: Str, given: [Text]) -> Text? {
+  match given[0] {
+    "y" => none
+    "" => ""
+    else => "{measure}:{given.join(";")}"
+  }
+}
+
+fn compare_wide(seed: Int, runs: Int) -> Tally {
+  var rng = random.new(seed), tally = Tally {}
+  for _ in 0..runs {
+    plan = random_plan(edit rng)
+    rows = List.filled_by(rng.below(7), _ => random_row(edit rng, plan))
+    expected = plan.to_wide(rows, (_, _) => none)
+    tally.add(rows, expected)
+
+    layout = plan.layout()
+    wide = layout.to_wide(rows) catch refusal {
+      expect expected.refusals.has(refusal)
+      continue
+    }
+
+    expect_same(plan, wide, expected)
+    expect_same(plan, layout.to_wide_combining(rows, revealing), plan.to_wide(rows, revealing))
+  }
+
+  tally
+}
+
+test "going long agrees with the plain version, and comes back" {
+  expect compare_long(1, 2_000).least() >= 100
+}
+
+test "going wide agrees with the plain version, with and without a combiner" {
+  expect compare_wide(1, 2_000).least() >= 100
+}
+
+test "both directions agree with the plain version from any seed" (seed: Int) {
+  _ = compare_long(seed, 5)
+  _ = compare_wide(seed, 5)
+}

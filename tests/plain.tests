@@ -1,0 +1,227 @@
+// A slow, plain version of the package, written from README.md and NOTES.md. It shares no code with
+// the real one, and remembers nothing: it tries every cut of a name, and searches for each cell.
+import reshape { Conflict, Contender, Layout, Part, Record, Refusal, Shape }
+
+// The arguments of `Layout.new`.
+pub data Plan {
+  parts: List<Part>,
+  keys: List<Text>,
+  keep: List<Text>,
+  record_number: Text?,
+  value_field: Text,
+  joiner: Text,
+}
+
+pub fn Plan.layout(self) -> Layout {
+  Layout.new(@parts, @keys, @keep, @record_number, @value_field, @joiner)
+}
+
+// What a call should give. If there are any `refusals`, it should fail with one of those instead.
+pub data Expected {
+  records: List<Record> = [],
+  ambiguous: Set<Text> = Set(),
+  conflicts: List<Conflict> = [],
+  refusals: List<Refusal> = [],
+}
+
+fn has_shape(text: Str, shape: Shape) -> Bool {
+  chars = text.char_list()
+  is_number = chars.all(c => "0123456789".char_list().has(c))
+  text != "" and match shape {
+    :text => true
+    :digits => is_number
+    :exact_digits(count) => is_number and chars.size == count
+    :without(banned) => not banned.char_list().any(c => chars.has(c))
+    :one_of(words) => words.has(text)
+  }
+}
+
+// Every reading of the name, each with a text for each part that isn't a literal.
+pub fn readings(parts: [Part], name: Str) -> List<List<Text>> {
+  part = parts.first() else return if name == "" { [[]] } else { [] }
+  match part {
+    :literal(text) => readings(parts[1..], name.strip_prefix(text) else return [])
+    :value(_, shape) | :field(shape) => {
+      var found = List<List<Text>>(), head = ""
+      for c in name.chars {
+        head.push_char(c)
+        if not has_shape(head, shape) { continue }
+        for rest in readings(parts[1..], name[head.size..]) { found.push([copy head] + rest) }
+      }
+
+      found
+    }
+  }
+}
+
+// The name and the shape of each dimension.
+pub fn Plan.dimensions(self) -> List<(Text, Shape)> {
+  @parts.filter_map(part => if part is :value(name, shape) { (name, shape) } else { none })
+}
+
+pub fn Plan.long_parts(self) -> List<Part> {
+  fields = @parts.filter(part => part is :field(_))
+  if fields.is_empty() { return [:literal(@value_field)] }
+  copy fields.flat_map(field => [Part.literal(@joiner), field])[1..]
+}
+
+fn Plan.is_listed(self, name: Str) -> Bool { (@keys + @keep).has(name) }
+
+fn Plan.is_added(self, name: Str) -> Bool {
+  @record_number == name or @dimensions().any(((dimension, _)) => dimension == name)
+}
+
+fn Plan.is_ambiguous(self, name: Str) -> Bool { readings(@parts, name).size > 1 }
+
+// The texts of the :field parts, if this field of a long row is a measure.
+fn Plan.measure(self, name: Str) -> List<Text>? {
+  if @is_listed(name) or @is_added(name) or @is_ambiguous(name) { return none }
+  [only] = readings(@long_parts(), name) else return none
+  only
+}
+
+fn Plan.keys_of(self, record: Record) -> Record {
+  record.filter((name, _) => @keys.has(name) or @record_number == name)
+}
+
+// A value on its way to a cell of a wide record. A `source` is a measure and its dimensions.
+data Claim { keys: Record, field: Text, source: (Text, List<Text>)?, by: Contender }
+
+// Gives each cell its value or its conflict.
+fn settle(
+  edit out: Expected,
+  keys: Record,
+  claims: [Claim],
+  combine: fn(Str, [Text]) -> Text?,
+) -> Record {
+  var record = Record(), fields = Set<Text>()
+  for mine in claims {
+    if mine.keys != keys or not fields.add(mine.field) { continue }
+
+    rivals = claims.filter(other => other.keys == keys and other.field == mine.field)
+    values = rivals.map(rival => rival.by.value)
+    value: Text? = if rivals.size == 1 {
+      mine.by.value
+    } else if rivals.any(rival => rival.source != mine.source) {
+      none
+    } else if mine.source is some((measure, _)) {
+      combine(measure, values)
+    } else if Set.of(values).size == 1 {
+      mine.by.value
+    } else {
+      none
+    }
+
+    if value is some(settled) {
+      record[mine.field] = settled
+    } else {
+      contenders = rivals.map(rival => rival.by)
+      out.conflicts.push(Conflict { keys, field: mine.field, contenders })
+    }
+  }
+
+  record
+}
+
+fn Plan.distinct_keys(self, records: [Record]) -> List<Record> {
+  var all = List<Record>()
+  for record in records { all.push_unique(@keys_of(record)) }
+  all
+}
+
+pub fn Plan.to_long(self, records: [Record]) -> Expected {
+  var out = Expected {}, claims = List<Claim>()
+  holes = @parts.filter(part => part is not :literal(_))
+  for index, record in records {
+    var whole = Record(), splits = List<(Record, Text, Text)>()
+    if @record_number is some(name) { whole[name] = "{index + 1}" }
+
+    for name, value in record {
+      var source: (Text, List<Text>)? = none
+      if not @is_listed(name) and readings(@parts, name) is [texts] {
+        var point = Record(), fields = List<Text>()
+        for i, text in texts {
+          if holes[i] is :value(dimension, _) { point[dimension] = text } else { fields.push(text) }
+        }
+
+        measure = if fields.is_empty() { copy @value_field } else { fields.join(@joiner) }
+        if @measure(measure) != fields { out.refusals.push(:irreversible(name, measure)) }
+        splits.push((point, measure, value))
+        source = (measure, point.values())
+      } else {
+        if @is_added(name) { out.refusals.push(:name_taken(name)) }
+        if @measure(name) is not none { out.refusals.push(:stray_field(name)) }
+        if not @is_listed(name) and @is_ambiguous(name) { out.ambiguous.add(name) }
+        whole[name] = value
+      }
+
+      by = Contender { index, value }
+      claims.push(Claim { keys: @keys_of(record), field: name, source, by })
+    }
+
+    var points = List<Record>()
+    for (point, _, _) in splits { points.push_unique(point) }
+    if points.is_empty() { out.records.push(whole) }
+    for point in points {
+      var row = copy whole
+      for name, text in point { row[name] = text }
+      for (at, measure, value) in splits {
+        if at == point { row[measure] = value }
+      }
+
+      out.records.push(row)
+    }
+  }
+
+  if @record_number is none {
+    for keys in @distinct_keys(records) { _ = settle(edit out, keys, claims, (_, _) => none) }
+  }
+
+  out
+}
+
+pub fn Plan.to_wide(self, rows: [Record], combine: fn(Str, [Text]) -> Text?) -> Expected {
+  var out = Expected {}, claims = List<Claim>()
+  for index, row in rows {
+    for name, value in row {
+      if @is_added(name) { continue }
+
+      var field = copy name, source: (Text, List<Text>)? = none
+      if @measure(name) is some(texts) {
+        field = @wide_name(edit out, index, row, texts)
+        source = (name, @dimensions().filter_map(((dimension, _)) => row.get(dimension)))
+        if @keys.has(field) { out.refusals.push(:overwrites_key(index, field)) }
+        if @is_ambiguous(field) { out.ambiguous.add(field) }
+      } else if not @is_listed(name) {
+        if @is_ambiguous(name) or readings(@long_parts(), name).size > 1 { out.ambiguous.add(name) }
+      }
+
+      claims.push(Claim { keys: @keys_of(row), field, source, by: Contender { index, value } })
+    }
+  }
+
+  for keys in @distinct_keys(rows) {
+    record = settle(edit out, keys, claims, combine)
+    out.records.push(record)
+  }
+
+  out
+}
+
+fn Plan.wide_name(self, edit out: Expected, index: Int, row: Record, fields: [Text]) -> Text {
+  var name = "", left = fields.reversed()
+  for part in @parts {
+    match part {
+      :literal(text) => name += text
+      :field(_) => name += left.pop() else panic("a measure has a text for each :field part")
+      :value(dimension, shape) => if row.get(dimension) is some(text) {
+        if not has_shape(text, shape) { out.refusals.push(:misfit(index, dimension, text)) }
+        name += text
+      } else {
+        out.refusals.push(:missing_dimension(index, dimension))
+      }
+    }
+  }
+
+  name
+}
