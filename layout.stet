@@ -67,6 +67,10 @@ pub fn Layout.new(
   value_field: Str = "value",
   joiner: Str = "_",
 ) -> Layout fails LayoutError {
+  claim if succeeds {
+    result.wide.parts == parts.filter(part => part != :literal(""))
+  }
+
   var dimensions = List<Text>(), long_parts = List<Part>()
   for index, part in parts {
     match part {
@@ -109,7 +113,12 @@ pub fn Layout.new(
 }
 
 // Returns how a wide field's name reads, which is a quick way to try out a layout.
-pub fn Layout.read_name(self, name: Str) -> Reading { @wide.parse(name) }
+pub fn Layout.read_name(self, name: Str) -> Reading {
+  // It gives one reading only if there's no other, none only if there's none, and otherwise two.
+  claim is_right_reading(result, @wide.parts, name)
+
+  @wide.parse(name)
+}
 
 fn Shape.is_empty(self) -> Bool {
   match self {
@@ -120,6 +129,22 @@ fn Shape.is_empty(self) -> Bool {
 }
 
 fn Shape.piece(self) -> Piece {
+  claim every text: Text {
+    has_shape(text, self) == (chars_of(text).size > 0 and pattern.allows(result, chars_of(text)))
+  } by {
+    if self is :one_of(words) {
+      prove every word in words { (chars_of(word) == chars_of(text)) == (word == text) } by {
+        same_chars_same_text(word, text)
+      }
+
+      prove every word in words { word.chars.remaining() == chars_of(word) } by {
+        decoded_is_chars_of(word)
+      }
+    }
+
+    if self is :without(banned) { decoded_is_chars_of(banned) }
+  }
+
   match self {
     :text => :without([])
     :digits => :digits
@@ -131,31 +156,90 @@ fn Shape.piece(self) -> Piece {
 
 // The parts of a name, each with the piece that matches it.
 type NameFormat { parts: List<Part>, pieces: List<Piece> } where parts.size == pieces.size
+  claim stand_for(@pieces, @parts)
 
 fn NameFormat.new(all_parts: [Part]) -> NameFormat {
-  parts = all_parts.filter(part => part != :literal(""))
-  pieces = parts.map(part => match part {
-    :literal(text) => Piece.one_of(Words.new([text]))
-    :value(_, shape) | :field(shape) => shape.piece()
-  })
+  claim result.parts == all_parts.filter(part => part != :literal(""))
 
-  NameFormat { parts, pieces }
+  parts = all_parts.filter(part => part != :literal(""))
+  NameFormat { parts, pieces: parts.map(part => part.piece()) }
+}
+
+fn Part.piece(self) -> Piece {
+  claim if self != :literal("") { stands_for(result, self) }
+
+  match self {
+    :literal(literal) => {
+      prove every text: Text { (chars_of(text) == chars_of(literal)) == (text == literal) } by {
+        same_chars_same_text(text, literal)
+      }
+
+      proof codes_of_text(literal)
+      proof decoded_is_chars_of(literal)
+      :one_of(Words.new([literal]))
+    }
+    :value(_, shape) | :field(shape) => shape.piece()
+  }
 }
 
 fn NameFormat.parse(self, name: Str) -> Reading {
+  claim is_right_reading(result, @parts, name)
+
   chars = name.char_list()
+  proof chars_are_listed(name, chars)
   match pattern.read_name(@pieces, chars) {
-    :unmatched => :unmatched
-    :one(cuts) => :one(@texts(chars, cuts))
-    :several(a, b) =>
-      :ambiguous(Ambiguity { name, first: @texts(chars, a), second: @texts(chars, b) })
+    :unmatched => {
+      prove every texts: List<Text> { not reads_as(@parts, name, texts) } by {
+        if reads_as(@parts, name, texts) { a_reading_makes_cuts(@parts, @pieces, name, texts) }
+      }
+
+      :unmatched
+    }
+    :one(cuts) => {
+      texts = @texts(chars, cuts)
+      proof cuts_make_a_reading(@parts, @pieces, name, cuts, texts)
+      prove every other: List<Text> {
+        if reads_as(@parts, name, other) { other == texts }
+      } by {
+        a_reading_makes_cuts(@parts, @pieces, name, other)
+        prove cuts_of(@parts, other) == cuts
+        same_cuts_same_texts(@parts, chars, cuts, texts, other, @parts.size)
+      }
+
+      :one(texts)
+    }
+    :several(a, b) => {
+      (first, second) = (@texts(chars, a), @texts(chars, b))
+      proof cuts_make_a_reading(@parts, @pieces, name, a, first)
+      proof cuts_make_a_reading(@parts, @pieces, name, b, second)
+      proof if first == second {
+        same_texts_same_cuts(@parts, chars, a, b, first, @parts.size)
+      }
+
+      :ambiguous(Ambiguity { name, first, second })
+    }
   }
 }
 
 fn NameFormat.texts(self, chars: [Char], cuts: Cuts) -> List<Text> {
+  proved require pattern.is_reading(@pieces, chars, cuts)
+  claim result.size == holes(@parts, @parts.size)
+  claim cuts_give(@parts, chars, cuts, result, @parts.size)
+
   var texts = List<Text>()
   for i, part in @parts {
-    if part is not :literal(_) { texts.push(Text.from_chars(chars[cuts[i]..cuts[i + 1]])) }
+    invariant texts.size == holes(@parts, i)
+    invariant every j in 0..i {
+      if @parts[j] is not :literal(_) { holes(@parts, j) < texts.size }
+    }
+
+    invariant cuts_give(@parts, chars, cuts, texts, i)
+
+    prove pattern.spans(@pieces[i], chars, cuts[i], cuts[i + 1])
+    if part is not :literal(_) {
+      texts.push(Text.from_chars(chars[cuts[i]..cuts[i + 1]]))
+      proof chars_are_listed(texts[texts.size - 1], chars[cuts[i]..cuts[i + 1]])
+    }
   }
 
   texts

@@ -6,7 +6,9 @@
 pub module
 
 part layout, roles, groups, long, wide
+part meaning, proofs/names
 
+import unicode
 import ./src/cell { Entry, Origin }
 import ./src/pattern { Cuts, Piece, Words }
 

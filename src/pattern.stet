@@ -3,10 +3,14 @@
 // What one piece of a name may be. No piece is empty.
 pub type Piece = digits | exact_digits(Int) | without(List<Char>) | one_of(Words)
 
-pub type Words { set: Set<List<Char>>, longest: Size }
+pub type Words { pub readonly set: Set<List<Char>>, longest: Size }
   claim every word in @set { word.size <= @longest }
 
 pub fn Words.new(texts: [Text]) -> Words {
+  claim every chars: List<Char> {
+    result.set.has(chars) == any text in texts { text.chars.remaining() == chars }
+  }
+
   var set = Set<List<Char>>(), longest: Size = 0
   for text in texts {
     word = text.char_list()
@@ -177,11 +181,11 @@ pub spec fn is_reading(pieces: [Piece], name: [Char], cuts: [Int]) -> Bool {
     and every i in 0..pieces.size { spans(pieces[i], name, cuts[i], cuts[i + 1]) }
 }
 
-spec fn spans(piece: Piece, name: [Char], start: Int, end: Int) -> Bool {
+pub spec fn spans(piece: Piece, name: [Char], start: Int, end: Int) -> Bool {
   0 <= start < end <= name.size and allows(piece, name[start..end])
 }
 
-spec fn allows(piece: Piece, chars: [Char]) -> Bool {
+pub spec fn allows(piece: Piece, chars: [Char]) -> Bool {
   match piece {
     :digits => every c in chars { '0' <= c <= '9' }
     :exact_digits(count) => chars.size == count and every c in chars { '0' <= c <= '9' }
