@@ -51,6 +51,16 @@ pub type Layout {
   keep: List<Text>,
   record_number: Text?,
 }
+  claim @dimensions == dimension_names(@wide.parts)
+  claim every part in @long.parts { part is not :value(_, _) }
+  // No field has two jobs.
+  claim every j in 0..@dimensions.size {
+    every i in 0..j { @dimensions[i] != @dimensions[j] }
+  }
+  claim every name in @dimensions {
+    not @keys.has(name) and not @keep.has(name) and @record_number != name
+  }
+  claim if @record_number is some(name) { not @keys.has(name) and not @keep.has(name) }
 
 // - `parts` spells out a wide field's name, from left to right.
 // - `keys` are the fields that tell one wide record from another.
@@ -71,8 +81,15 @@ pub fn Layout.new(
     result.wide.parts == parts.filter(part => part != :literal(""))
   }
 
+  claim if succeeds {
+    result.keys == keys and result.keep == keep and result.record_number == record_number
+  }
+
   var dimensions = List<Text>(), long_parts = List<Part>()
   for index, part in parts {
+    invariant dimensions == dimension_names(parts[..index])
+    invariant every long_part in long_parts { long_part is not :value(_, _) }
+
     match part {
       :literal(_) => {}
       :value(name, shape) => {
@@ -98,10 +115,20 @@ pub fn Layout.new(
   if record_number is some(name) { added_fields.push(name) }
 
   var taken = Set.of(keys + keep)
-  for name in added_fields {
+  for done, name in added_fields {
+    invariant every listed in keys + keep { taken.has(listed) }
+    invariant every i in 0..done {
+      taken.has(added_fields[i]) and not keys.has(added_fields[i]) and not keep.has(added_fields[i])
+    }
+
+    invariant every j in 0..done {
+      every i in 0..j { added_fields[i] != added_fields[j] }
+    }
+
     if not taken.add(name) { fail :repeated_name(name) }
   }
 
+  proof empty_literals_name_nothing(parts)
   Layout {
     wide: NameFormat.new(parts),
     long: NameFormat.new(long_parts),
@@ -184,6 +211,13 @@ fn Part.piece(self) -> Piece {
 
 fn NameFormat.parse(self, name: Str) -> Reading {
   claim is_right_reading(result, @parts, name)
+  claim (result is :ambiguous(_)) == is_ambiguous(@parts, name) by {
+    readings_are_counted(result, @parts, name)
+  }
+
+  claim if result is not :one(_) {
+    every texts: List<Text> { not reads_only_as(@parts, name, texts) }
+  }
 
   chars = name.char_list()
   proof chars_are_listed(name, chars)
@@ -247,8 +281,14 @@ fn NameFormat.texts(self, chars: [Char], cuts: Cuts) -> List<Text> {
 
 // Builds a name from a text for each :value part and a text for each :field part.
 fn NameFormat.spell(self, dimensions: [Text], field_texts: [Text]) -> Text {
+  claim result.bytes == spelled(@parts, dimensions, field_texts, @parts.size)
+
   var name = "", values_used = 0, fields_used = 0
-  for part in @parts {
+  for i, part in @parts {
+    invariant values_used == values_before(@parts, i)
+      and values_used + fields_used == holes(@parts, i)
+    invariant name.bytes == spelled(@parts, dimensions, field_texts, i)
+
     match part {
       :literal(text) => name.add(text)
       :value(_, _) => {

@@ -75,3 +75,117 @@ spec fn is_right_reading(reading: Reading, parts: [Part], name: Str) -> Bool {
     :ambiguous(ambiguity) => ambiguity.name == name and is_real(ambiguity, parts)
   }
 }
+
+spec fn is_ambiguous(parts: [Part], name: Str) -> Bool {
+  opaque
+
+  any first: List<Text> {
+    any second: List<Text> {
+      first != second and reads_as(parts, name, first) and reads_as(parts, name, second)
+    }
+  }
+}
+
+// ## Dimensions and measures
+
+spec fn dimension_names(parts: [Part]) -> [Text] {
+  part = parts.last() else return []
+  dimension_names(parts[..parts.size - 1]) + if part is :value(name, _) { [name] } else { [] }
+}
+
+spec fn values_before(parts: [Part], i: Int) -> Int {
+  claim 0 <= result <= max(i, 0)
+
+  if not (0 < i <= parts.size) { return 0 }
+  values_before(parts, i - 1) + if parts[i - 1] is :value(_, _) { 1 } else { 0 }
+}
+
+// A point is a value for each dimension, of the right shape.
+spec fn is_point(parts: [Part], point: [Text]) -> Bool {
+  point.size == values_before(parts, parts.size) and every i, part in parts {
+    if part is :value(_, shape) { has_shape(point.get(values_before(parts, i)) else "", shape) }
+  }
+}
+
+// The texts that a reading gives to the :field parts among the first `count`.
+spec fn field_texts_of(parts: [Part], texts: [Text], count: Int) -> [Text] {
+  if not (0 < count <= parts.size) { return [] }
+  before = field_texts_of(parts, texts, count - 1)
+  if parts[count - 1] is :field(_) { before + [text_at(parts, texts, count - 1)] } else { before }
+}
+
+// What part i says, given a text for each :value part and a text for each :field part.
+spec fn text_from(parts: [Part], point: [Text], field_texts: [Text], i: Int) -> Text {
+  part = parts.get(i) else return ""
+  match part {
+    :literal(text) => text
+    :value(_, _) => point.get(values_before(parts, i)) else ""
+    :field(_) => field_texts.get(holes(parts, i) - values_before(parts, i)) else ""
+  }
+}
+
+spec fn spelled(parts: [Part], point: [Text], field_texts: [Text], count: Int) -> [u8] {
+  if count <= 0 { return [] }
+  spelled(parts, point, field_texts, count - 1)
+    + text_from(parts, point, field_texts, count - 1).bytes
+}
+
+spec fn Layout.lists(self, name: Str) -> Bool { @keys.has(name) or @keep.has(name) }
+
+// Whether the long rows have a field of their own with this name.
+spec fn Layout.adds(self, name: Str) -> Bool { @dimensions.has(name) or @record_number == name }
+
+// Only a wide name that has exactly one reading is split.
+spec fn Layout.splits(self, name: Str) -> Bool {
+  opaque
+
+  not @lists(name) and any texts: List<Text> { reads_only_as(@wide.parts, name, texts) }
+}
+
+// Only a long name that has exactly one reading is a measure.
+spec fn Layout.is_measure_of(self, name: Str, texts: [Text]) -> Bool {
+  not @lists(name)
+    and not @adds(name)
+    and not is_ambiguous(@wide.parts, name)
+    and reads_only_as(@long.parts, name, texts)
+}
+
+spec fn Layout.is_measure(self, name: Str) -> Bool {
+  opaque
+
+  any texts: List<Text> { @is_measure_of(name, texts) }
+}
+
+// Whether `field` is the wide name for this measure at this point.
+spec fn Layout.spells(self, point: [Text], measure: Str, field: Str) -> Bool {
+  opaque
+
+  any texts: List<Text> {
+    @is_measure_of(measure, texts)
+      and field.bytes == spelled(@wide.parts, point, texts, @wide.parts.size)
+  }
+}
+
+// Whether a long row has a way to say what this wide name does.
+spec fn Layout.can_go_long(self, name: Str) -> Bool {
+  opaque
+
+  if not @splits(name) { return not @adds(name) and not @is_measure(name) }
+  every texts: List<Text> {
+    if reads_as(@wide.parts, name, texts) {
+      any measure: Text {
+        @is_measure_of(measure, field_texts_of(@wide.parts, texts, @wide.parts.size))
+      }
+    }
+  }
+}
+
+spec fn Layout.is_unclear_in_record(self, name: Str) -> Bool {
+  not @lists(name) and is_ambiguous(@wide.parts, name)
+}
+
+spec fn Layout.is_unclear_in_row(self, name: Str) -> Bool {
+  not @lists(name)
+    and not @adds(name)
+    and (is_ambiguous(@wide.parts, name) or is_ambiguous(@long.parts, name))
+}

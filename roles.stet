@@ -15,6 +15,15 @@ fn Layout.is_listed(self, name: Str) -> Bool { @keys.has(name) or @keep.has(name
 // The round trip rests on this function, which refuses a name unless `long_role` will undo what
 // happens to it.
 fn Layout.wide_role(self, name: Str) -> WideRole fails Refusal {
+  claim succeeds == @can_go_long(name)
+  claim if succeeds { @is_wide_role(name, result) }
+
+  proof {
+    unfold @can_go_long(name)
+    unfold @splits(name)
+    unfold @is_measure(name)
+  }
+
   if @is_listed(name) { return :whole(none) }
 
   ambiguity: Ambiguity? = match @wide.parse(name) {
@@ -31,8 +40,23 @@ fn Layout.wide_role(self, name: Str) -> WideRole fails Refusal {
 }
 
 fn Layout.destination(self, name: Str, texts: [Text]) -> Destination fails Refusal {
+  proved require reads_as(@wide.parts, name, texts)
+  claim succeeds == any measure: Text {
+    @is_measure_of(measure, field_texts_of(@wide.parts, texts, @wide.parts.size))
+  }
+
+  // The long name and the dimensions spell the wide name again.
+  claim if succeeds {
+    @is_measure(result.name)
+      and is_point(@wide.parts, result.dimensions)
+      and @spells(result.dimensions, result.name, name)
+  }
+
   var dimensions = List<Text>(), field_texts = List<Text>()
-  for part in @wide.parts {
+  for i, part in @wide.parts {
+    invariant is_dealt(@wide.parts, texts, dimensions, field_texts, i)
+    invariant field_texts == field_texts_of(@wide.parts, texts, i)
+
     next = dimensions.size + field_texts.size
     match part {
       :literal(_) => {}
@@ -41,12 +65,24 @@ fn Layout.destination(self, name: Str, texts: [Text]) -> Destination fails Refus
     }
   }
 
+  proof spelling_undoes_reading(@wide.parts, name, texts, dimensions, field_texts)
   long_name = @long.spell([], field_texts)
+  prove every measure: Text {
+    if @is_measure_of(measure, field_texts) { measure == long_name }
+  } by {
+    a_measure_is_spelled(@long.parts, measure, field_texts)
+  }
+
+  proof unfold @is_measure(long_name)
   if @long_role(long_name) != :measure(field_texts) { fail :irreversible(name, long_name) }
+  proof unfold @spells(dimensions, long_name, name)
   Destination { dimensions, name: long_name }
 }
 
 fn Layout.long_role(self, name: Str) -> LongRole {
+  claim @is_long_role(name, result)
+
+  proof unfold @is_measure(name)
   if @is_listed(name) { return :whole(none) }
   if @dimensions.has(name) { return :dimension }
   if @record_number == name { return :record_number }

@@ -1,0 +1,130 @@
+part of reshape
+
+// What a name's role says about it, and why spelling a name undoes reading it.
+
+spec fn Layout.is_wide_role(self, name: Str, role: WideRole) -> Bool {
+  match role {
+    :measurement(to) => {
+      @splits(name)
+        and not @is_unclear_in_record(name)
+        and @is_measure(to.name)
+        and is_point(@wide.parts, to.dimensions)
+        and @spells(to.dimensions, to.name, name)
+    }
+    :whole(found) => {
+      not @splits(name)
+        and not @adds(name)
+        and not @is_measure(name)
+        and (found is not none) == @is_unclear_in_record(name)
+        and if found is some(ambiguity) {
+          ambiguity.name == name and is_real(ambiguity, @wide.parts)
+        }
+    }
+  }
+}
+
+spec fn Layout.is_long_role(self, name: Str, role: LongRole) -> Bool {
+  match role {
+    :dimension | :record_number => @adds(name) and not @is_measure(name)
+    :measure(texts) =>
+      @is_measure_of(name, texts) and @is_measure(name) and not @is_unclear_in_row(name)
+    :whole(found) => {
+      not @adds(name)
+        and not @is_measure(name)
+        and (found is not none) == @is_unclear_in_row(name)
+        and if found is some(ambiguity) {
+          ambiguity.name == name
+            and (is_real(ambiguity, @wide.parts) or is_real(ambiguity, @long.parts))
+        }
+    }
+  }
+}
+
+proof fn readings_are_counted(reading: Reading, parts: [Part], name: Str) {
+  require is_right_reading(reading, parts, name)
+  claim (reading is :ambiguous(_)) == is_ambiguous(parts, name)
+  claim if reading is not :one(_) {
+    every texts: List<Text> { not reads_only_as(parts, name, texts) }
+  }
+
+  unfold is_ambiguous(parts, name)
+}
+
+proof fn empty_literals_name_nothing(parts: [Part]) {
+  decreases parts.size
+  claim dimension_names(parts.filter(part => part != :literal(""))) == dimension_names(parts)
+
+  if parts.size > 0 { empty_literals_name_nothing(parts[..parts.size - 1]) }
+}
+
+// Whether `point` and `field_texts` have what a reading gives to the first `count` parts.
+spec fn is_dealt(
+  parts: [Part],
+  texts: [Text],
+  point: [Text],
+  field_texts: [Text],
+  count: Int,
+) -> Bool {
+  point.size == values_before(parts, count)
+    and point.size + field_texts.size == holes(parts, count)
+    and every i in 0..min(count, parts.size) {
+      text_from(parts, point, field_texts, i) == text_at(parts, texts, i)
+        and (parts[i] is not :value(_, _) or values_before(parts, i) < point.size)
+        and (parts[i] is not :field(_)
+          or holes(parts, i) - values_before(parts, i) < field_texts.size)
+        and values_before(parts, i) <= holes(parts, i)
+    }
+}
+
+proof fn spelled_is_joined(
+  parts: [Part],
+  texts: [Text],
+  point: [Text],
+  field_texts: [Text],
+  count: Int,
+) {
+  require every i in 0..count {
+    text_from(parts, point, field_texts, i) == text_at(parts, texts, i)
+  }
+
+  decreases max(count, 0)
+  claim spelled(parts, point, field_texts, count) == joined(parts, texts, count)
+
+  if count > 0 {
+    spelled_is_joined(parts, texts, point, field_texts, count - 1)
+  }
+}
+
+proof fn spelling_undoes_reading(
+  parts: [Part],
+  name: Str,
+  texts: [Text],
+  point: [Text],
+  field_texts: [Text],
+) {
+  require reads_as(parts, name, texts), is_dealt(parts, texts, point, field_texts, parts.size)
+  claim is_point(parts, point) and spelled(parts, point, field_texts, parts.size) == name.bytes
+
+  unfold reads_as(parts, name, texts)
+  spelled_is_joined(parts, texts, point, field_texts, parts.size)
+}
+
+proof fn no_values_before(parts: [Part], i: Int) {
+  require every part in parts { part is not :value(_, _) }
+  decreases max(i, 0)
+  claim values_before(parts, i) == 0
+
+  if i > 0 { no_values_before(parts, i - 1) }
+}
+
+proof fn a_measure_is_spelled(parts: [Part], name: Str, texts: [Text]) {
+  require reads_as(parts, name, texts), every part in parts { part is not :value(_, _) }
+  claim spelled(parts, [], texts, parts.size) == name.bytes
+
+  unfold reads_as(parts, name, texts)
+  prove every i in 0..parts.size { text_from(parts, [], texts, i) == text_at(parts, texts, i) } by {
+    no_values_before(parts, i)
+  }
+
+  spelled_is_joined(parts, texts, [], texts, parts.size)
+}
