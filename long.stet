@@ -7,13 +7,52 @@ part of reshape
 // Every value is in the rows. The conflicts are those that going wide will meet, because several
 // records have the same keys.
 pub fn Layout.to_long(self, records: [Record]) -> Reshaped fails Refusal {
+  // Only a name that a long row can't express is refused.
+  claim succeeds == every record in records {
+    every name, _ in record { @can_go_long(name) }
+  }
+
+  // The rows have every value, unchanged, and nothing else.
+  claim if succeeds {
+    any starts: Marks { @is_long_form(records, result.records, starts.at) }
+  }
+
+  // Each name with two readings is reported, and no other is.
+  claim if succeeds {
+    every record in records {
+      every name, _ in record {
+        if @is_unclear_in_record(name) {
+          any found in result.ambiguous { found.name == name }
+        }
+      }
+    }
+  }
+
+  claim if succeeds {
+    every found in result.ambiguous { is_real(found, @wide.parts) }
+  }
+
   var roles = Map<Text, WideRole>(), rows = List<Record>()
+  spec var starts = Marks { at: [0] }
   for index, record in records {
+    invariant @are_wide_roles(roles) and @is_long_form(records[..index], rows, starts.at)
+    invariant every i in 0..index {
+      every name, _ in records[i] { roles.has(name) }
+    }
+
     for name, _ in record {
+      invariant @are_wide_roles(roles)
+      invariant every i in 0..index {
+        every known, _ in records[i] { roles.has(known) }
+      }
+
+      invariant every known, _ in record { _rest.has(known) or roles.has(known) }
+
       if not roles.has(name) { roles[name] = @wide_role(name) }
     }
 
     rows.append(@rows_of(index, record, roles))
+    spec starts = Marks { at: starts.at + [rows.size] }
   }
 
   ambiguous =
@@ -23,23 +62,73 @@ pub fn Layout.to_long(self, records: [Record]) -> Reshaped fails Refusal {
 }
 
 fn Layout.rows_of(self, index: Int, record: Record, roles: Map<Text, WideRole>) -> List<Record> {
-  var shared_fields = Record()
-  if @record_number is some(name) { shared_fields[name] = "{index + 1}" }
-  for name, value in record {
-    if roles[name] is :whole(_) { shared_fields[name] = value }
-  }
+  proved require @are_wide_roles(roles) and every name, _ in record { roles.has(name) }
+  claim result.size > 0 and @are_rows_of(index, record, result)
 
+  shared_fields = @shared_fields(index, record, roles)
   var rows = Map<List<Text>, Record>()
+  proof dimensions_are_counted(@wide.parts, @wide.parts.size)
   for name, value in record {
+    invariant every point, row in rows { @is_row_at(record, roles, shared_fields, point, row) }
+    invariant every field, held in record {
+      _rest.has(field) or is_placed(roles, rows, field, held)
+    }
+
     :measurement(to) = roles[name] else continue
+    prove every field, _ in record {
+      if goes_to(roles, field, to.dimensions, to.name) { field == name }
+    } by {
+      @spelling_is_unique(to.dimensions, to.name, field, name)
+    }
+
     edit row = rows.get_or_insert_by(to.dimensions, () => @new_row(shared_fields, to.dimensions))
     row[to.name] = value
   }
 
-  if rows.is_empty() { [shared_fields] } else { rows.into_list().map(((_, row)) => row) }
+  if rows.is_empty() {
+    proof unfold @is_row_of(index, record, shared_fields)
+    prove @is_row_of(index, record, shared_fields)
+    return [shared_fields]
+  }
+
+  spec by_point = rows
+  in_order = rows.into_list().map(((_, row)) => row)
+  proof @rows_are_finished(index, record, roles, shared_fields, by_point, in_order)
+  in_order
+}
+
+fn Layout.shared_fields(self, index: Int, record: Record, roles: Map<Text, WideRole>) -> Record {
+  proved require @are_wide_roles(roles) and every name, _ in record { roles.has(name) }
+  claim @are_shared(index, record, result)
+
+  var fields = Record()
+  if @record_number is some(name) { fields[name] = "{index + 1}" }
+  for name, value in record {
+    invariant if @record_number is some(field) {
+      fields.get(field) is some(number) and number.bytes == signed_decimal(index + 1)
+    }
+
+    invariant every field, held in record {
+      _rest.has(field) or @splits(field) or fields.get(field) == held
+    }
+
+    invariant every field, held in fields {
+      @record_number == field or (record.get(field) == held and roles.get(field) is some(:whole(_)))
+    }
+
+    if roles[name] is :whole(_) { fields[name] = value }
+  }
+
+  fields
 }
 
 fn Layout.new_row(self, shared_fields: Record, dimensions: [Text]) -> Record {
+  proved require dimensions.size == @dimensions.size
+  claim every i, name in @dimensions { result.get(name) == dimensions[i] }
+  claim every name: Text {
+    @dimensions.has(name) or result.get(name) == shared_fields.get(name)
+  }
+
   var row = copy shared_fields
   for i, name in @dimensions { row[name] = dimensions[i] }
   row

@@ -189,3 +189,80 @@ spec fn Layout.is_unclear_in_row(self, name: Str) -> Bool {
     and not @adds(name)
     and (is_ambiguous(@wide.parts, name) or is_ambiguous(@long.parts, name))
 }
+
+// ## Long rows
+
+spec fn Layout.point_of(self, row: Record) -> [Text] {
+  claim result.size == @dimensions.size
+  claim every i, name in @dimensions { result[i] == (row.get(name) else "") }
+
+  @dimensions.map(name => row.get(name) else "")
+}
+
+spec fn Layout.has_point(self, row: Record) -> Bool {
+  (every name in @dimensions { row.has(name) }) and is_point(@wide.parts, @point_of(row))
+}
+
+// Whether the row has this measure, and `field` is its wide name there.
+spec fn Layout.measures(self, row: Record, name: Str, field: Str) -> Bool {
+  row.has(name) and @is_measure(name) and @spells(@point_of(row), name, field)
+}
+
+// A row has its record's number and all of its unsplit fields, and says nothing that the record
+// doesn't.
+spec fn Layout.is_row_of(self, index: Int, record: Record, row: Record) -> Bool {
+  opaque
+
+  (if @record_number is some(name) {
+    row.get(name) is some(number) and number.bytes == signed_decimal(index + 1)
+  })
+    and (every field, value in record {
+      if not @splits(field) { row.get(field) == value }
+    })
+    and every name, value in row {
+      if @is_measure(name) {
+        @has_point(row) and any field, held in record {
+          held == value and @splits(field) and @measures(row, name, field)
+        }
+      } else {
+        @adds(name) or (not @splits(name) and record.get(name) == value)
+      }
+    }
+}
+
+// A record has at least one row, and each field that's split is in exactly one place among them.
+spec fn Layout.are_rows_of(self, index: Int, record: Record, rows: [Record]) -> Bool {
+  opaque
+
+  rows.size > 0
+    and (every row in rows { @is_row_of(index, record, row) })
+    and every field, value in record {
+      if @splits(field) {
+        any at, row in rows {
+          any name, held in row { held == value and @is_only_place(rows, at, name, field) }
+        }
+      }
+    }
+}
+
+spec fn Layout.is_only_place(self, rows: [Record], at: Int, name: Str, field: Str) -> Bool {
+  0 <= at < rows.size and @measures(rows[at], name, field) and every i, row in rows {
+    every other, _ in row {
+      if @measures(row, other, field) { i == at and other == name }
+    }
+  }
+}
+
+// Positions in a list, for a claim that says that some exist.
+spec data Marks { at: List<Int> }
+
+// The rows from `starts[i]` up to `starts[i + 1]` are those of record i.
+spec fn Layout.is_long_form(self, records: [Record], rows: [Record], starts: [Int]) -> Bool {
+  starts.size == records.size + 1
+    and starts[0] == 0
+    and starts[records.size] == rows.size
+    and every i, record in records {
+      0 <= starts[i] < starts[i + 1] <= rows.size
+        and @are_rows_of(i, record, rows[starts[i]..starts[i + 1]])
+    }
+}
