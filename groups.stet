@@ -3,17 +3,45 @@ part of reshape
 // Returns the indexes of the records that share each identity, in the order that those first
 // appear. An absent key is a different identity from an empty one.
 fn Layout.group(self, records: [Record]) -> List<List<Int>> {
+  claim every indexes in result { @is_group(records, indexes) }
+  claim every i in 0..records.size {
+    any indexes in result { indexes.has(i) }
+  }
+
+  claim every h in 0..result.size {
+    every g in 0..h { result[g][0] < result[h][0] }
+  }
+
   names = @identifying_fields()
   var groups = Map<List<Text?>, List<Int>>()
   for index, record in records {
+    invariant every identity, indexes in groups {
+      are_those_with(records, names, index, identity, indexes)
+    }
+
+    invariant every i in 0..index {
+      any identity, _ in groups { identity == identity_of(records[i], names) }
+    }
+
+    invariant every h in 0..groups.size {
+      every g in 0..h { groups.value_at(g)[0] < groups.value_at(h)[0] }
+    }
+
     identity: List<Text?> = names.map(name => record.get(name))
+    prove identity == identity_of(record, names)
     groups.get_or_insert(identity, []).push(index)
+  }
+
+  prove every identity, indexes in groups { @is_group(records, indexes) } by {
+    @one_identity_is_a_group(records, names, identity, indexes)
   }
 
   groups.values()
 }
 
 fn Layout.identifying_fields(self) -> List<Text> {
+  claim @identify(result)
+
   if @record_number is some(name) { [name] + @keys } else { @keys }
 }
 

@@ -266,3 +266,26 @@ spec fn Layout.is_long_form(self, records: [Record], rows: [Record], starts: [In
         and @are_rows_of(i, record, rows[starts[i]..starts[i + 1]])
     }
 }
+
+// ## Wide records
+
+spec fn Layout.have_same_keys(self, a: Record, b: Record) -> Bool {
+  (every key in @keys { a.get(key) == b.get(key) })
+    and if @record_number is some(name) { a.get(name) == b.get(name) }
+}
+
+spec fn is_increasing(numbers: [Int]) -> Bool {
+  every j in 0..numbers.size {
+    every i in 0..j { numbers[i] < numbers[j] }
+  }
+}
+
+// A group lists all the records that have the keys of its first, in order, and no others.
+spec fn Layout.is_group(self, records: [Record], indexes: [Int]) -> Bool {
+  indexes.size > 0
+    and is_increasing(indexes)
+    and (every i in indexes { 0 <= i < records.size })
+    and every i in 0..records.size {
+      indexes.has(i) == @have_same_keys(records[indexes[0]], records[i])
+    }
+}
