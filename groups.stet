@@ -49,6 +49,12 @@ fn Layout.identifying_fields(self) -> List<Text> {
 type Cells { by_name: Map<Text, List<Entry>> = Map() }
 
 fn Cells.add(edit self, name: Str, take entry: Entry) {
+  claim @by_name.get(name) is some(entries)
+    and identical(entries, ((old @by_name).get(name) else []) + [entry])
+  claim every other: Text {
+    other == name or identical(@by_name.get(other), (old @by_name).get(other))
+  }
+
   @by_name.get_or_insert(name, []).push(entry)
 }
 

@@ -307,8 +307,12 @@ fn NameFormat.spell(self, dimensions: [Text], field_texts: [Text]) -> Text {
 
 // Returns the first dimension whose value in this row doesn't have its part's shape.
 fn NameFormat.first_misfit(self, row: Record) -> Text? {
+  claim (result is none) == has_shapes(@parts, row)
+
   for i, part in @parts {
     if part is :value(name, _) and row.get(name) is some(value) {
+      proof decoded_is_chars_of(value)
+      prove stands_for(@pieces[i], part)
       if not @pieces[i].fits(value.char_list()) { return name }
     }
   }

@@ -144,7 +144,7 @@ fn Layout.conflicts_among(self, records: [Record], roles: Map<Text, WideRole>) -
       for name, value in records[index] {
         role_number = roles.position(name) else panic("every name has a role")
         origin: Origin = if roles[name] is :whole(_) { :copied } else { :measured(role_number) }
-        cells.add(name, Entry { index, origin, value })
+        cells.add(name, Entry { index, name: proof_only(name), origin, value })
       }
     }
 

@@ -289,3 +289,36 @@ spec fn Layout.is_group(self, records: [Record], indexes: [Int]) -> Bool {
       indexes.has(i) == @have_same_keys(records[indexes[0]], records[i])
     }
 }
+
+// Whether the row's value under `name` belongs in the wide record's `field`.
+spec fn Layout.lands_in(self, row: Record, name: Str, field: Str) -> Bool {
+  row.has(name)
+    and not @adds(name)
+    and if @is_measure(name) { @measures(row, name, field) } else { field == name }
+}
+
+// A measure needs a value of the right shape for each dimension, and mustn't be named as a key.
+spec fn Layout.can_go_wide(self, row: Record) -> Bool {
+  every name, _ in row {
+    if @is_measure(name) {
+      @has_point(row) and every key in @keys { not @measures(row, name, key) }
+    }
+  }
+}
+
+// The report has each ambiguous name that's in the rows or is built from them, and its two
+// readings are real.
+spec fn Layout.reports_names(self, rows: [Record], report: [Ambiguity]) -> Bool {
+  (every row in rows {
+    every name, _ in row {
+      (if @is_unclear_in_row(name) {
+        any found in report { found.name == name }
+      })
+        and every field: Text {
+          if @measures(row, name, field) and is_ambiguous(@wide.parts, field) {
+            any found in report { found.name == field }
+          }
+        }
+    }
+  }) and every found in report { is_real(found, @wide.parts) or is_real(found, @long.parts) }
+}

@@ -3,6 +3,9 @@ part of reshape
 // Gathers the rows that have the same keys into one record, in the order that they first appear.
 // A cell that several rows compete for is left absent, and is reported.
 pub fn Layout.to_wide(self, rows: [Record]) -> Reshaped fails Refusal {
+  claim succeeds == every row in rows { @can_go_wide(row) }
+  claim if succeeds { @reports_names(rows, result.ambiguous) }
+
   @to_wide_combining(rows, (_, _) => none)
 }
 
@@ -11,11 +14,21 @@ pub fn Layout.to_wide(self, rows: [Record]) -> Reshaped fails Refusal {
 // to have the conflict reported. reshape/combine has some to choose from.
 pub fn Layout.to_wide_combining(self, rows: [Record], combine: fn(Str, [Text]) -> Text?) -> Reshaped
     fails Refusal {
-  var names = Names {}, records = List<Record>(), conflicts = List<Conflict>()
-  for indexes in @group(rows) {
-    var cells = Cells {}, record = Record()
-    for index in indexes { @place(index, rows[index], edit names, edit cells) }
+  claim succeeds == every row in rows { @can_go_wide(row) }
+  claim if succeeds { @reports_names(rows, result.ambiguous) }
 
+  var names = Names {}, records = List<Record>(), conflicts = List<Conflict>()
+  groups = @group(rows)
+  for done, indexes in groups {
+    invariant names.are_right(self)
+    invariant every g in 0..done {
+      every i in groups[g] {
+        every name, _ in rows[i] { @is_checked(rows[i], name, names.ambiguous) }
+      }
+    }
+
+    cells = @cells_of(rows, indexes, edit names)
+    var record = Record()
     for name, entries in cells.by_name {
       settled: Text? = match cell.judge(entries) {
         :agreed => entries[0].value
@@ -33,24 +46,102 @@ pub fn Layout.to_wide_combining(self, rows: [Record], combine: fn(Str, [Text]) -
     records.push(record)
   }
 
+  prove every row in rows {
+    every name, _ in row { @is_checked(row, name, names.ambiguous) }
+  }
+
   Reshaped { records, ambiguous: names.ambiguous.values(), conflicts }
 }
 
-// Adds each of a row's values to the cell that it lands in.
-fn Layout.place(self, index: Int, row: Record, edit names: Names, edit cells: Cells) fails Refusal {
+// Puts each value of these rows in the cell that it lands in.
+fn Layout.cells_of(self, rows: [Record], indexes: [Int], edit names: Names) -> Cells fails Refusal {
+  from rows
+  proved require names.are_right(self) and @is_group(rows, indexes)
+  claim if fails {
+    any i in indexes { not @can_go_wide(rows[i]) }
+  }
+
+  claim if succeeds { names.are_right(self) and names.still_report(old names) }
+  claim if succeeds { @are_cells(rows, indexes, result) }
+  claim if succeeds {
+    every i in indexes {
+      every name, _ in rows[i] { @is_checked(rows[i], name, names.ambiguous) }
+    }
+  }
+
+  var cells = Cells {}
+  for done, index in indexes {
+    invariant names.are_right(self) and names.still_report(old names)
+    invariant @are_cells(rows, indexes[..done], cells)
+    invariant every i in indexes[..done] {
+      every name, _ in rows[i] { @is_checked(rows[i], name, names.ambiguous) }
+    }
+
+    @place(
+      proof_only(rows),
+      proof_only(indexes[..done]),
+      index,
+      rows[index],
+      edit names,
+      edit cells,
+    )
+  }
+
+  cells
+}
+
+fn Layout.place(
+  self,
+  rows: ProofOnly<List<Record>>,
+  earlier: ProofOnly<List<Int>>,
+  index: Int,
+  row: Record,
+  edit names: Names,
+  edit cells: Cells,
+) fails Refusal {
   from row
+  proved require names.are_right(self) and @are_cells(rows, earlier, cells)
+  proved require 0 <= index < rows.size and identical(rows[index], row) and not earlier.has(index)
+  claim if fails { not @can_go_wide(row) }
+  claim if succeeds { names.are_right(self) and names.still_report(old names) }
+  claim if succeeds { @are_cells(rows, earlier + [index], cells) }
+  claim if succeeds {
+    every name, _ in row { @is_checked(row, name, names.ambiguous) }
+  }
 
   var known_point: Int? = none
   for name, value in row {
+    invariant names.are_right(self) and names.still_report(old names)
+    invariant if known_point is some(point) { names.has_point(self, row, point) }
+    invariant every done, _ in row { _rest.has(done) or @is_checked(row, done, names.ambiguous) }
+    invariant every done, _ in row { _rest.has(done) or @is_entered(cells, index, row, done) }
+    invariant every i in earlier {
+      every done, _ in rows[i] { @is_entered(cells, i, rows[i], done) }
+    }
+
+    invariant every field, entries in cells.by_name { @are_entries(rows, field, entries) }
+    invariant every _, entries in cells.by_name {
+      every entry in entries {
+        earlier.has(entry.index) or (entry.index == index and not _rest.has(entry.name))
+      }
+    }
+
     field = names.field_number(self, name)
     match names.fields.value_at(field) {
       :dimension | :record_number => {}
-      :whole(_) => cells.add(name, Entry { index, origin: :copied, value })
+      :whole(_) => cells.add(name, Entry { index, name: proof_only(name), origin: :copied, value })
       :measure(_) => {
         point = known_point else names.point_number(self, index, row)
         known_point = point
         number = names.measurement_number(self, index, point, field)
-        entry = Entry { index, origin: :measured(number), value }
+        prove @point_of(row) == names.points.key_at(point)
+        prove every other: Text {
+          if @measures(row, name, other) { other == names.measurements.value_at(number) }
+        } by {
+          @spelling_is_unique(@point_of(row), name, other, names.measurements.value_at(number))
+        }
+
+        entry = Entry { index, name: proof_only(name), origin: :measured(number), value }
         cells.add(names.measurements.value_at(number), entry)
       }
     }
@@ -69,6 +160,10 @@ type Names {
 }
 
 fn Names.field_number(edit self, layout: Layout, name: Str) -> Int {
+  proved require @are_right(layout)
+  claim @are_right(layout) and @still_report(old self) and identical(@points, old @points)
+  claim 0 <= result < @fields.size and @fields.key_at(result) == name
+
   if @fields.position(name) is some(number) { return number }
 
   role = layout.long_role(name)
@@ -78,10 +173,17 @@ fn Names.field_number(edit self, layout: Layout, name: Str) -> Int {
 
 // A row without measures needn't have dimensions, so this is only called for a row that has one.
 fn Names.point_number(edit self, layout: Layout, index: Int, row: Record) -> Int fails Refusal {
+  proved require @are_right(layout)
+  claim succeeds == layout.has_point(row)
+  claim if succeeds { @are_right(layout) and @has_point(layout, row, result) }
+  claim identical(@fields, old @fields) and identical(@ambiguous, old @ambiguous)
+
   point: List<Text> = layout.dimensions.map(name => {
     row.get(name) else fail Refusal.missing_dimension(index, name)
   })
 
+  prove point == layout.point_of(row)
+  proof layout.shapes_make_a_point(row)
   if @points.position(point) is some(number) { return number }
 
   // A name that was built from such a value couldn't be split again.
@@ -92,10 +194,28 @@ fn Names.point_number(edit self, layout: Layout, index: Int, row: Record) -> Int
 
 fn Names.measurement_number(edit self, layout: Layout, index: Int, point: Int, field: Int) -> Int
     fails Refusal {
+  proved require @are_right(layout) and 0 <= point < @points.size and 0 <= field < @fields.size
+  claim if fails {
+    any key in layout.keys {
+      layout.spells(@points.key_at(point), @fields.key_at(field), key)
+    }
+  }
+
+  claim if succeeds {
+    @are_right(layout)
+      and @still_report(old self)
+      and 0 <= result < @measurements.size
+      and @measurements.key_at(result) == (point, field)
+  }
+
+  claim identical(@fields, old @fields) and identical(@points, old @points)
+
   if @measurements.position((point, field)) is some(number) { return number }
 
   :measure(field_texts) = @fields.value_at(field) else panic("the field is a measure")
   name = layout.wide.spell(@points.key_at(point), field_texts)
+  proof unfold layout.spells(@points.key_at(point), @fields.key_at(field), name)
+  prove layout.spells(@points.key_at(point), @fields.key_at(field), name)
   if layout.keys.has(name) { fail :overwrites_key(index, name) }
   if layout.wide.parse(name) is :ambiguous(ambiguity) { @ambiguous[name] = ambiguity }
   @measurements.position_or_insert((point, field), name)

@@ -4,8 +4,9 @@
 // number if they have the same measure and dimensions.
 pub type Origin = copied | measured(Int)
 
-// `index` is the position in the input of the record that the value came from.
-pub data Entry { index: Int, origin: Origin, value: Str }
+// `index` is the position in the input of the record that the value came from, and `name` is the
+// field that it had there.
+pub data Entry { index: Int, name: ProofOnly<Text>, origin: Origin, value: Str }
 
 // In an :agreed cell, every entry has the cell's value. A :repeated one has several values for the
 // one measurement with this number, which the user may combine.

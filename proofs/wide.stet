@@ -1,0 +1,99 @@
+part of reshape
+
+// What `Names` remembers is right, and each value reaches its cell exactly once.
+
+spec fn Names.are_right(self, layout: Layout) -> Bool {
+  (every name, role in @fields {
+    layout.is_long_role(name, role) and if layout.is_unclear_in_row(name) { @ambiguous.has(name) }
+  })
+    and (every point in @points { is_point(layout.wide.parts, point) })
+    and (every (point, field), name in @measurements {
+      0 <= point < @points.size
+        and 0 <= field < @fields.size
+        and layout.spells(@points.key_at(point), @fields.key_at(field), name)
+        and not layout.keys.has(name)
+        and if is_ambiguous(layout.wide.parts, name) { @ambiguous.has(name) }
+    })
+    and every name, found in @ambiguous {
+      found.name == name
+        and (is_real(found, layout.wide.parts) or is_real(found, layout.long.parts))
+    }
+}
+
+spec fn Names.still_report(self, earlier: Names) -> Bool {
+  every name, _ in earlier.ambiguous { @ambiguous.has(name) }
+}
+
+// Whether this field of the row has a place to go, and whatever is ambiguous about it was reported.
+spec fn Layout.is_checked(self, row: Record, name: Str, reported: Map<Text, Ambiguity>) -> Bool {
+  (if @is_unclear_in_row(name) { reported.has(name) })
+    and if @is_measure(name) {
+      @has_point(row) and every field: Text {
+        if @measures(row, name, field) {
+          not @keys.has(field) and if is_ambiguous(@wide.parts, field) { reported.has(field) }
+        }
+      }
+    }
+}
+
+spec fn Names.has_point(self, layout: Layout, row: Record, number: Int) -> Bool {
+  0 <= number < @points.size
+    and layout.has_point(row)
+    and @points.key_at(number) == layout.point_of(row)
+}
+
+proof fn Layout.shapes_make_a_point(self, row: Record) {
+  require every name in @dimensions { row.has(name) }
+  claim @has_point(row) == has_shapes(@wide.parts, row)
+
+  dimensions_are_counted(@wide.parts, @wide.parts.size)
+  prove @wide.parts[..@wide.parts.size] == @wide.parts
+  prove every i, part in @wide.parts {
+    if part is :value(name, _) {
+      row.get(name) is some(value) and @point_of(row).get(values_before(@wide.parts, i)) == value
+    }
+  }
+}
+
+spec fn has_shapes(parts: [Part], row: Record) -> Bool {
+  every part in parts {
+    if part is :value(name, shape) and row.get(name) is some(value) { has_shape(value, shape) }
+  }
+}
+
+spec fn Layout.is_entry(self, rows: [Record], field: Str, entry: Entry) -> Bool {
+  rows.get(entry.index) is some(row)
+    and @lands_in(row, entry.name, field)
+    and row.get(entry.name) == entry.value
+    and (entry.origin is :measured(_)) == @is_measure(entry.name)
+}
+
+// Whether each entry really lands in this cell, and none is there twice.
+spec fn Layout.are_entries(self, rows: [Record], field: Str, entries: [Entry]) -> Bool {
+  entries.size > 0
+    and (every entry in entries { @is_entry(rows, field, entry) })
+    and every j in 0..entries.size {
+      every i in 0..j {
+        entries[i].index != entries[j].index or entries[i].name != entries[j].name
+      }
+    }
+}
+
+spec fn Layout.is_entered(self, cells: Cells, index: Int, row: Record, name: Str) -> Bool {
+  every field: Text {
+    if @lands_in(row, name, field) {
+      cells.by_name.get(field) is some(entries)
+        and any entry in entries { entry.index == index and entry.name == name }
+    }
+  }
+}
+
+// Whether the cells have each value of these rows, once, and no others.
+spec fn Layout.are_cells(self, rows: [Record], indexes: [Int], cells: Cells) -> Bool {
+  (every field, entries in cells.by_name {
+    @are_entries(rows, field, entries) and every entry in entries { indexes.has(entry.index) }
+  })
+    and every i in indexes {
+      rows.get(i) is some(row) and every name, _ in row { @is_entered(cells, i, row, name) }
+    }
+}
