@@ -59,6 +59,11 @@ fn Cells.add(edit self, name: Str, take entry: Entry) {
 }
 
 fn Layout.conflict(self, input: [Record], field: Str, entries: [Entry]) -> Conflict {
+  claim result.field == field
+  claim every entry in entries {
+    any rival in result.contenders { rival.index == entry.index and rival.value == entry.value }
+  }
+
   names = @identifying_fields()
   keys = input[entries[0].index].filter((name, _) => names.has(name))
   contenders = entries.map(entry => Contender { index: entry.index, value: entry.value })

@@ -309,6 +309,8 @@ spec fn Layout.can_go_wide(self, row: Record) -> Bool {
 // The report has each ambiguous name that's in the rows or is built from them, and its two
 // readings are real.
 spec fn Layout.reports_names(self, rows: [Record], report: [Ambiguity]) -> Bool {
+  opaque
+
   (every row in rows {
     every name, _ in row {
       (if @is_unclear_in_row(name) {
@@ -321,4 +323,115 @@ spec fn Layout.reports_names(self, rows: [Record], report: [Ambiguity]) -> Bool 
         }
     }
   }) and every found in report { is_real(found, @wide.parts) or is_real(found, @long.parts) }
+}
+
+// Whether the value under `name` in row i belongs in `field` of the record with these keys.
+spec fn Layout.arrives(self, rows: [Record], i: Int, name: Str, keys: Record, field: Str) -> Bool {
+  0 <= i < rows.size and @have_same_keys(keys, rows[i]) and @lands_in(rows[i], name, field)
+}
+
+// Two values compete if they land in one cell, unless they're equal copies of an unsplit field.
+spec fn Layout.is_contested(self, rows: [Record], keys: Record, field: Str) -> Bool {
+  opaque
+
+  any i, row in rows {
+    any name, value in row {
+      @arrives(rows, i, name, keys, field) and any j, other_row in rows {
+        any other_name, other_value in other_row {
+          @arrives(rows, j, other_name, keys, field)
+            and (i != j or name != other_name)
+            and (@is_measure(name) or value != other_value)
+        }
+      }
+    }
+  }
+}
+
+spec fn is_reported(conflicts: [Conflict], field: Str, index: Int, value: Str) -> Bool {
+  any conflict in conflicts {
+    conflict.field == field
+      and any rival in conflict.contenders { rival.index == index and rival.value == value }
+  }
+}
+
+spec fn is_combined(cell: Str, value: Str, combine: fn(Str, [Text]) -> Text?) -> Bool {
+  any measure: Text {
+    any values: List<Text> { values.has(value) and combine(measure, values) == some(cell) }
+  }
+}
+
+// A value is in its cell, unless that's contested. Then the cell is absent and the value is
+// reported, or else it's a measurement and the cell has what the combiner made of it.
+spec fn Layout.is_settled(
+  self,
+  rows: [Record],
+  keys: Record,
+  field: Str,
+  cell: Text?,
+  conflicts: [Conflict],
+  combine: fn(Str, [Text]) -> Text?,
+) -> Bool {
+  every i, row in rows {
+    every name, value in row {
+      if @arrives(rows, i, name, keys, field) {
+        if not @is_contested(rows, keys, field) {
+          cell == value
+        } else if cell is some(total) {
+          @is_measure(name) and is_combined(total, value, combine)
+        } else {
+          is_reported(conflicts, field, i, value)
+        }
+      }
+    }
+  }
+}
+
+spec fn Layout.is_filled(self, rows: [Record], keys: Record, field: Str) -> Bool {
+  any i, row in rows {
+    any name, _ in row { @arrives(rows, i, name, keys, field) }
+  }
+}
+
+// Every cell is settled, and the record has no field that no row gave it.
+spec fn Layout.is_gathered(
+  self,
+  rows: [Record],
+  keys: Record,
+  record: Record,
+  conflicts: [Conflict],
+  combine: fn(Str, [Text]) -> Text?,
+) -> Bool {
+  (every field: Text {
+    @is_settled(rows, keys, field, record.get(field), conflicts, combine)
+  }) and every field, _ in record { @is_filled(rows, keys, field) }
+}
+
+// Whether these are the rows whose keys no earlier row has.
+spec fn Layout.are_firsts(self, rows: [Record], firsts: [Int]) -> Bool {
+  is_increasing(firsts)
+    and (every first in firsts {
+      0 <= first < rows.size and every i in 0..first { not @have_same_keys(rows[first], rows[i]) }
+    })
+    and every row in rows {
+      any first in firsts { @have_same_keys(rows[first], row) }
+    }
+}
+
+// There's one record for each set of keys, in the order that those first appear.
+spec fn Layout.is_wide_form(
+  self,
+  rows: [Record],
+  firsts: [Int],
+  wide: Reshaped,
+  combine: fn(Str, [Text]) -> Text?,
+) -> Bool {
+  @are_firsts(rows, firsts) and wide.records.size == firsts.size and every g, first in firsts {
+    @is_gathered(rows, rows[first], wide.records[g], wide.conflicts, combine)
+  }
+}
+
+spec fn Layout.are_real_conflicts(self, rows: [Record], conflicts: [Conflict]) -> Bool {
+  every conflict in conflicts {
+    any row in rows { @is_contested(rows, row, conflict.field) }
+  }
 }

@@ -6,7 +6,7 @@
 pub module
 
 part layout, roles, groups, long, wide
-part meaning, proofs/names, proofs/roles, proofs/long, proofs/groups, proofs/wide
+part meaning, proofs/names, proofs/roles, proofs/long, proofs/groups, proofs/wide, proofs/cells
 
 import unicode
 import ./src/cell { Entry, Origin }

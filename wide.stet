@@ -5,9 +5,16 @@ part of reshape
 pub fn Layout.to_wide(self, rows: [Record]) -> Reshaped fails Refusal {
   claim succeeds == every row in rows { @can_go_wide(row) }
   claim if succeeds { @reports_names(rows, result.ambiguous) }
+  claim if succeeds {
+    any firsts: Marks { @is_wide_form(rows, firsts.at, result, never_combine) }
+  }
 
-  @to_wide_combining(rows, (_, _) => none)
+  claim if succeeds { @are_real_conflicts(rows, result.conflicts) }
+
+  @to_wide_combining(rows, never_combine)
 }
+
+fn never_combine(_measure: Str, _values: [Text]) -> Text? { none }
 
 // Like `to_wide`, but asks `combine` about each cell that has several values for one measurement.
 // It gets the long field's name and the values in row order, and returns the cell's value, or none
@@ -16,11 +23,21 @@ pub fn Layout.to_wide_combining(self, rows: [Record], combine: fn(Str, [Text]) -
     fails Refusal {
   claim succeeds == every row in rows { @can_go_wide(row) }
   claim if succeeds { @reports_names(rows, result.ambiguous) }
+  claim if succeeds {
+    any firsts: Marks { @is_wide_form(rows, firsts.at, result, combine) }
+  }
+
+  claim if succeeds { @are_real_conflicts(rows, result.conflicts) }
 
   var names = Names {}, records = List<Record>(), conflicts = List<Conflict>()
   groups = @group(rows)
   for done, indexes in groups {
     invariant names.are_right(self)
+    invariant records.size == done and @are_real_conflicts(rows, conflicts)
+    invariant every g in 0..done {
+      @is_gathered(rows, rows[groups[g][0]], records[g], conflicts, combine)
+    }
+
     invariant every g in 0..done {
       every i in groups[g] {
         every name, _ in rows[i] { @is_checked(rows[i], name, names.ambiguous) }
@@ -28,29 +45,61 @@ pub fn Layout.to_wide_combining(self, rows: [Record], combine: fn(Str, [Text]) -
     }
 
     cells = @cells_of(rows, indexes, edit names)
-    var record = Record()
-    for name, entries in cells.by_name {
-      settled: Text? = match cell.judge(entries) {
-        :agreed => entries[0].value
-        :repeated(number) =>
-          combine(names.measure_of(number), entries.map(entry => copy entry.value))
-        :contested => none
-      }
+    records.push(@settle(rows, proof_only(indexes), cells, names, combine, edit conflicts))
+  }
 
-      match take settled {
-        some(value) => record[name] = value
-        none => conflicts.push(@conflict(rows, name, entries))
-      }
+  spec firsts = Marks { at: groups.map(indexes => indexes[0]) }
+  prove @are_firsts(rows, firsts.at)
+  ambiguous = names.ambiguous.values()
+  proof @checked_names_are_reported(rows, names, ambiguous)
+  Reshaped { records, ambiguous, conflicts }
+}
+
+// Returns the record that these cells make, and reports each cell that's left without a value.
+fn Layout.settle(
+  self,
+  rows: [Record],
+  indexes: ProofOnly<List<Int>>,
+  cells: Cells,
+  names: Names,
+  combine: fn(Str, [Text]) -> Text?,
+  edit conflicts: List<Conflict>,
+) -> Record {
+  proved require @is_group(rows, indexes) and @are_cells(rows, indexes, cells)
+  proved require @are_real_conflicts(rows, conflicts)
+  claim @is_gathered(rows, rows[indexes[0]], result, conflicts, combine)
+  claim @are_real_conflicts(rows, conflicts)
+  claim conflicts.size >= old conflicts.size
+    and every i, conflict in old conflicts { identical(conflicts[i], conflict) }
+
+  spec keys = rows[indexes[0]]
+  proof @cells_have_the_arrivals(rows, indexes, cells)
+  var record = Record()
+  for name, entries in cells.by_name {
+    invariant @are_real_conflicts(rows, conflicts)
+    invariant conflicts.size >= old conflicts.size
+      and every i, conflict in old conflicts { identical(conflicts[i], conflict) }
+    invariant every field, _ in record { cells.by_name.has(field) and not _rest.has(field) }
+    invariant every field, _ in cells.by_name {
+      _rest.has(field) or @is_settled(rows, keys, field, record.get(field), conflicts, combine)
     }
 
-    records.push(record)
+    proof @disagreeing_is_a_contest(rows, keys, name, entries)
+    settled: Text? = match cell.judge(entries) {
+      :agreed => entries[0].value
+      :repeated(number) => combine(names.measure_of(number), entries.map(entry => copy entry.value))
+      :contested => none
+    }
+
+    match take settled {
+      some(value) => record[name] = value
+      none => conflicts.push(@conflict(rows, name, entries))
+    }
+
+    prove @is_settled(rows, keys, name, record.get(name), conflicts, combine)
   }
 
-  prove every row in rows {
-    every name, _ in row { @is_checked(row, name, names.ambiguous) }
-  }
-
-  Reshaped { records, ambiguous: names.ambiguous.values(), conflicts }
+  record
 }
 
 // Puts each value of these rows in the cell that it lands in.

@@ -97,3 +97,24 @@ spec fn Layout.are_cells(self, rows: [Record], indexes: [Int], cells: Cells) -> 
       rows.get(i) is some(row) and every name, _ in row { @is_entered(cells, i, row, name) }
     }
 }
+
+proof fn Layout.checked_names_are_reported(
+  self,
+  rows: [Record],
+  names: Names,
+  report: [Ambiguity],
+) {
+  require names.are_right(self), report == names.ambiguous.entry_list().map(entry => entry.value)
+  require every row in rows {
+    every name, _ in row { @is_checked(row, name, names.ambiguous) }
+  }
+
+  claim @reports_names(rows, report)
+  claim every row in rows { @can_go_wide(row) }
+
+  prove every name, _ in names.ambiguous {
+    any found in report { found.name == name }
+  }
+
+  unfold @reports_names(rows, report)
+}
