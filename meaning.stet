@@ -435,3 +435,9 @@ spec fn Layout.are_real_conflicts(self, rows: [Record], conflicts: [Conflict]) -
     any row in rows { @is_contested(rows, row, conflict.field) }
   }
 }
+
+spec fn Layout.tells_apart(self, records: [Record]) -> Bool {
+  @record_number is not none or every j in 0..records.size {
+    every i in 0..j { not @have_same_keys(records[i], records[j]) }
+  }
+}

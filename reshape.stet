@@ -6,7 +6,9 @@
 pub module
 
 part layout, roles, groups, long, wide
-part meaning, proofs/names, proofs/roles, proofs/long, proofs/groups, proofs/wide, proofs/cells
+part meaning, laws
+part proofs/names, proofs/roles, proofs/long, proofs/groups, proofs/wide, proofs/cells
+part proofs/round_trip
 
 import unicode
 import ./src/cell { Entry, Origin }

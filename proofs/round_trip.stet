@@ -1,0 +1,326 @@
+part of reshape
+
+// Why the wide form of a long form is the records that it came from.
+
+spec fn Layout.all_go_long(self, records: [Record]) -> Bool {
+  every record in records {
+    every name, _ in record { @can_go_long(name) }
+  }
+}
+
+// What going wide will see in a row of this record.
+spec fn Layout.leads_back(self, index: Int, record: Record, row: Record) -> Bool {
+  @can_go_wide(row)
+    and (every key in @keys { row.get(key) == record.get(key) })
+    and (if @record_number is some(name) {
+      row.get(name) is some(number) and number.bytes == signed_decimal(index + 1)
+    })
+    and (every field, _ in record { @splits(field) or @lands_in(row, field, field) })
+    and every name, value in row {
+      every field: Text {
+        if @lands_in(row, name, field) {
+          record.get(field) == value and @splits(field) == @is_measure(name)
+        }
+      }
+    }
+}
+
+proof fn Layout.a_row_leads_back(self, index: Int, record: Record, row: Record) {
+  require @is_row_of(index, record, row), every name, _ in record { @can_go_long(name) }
+  claim @leads_back(index, record, row)
+
+  unfold @is_row_of(index, record, row)
+  prove every name, value in row {
+    every field: Text {
+      if @measures(row, name, field) { record.get(field) == value and @splits(field) }
+    }
+  } by {
+    prove every source, _ in record {
+      if @measures(row, name, source) { source == field }
+    } by {
+      @spelling_is_unique(@point_of(row), name, source, field)
+    }
+  }
+
+  prove every key in @keys { not @splits(key) and not @is_measure(key) and not @adds(key) } by {
+    unfold @splits(key)
+  }
+
+  prove every field, _ in record { @splits(field) or @lands_in(row, field, field) } by {
+    unfold @can_go_long(field)
+  }
+}
+
+// The record that a row came from.
+spec fn owner(starts: [Int], at: Int) -> Int {
+  claim if starts.size > 0 and starts[0] <= at < starts[starts.size - 1] {
+    0 <= result < starts.size - 1 and starts[result] <= at < starts[result + 1]
+  }
+
+  if starts.size <= 2 { return 0 }
+  if at >= starts[starts.size - 2] { starts.size - 2 } else { owner(starts[..starts.size - 1], at) }
+}
+
+proof fn steps_add_up(starts: [Int], i: Int, j: Int) {
+  require 0 <= i < j < starts.size, every k in 0..starts.size - 1 { starts[k] < starts[k + 1] }
+  decreases j
+  claim starts[i] < starts[j]
+
+  if i < j - 1 { steps_add_up(starts, i, j - 1) }
+}
+
+proof fn Layout.starts_increase(self, records: [Record], rows: [Record], starts: [Int]) {
+  require @is_long_form(records, rows, starts)
+  claim is_increasing(starts)
+
+  prove every k in 0..starts.size - 1 { starts[k] < starts[k + 1] } by {
+    prove records.get(k) is not none
+  }
+
+  prove every j in 0..starts.size {
+    every i in 0..j { starts[i] < starts[j] }
+  } by {
+    steps_add_up(starts, i, j)
+  }
+}
+
+proof fn Layout.row_has_its_owner(self, records: [Record], rows: [Record], starts: [Int], at: Int) {
+  require @is_long_form(records, rows, starts), @all_go_long(records), 0 <= at < rows.size
+  claim 0 <= owner(starts, at) < records.size
+  claim @leads_back(owner(starts, at), records[owner(starts, at)], rows[at])
+
+  i = owner(starts, at)
+  block = rows[starts[i]..starts[i + 1]]
+  unfold @are_rows_of(i, records[i], block)
+  prove @is_row_of(i, records[i], block[at - starts[i]])
+  @a_row_leads_back(i, records[i], rows[at])
+}
+
+proof fn Layout.long_rows_go_wide(self, records: [Record], rows: [Record]) {
+  require @all_go_long(records), any starts: Marks { @is_long_form(records, rows, starts.at) }
+  claim every row in rows { @can_go_wide(row) }
+
+  prove every starts: Marks {
+    if @is_long_form(records, rows, starts.at) {
+      every at in 0..rows.size { @can_go_wide(rows[at]) }
+    }
+  } by {
+    prove every at in 0..rows.size { @can_go_wide(rows[at]) } by {
+      @row_has_its_owner(records, rows, starts.at, at)
+    }
+  }
+}
+
+spec fn Layout.is_apart(self, records: [Record], rows: [Record], starts: [Int]) -> Bool {
+  @is_long_form(records, rows, starts) and @all_go_long(records) and @tells_apart(records)
+}
+
+proof fn Layout.keys_find_the_owner(
+  self,
+  records: [Record],
+  rows: [Record],
+  starts: [Int],
+  a: Int,
+  b: Int,
+) {
+  require @is_apart(records, rows, starts), 0 <= a < rows.size, 0 <= b < rows.size
+  claim @have_same_keys(rows[a], rows[b]) == (owner(starts, a) == owner(starts, b))
+
+  @row_has_its_owner(records, rows, starts, a)
+  @row_has_its_owner(records, rows, starts, b)
+  (i, j) = (owner(starts, a), owner(starts, b))
+  distinct_ints_print_differently(i + 1, j + 1)
+  if @record_number is none and @have_same_keys(rows[a], rows[b]) {
+    prove @have_same_keys(records[i], records[j]) and @have_same_keys(records[j], records[i])
+  }
+}
+
+proof fn Layout.keys_find_the_block(
+  self,
+  records: [Record],
+  rows: [Record],
+  starts: [Int],
+  i: Int,
+  at: Int,
+) {
+  require @is_apart(records, rows, starts), 0 <= i < records.size, 0 <= at < rows.size
+  claim 0 <= starts[i] < starts[i + 1] <= rows.size
+  claim @have_same_keys(rows[starts[i]], rows[at]) == (owner(starts, at) == i)
+  claim (owner(starts, at) == i) == (starts[i] <= at < starts[i + 1])
+
+  @starts_increase(records, rows, starts)
+  prove records.get(i) is not none
+  prove owner(starts, starts[i]) == i
+  @keys_find_the_owner(records, rows, starts, starts[i], at)
+}
+
+proof fn Layout.firsts_are_starts(
+  self,
+  records: [Record],
+  rows: [Record],
+  starts: [Int],
+  firsts: [Int],
+) {
+  require @is_apart(records, rows, starts), @are_firsts(rows, firsts)
+  claim firsts == starts[..records.size]
+
+  @starts_increase(records, rows, starts)
+  prove every first in firsts { first == starts[owner(starts, first)] } by {
+    i = owner(starts, first)
+    @keys_find_the_block(records, rows, starts, i, first)
+    prove @have_same_keys(rows[first], rows[starts[i]])
+  }
+
+  prove every i in 0..records.size { firsts.has(starts[i]) } by {
+    prove every first in firsts {
+      if @have_same_keys(rows[first], rows[starts[i]]) { first == starts[i] }
+    } by {
+      @keys_find_the_block(records, rows, starts, i, first)
+    }
+  }
+
+  prove every first in firsts { starts[..records.size].has(first) }
+  same_members_sorted(firsts, starts[..records.size], (a, b) => a < b)
+}
+
+// Just the record's own value arrives in each of its fields, and nothing competes with it.
+proof fn Layout.a_field_comes_back(
+  self,
+  records: [Record],
+  rows: [Record],
+  starts: Marks,
+  i: Int,
+  field: Str,
+) {
+  require @is_apart(records, rows, starts.at), 0 <= i < records.size
+  claim 0 <= starts.at[i] < rows.size
+  claim not @is_contested(rows, rows[starts.at[i]], field)
+  claim @is_filled(rows, rows[starts.at[i]], field) == records[i].has(field)
+  claim every at, row in rows {
+    every name, value in row {
+      if @arrives(rows, at, name, rows[starts.at[i]], field) { records[i].get(field) == value }
+    }
+  }
+
+  record = records[i]
+  keys = rows[starts.at[i]]
+  block = rows[starts.at[i]..starts.at[i + 1]]
+  prove every at, row in rows {
+    @have_same_keys(keys, row) == (starts.at[i] <= at < starts.at[i + 1])
+      and if @have_same_keys(keys, row) { @leads_back(i, record, row) }
+  } by {
+    @keys_find_the_block(records, rows, starts.at, i, at)
+    @row_has_its_owner(records, rows, starts.at, at)
+  }
+
+  prove every at, row in rows {
+    every name, value in row {
+      if @arrives(rows, at, name, keys, field) {
+        record.get(field) == value
+          and @splits(field) == @is_measure(name)
+          and if @is_measure(name) { @measures(block[at - starts.at[i]], name, field) }
+      }
+    }
+  }
+
+  unfold @is_contested(rows, keys, field)
+  if record.has(field) and @splits(field) {
+    unfold @are_rows_of(i, record, block)
+    prove every at, row in block {
+      every name, _ in row {
+        if @is_only_place(block, at, name, field) {
+          @is_filled(rows, keys, field) and not @is_contested(rows, keys, field)
+        }
+      }
+    } by {
+      prove @arrives(rows, starts.at[i] + at, name, keys, field)
+    }
+  } else if record.has(field) {
+    prove @arrives(rows, starts.at[i], field, keys, field)
+  }
+}
+
+proof fn Layout.same_keys_same_contest(self, rows: [Record], a: Record, b: Record, field: Str) {
+  require @have_same_keys(a, b), @is_contested(rows, b, field)
+  claim @is_contested(rows, a, field)
+
+  prove every row in rows { @have_same_keys(a, row) == @have_same_keys(b, row) }
+
+  unfold @is_contested(rows, a, field)
+  unfold @is_contested(rows, b, field)
+}
+
+proof fn Layout.records_come_back(
+  self,
+  records: [Record],
+  rows: [Record],
+  starts: Marks,
+  firsts: Marks,
+  wide: Reshaped,
+) {
+  require @is_apart(records, rows, starts.at), @is_wide_form(rows, firsts.at, wide, never_combine)
+  require @are_real_conflicts(rows, wide.conflicts)
+  claim have_same_cells(wide.records, records) and wide.conflicts.is_empty()
+
+  @firsts_are_starts(records, rows, starts.at, firsts.at)
+  prove every i in 0..records.size {
+    every field: Text { wide.records[i].get(field) == records[i].get(field) }
+  } by {
+    prove firsts.at[i] == starts.at[i]
+    @a_field_comes_back(records, rows, starts, i, field)
+    prove @is_settled(
+      rows,
+      rows[starts.at[i]],
+      field,
+      wide.records[i].get(field),
+      wide.conflicts,
+      never_combine,
+    )
+  }
+
+  prove every at, row in rows {
+    every field: Text { not @is_contested(rows, row, field) }
+  } by {
+    i = owner(starts.at, at)
+    @keys_find_the_block(records, rows, starts.at, i, at)
+    @a_field_comes_back(records, rows, starts, i, field)
+    @same_keys_same_contest(rows, rows[starts.at[i]], row, field)
+  }
+
+  if wide.conflicts.size > 0 {
+    prove any row in rows { @is_contested(rows, row, wide.conflicts[0].field) }
+  }
+}
+
+proof fn Layout.forms_are_inverse(self, records: [Record], rows: [Record], wide: Reshaped) {
+  require @all_go_long(records), @tells_apart(records), @are_real_conflicts(rows, wide.conflicts)
+  require any starts: Marks { @is_long_form(records, rows, starts.at) }
+  require any firsts: Marks { @is_wide_form(rows, firsts.at, wide, never_combine) }
+  claim wide.records == records and wide.conflicts.is_empty()
+
+  prove every starts: Marks {
+    every firsts: Marks {
+      if @is_long_form(records, rows, starts.at)
+          and @is_wide_form(rows, firsts.at, wide, never_combine) {
+        have_same_cells(wide.records, records) and wide.conflicts.is_empty()
+      }
+    }
+  } by {
+    @records_come_back(records, rows, starts, firsts, wide)
+  }
+
+  same_cells_same_records(wide.records, records)
+}
+
+spec fn have_same_cells(a: [Record], b: [Record]) -> Bool {
+  a.size == b.size and every i in 0..a.size {
+    every field: Text { a[i].get(field) == b[i].get(field) }
+  }
+}
+
+proof fn same_cells_same_records(a: [Record], b: [Record]) {
+  require have_same_cells(a, b)
+  claim a == b
+
+  prove every i in 0..a.size { a[i] == b[i] }
+}
