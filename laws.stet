@@ -23,3 +23,28 @@ pub proof fn round_trip_restores_records(layout: Layout, records: [Record]) {
     layout.forms_are_inverse(records, long.records, wide)
   }
 }
+
+// Even if records share their keys, each value comes back under its name and keys, or is reported.
+pub proof fn round_trip_loses_no_value(layout: Layout, records: [Record]) {
+  claim if layout.to_long(records) returns long and layout.to_wide(long.records) returns wide {
+    every record in records {
+      every field, value in record { layout.is_back_or_reported(wide, record, field, value) }
+    }
+  }
+
+  if layout.to_long(records) returns long and layout.to_wide(long.records) returns wide {
+    layout.values_land(long.records, wide)
+    layout.long_form_comes_back(records, long.records, wide)
+  }
+}
+
+// Going wide keeps or reports each value, apart from the dimensions and the record number.
+pub proof fn going_wide_loses_no_value(layout: Layout, rows: [Record]) {
+  claim if layout.to_wide(rows) returns wide {
+    every i, row in rows {
+      every name, value in row { layout.adds(name) or is_kept_or_reported(wide, i, value) }
+    }
+  }
+
+  if layout.to_wide(rows) returns wide { layout.values_land(rows, wide) }
+}

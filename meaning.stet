@@ -441,3 +441,36 @@ spec fn Layout.tells_apart(self, records: [Record]) -> Bool {
     every i in 0..j { not @have_same_keys(records[i], records[j]) }
   }
 }
+
+spec fn Layout.is_back_or_reported(
+  self,
+  wide: Reshaped,
+  original: Record,
+  field: Str,
+  value: Str,
+) -> Bool {
+  (any record in wide.records {
+    record.get(field) == value and every key in @keys { record.get(key) == original.get(key) }
+  })
+    or any conflict in wide.conflicts {
+      conflict.field == field and any rival in conflict.contenders { rival.value == value }
+    }
+}
+
+spec fn is_kept_or_reported(wide: Reshaped, index: Int, value: Str) -> Bool {
+  (any record in wide.records {
+    any _, held in record { held == value }
+  })
+    or any conflict in wide.conflicts {
+      any rival in conflict.contenders { rival.index == index and rival.value == value }
+    }
+}
+
+// Each value has a cell to land in, so `is_settled` leaves none out.
+spec fn Layout.have_cells(self, rows: [Record]) -> Bool {
+  every row in rows {
+    every name, _ in row {
+      @adds(name) or any field: Text { @lands_in(row, name, field) }
+    }
+  }
+}

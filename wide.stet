@@ -9,7 +9,9 @@ pub fn Layout.to_wide(self, rows: [Record]) -> Reshaped fails Refusal {
     any firsts: Marks { @is_wide_form(rows, firsts.at, result, never_combine) }
   }
 
-  claim if succeeds { @are_real_conflicts(rows, result.conflicts) }
+  claim if succeeds {
+    @have_cells(rows) and @are_real_conflicts(rows, result.conflicts)
+  }
 
   @to_wide_combining(rows, never_combine)
 }
@@ -27,7 +29,9 @@ pub fn Layout.to_wide_combining(self, rows: [Record], combine: fn(Str, [Text]) -
     any firsts: Marks { @is_wide_form(rows, firsts.at, result, combine) }
   }
 
-  claim if succeeds { @are_real_conflicts(rows, result.conflicts) }
+  claim if succeeds {
+    @have_cells(rows) and @are_real_conflicts(rows, result.conflicts)
+  }
 
   var names = Names {}, records = List<Record>(), conflicts = List<Conflict>()
   groups = @group(rows)

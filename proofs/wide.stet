@@ -28,7 +28,7 @@ spec fn Names.still_report(self, earlier: Names) -> Bool {
 spec fn Layout.is_checked(self, row: Record, name: Str, reported: Map<Text, Ambiguity>) -> Bool {
   (if @is_unclear_in_row(name) { reported.has(name) })
     and if @is_measure(name) {
-      @has_point(row) and every field: Text {
+      @has_point(row) and (any field: Text { @measures(row, name, field) }) and every field: Text {
         if @measures(row, name, field) {
           not @keys.has(field) and if is_ambiguous(@wide.parts, field) { reported.has(field) }
         }
@@ -111,6 +111,7 @@ proof fn Layout.checked_names_are_reported(
 
   claim @reports_names(rows, report)
   claim every row in rows { @can_go_wide(row) }
+  claim @have_cells(rows)
 
   prove every name, _ in names.ambiguous {
     any found in report { found.name == name }

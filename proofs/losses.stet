@@ -1,0 +1,154 @@
+part of reshape
+
+// Why no value is lost, even where rows compete.
+
+proof fn Layout.keys_are_plain(self, key: Str) {
+  require @keys.has(key)
+  claim not @is_measure(key) and not @adds(key)
+}
+
+proof fn Layout.a_record_has_its_keys(
+  self,
+  rows: [Record],
+  at: Int,
+  record: Record,
+  conflicts: [Conflict],
+  key: Str,
+) {
+  require 0 <= at < rows.size, @keys.has(key), every row in rows { @can_go_wide(row) }
+  require @is_gathered(rows, rows[at], record, conflicts, never_combine)
+  claim record.get(key) == rows[at].get(key)
+
+  @keys_are_plain(key)
+  prove every i, row in rows {
+    every name, value in row {
+      if @arrives(rows, i, name, rows[at], key) { name == key and rows[at].get(key) == value }
+    }
+  }
+
+  unfold @is_contested(rows, rows[at], key)
+  prove not @is_contested(rows, rows[at], key)
+  prove @is_settled(rows, rows[at], key, record.get(key), conflicts, never_combine)
+  if rows[at].has(key) { prove @arrives(rows, at, key, rows[at], key) }
+}
+
+// Whether the value is in this field of a record with the row's keys, or is reported.
+spec fn Layout.has_landed(
+  self,
+  wide: Reshaped,
+  at: Int,
+  row: Record,
+  field: Str,
+  value: Str,
+) -> Bool {
+  is_reported(wide.conflicts, field, at, value) or any record in wide.records {
+    record.get(field) == value and every key in @keys { record.get(key) == row.get(key) }
+  }
+}
+
+spec fn Layout.have_landed(self, rows: [Record], wide: Reshaped) -> Bool {
+  every at, row in rows {
+    every name, value in row {
+      every field: Text {
+        if @lands_in(row, name, field) { @has_landed(wide, at, row, field, value) }
+      }
+    }
+  }
+}
+
+proof fn Layout.a_value_lands(
+  self,
+  rows: [Record],
+  firsts: Marks,
+  wide: Reshaped,
+  at: Int,
+  name: Str,
+  field: Str,
+) {
+  require @is_wide_form(rows, firsts.at, wide, never_combine),
+    every row in rows { @can_go_wide(row) }
+  require 0 <= at < rows.size, @lands_in(rows[at], name, field)
+  claim @has_landed(wide, at, rows[at], field, rows[at][name])
+
+  prove every g, first in firsts.at {
+    if @have_same_keys(rows[first], rows[at]) {
+      @has_landed(wide, at, rows[at], field, rows[at][name])
+    }
+  } by {
+    record = wide.records[g]
+    prove @arrives(rows, at, name, rows[first], field)
+    prove @is_settled(rows, rows[first], field, record.get(field), wide.conflicts, never_combine)
+    prove every key in @keys { record.get(key) == rows[at].get(key) } by {
+      @a_record_has_its_keys(rows, first, record, wide.conflicts, key)
+    }
+  }
+}
+
+proof fn Layout.values_land(self, rows: [Record], wide: Reshaped) {
+  require any firsts: Marks { @is_wide_form(rows, firsts.at, wide, never_combine) }
+  require every row in rows { @can_go_wide(row) }
+  claim @have_landed(rows, wide)
+
+  prove every firsts: Marks {
+    if @is_wide_form(rows, firsts.at, wide, never_combine) { @have_landed(rows, wide) }
+  } by {
+    prove every at, row in rows {
+      every name, value in row {
+        every field: Text {
+          if @lands_in(row, name, field) { @has_landed(wide, at, row, field, value) }
+        }
+      }
+    } by {
+      @a_value_lands(rows, firsts, wide, at, name, field)
+    }
+  }
+}
+
+proof fn Layout.a_value_comes_back(
+  self,
+  records: [Record],
+  rows: [Record],
+  starts: Marks,
+  wide: Reshaped,
+  i: Int,
+  field: Str,
+) {
+  require @is_long_form(records, rows, starts.at), @all_go_long(records), @have_landed(rows, wide)
+  require 0 <= i < records.size, records[i].has(field)
+  claim @is_back_or_reported(wide, records[i], field, records[i][field])
+
+  record = records[i]
+  start = starts.at[i]
+  block = rows[start..starts.at[i + 1]]
+  unfold @are_rows_of(i, record, block)
+  prove every at, row in block {
+    every name, _ in row {
+      if @lands_in(row, name, field) { @is_back_or_reported(wide, record, field, record[field]) }
+    }
+  } by {
+    @a_row_leads_back(i, record, row)
+    prove @has_landed(wide, start + at, rows[start + at], field, record[field])
+  }
+
+  @a_row_leads_back(i, record, block[0])
+}
+
+proof fn Layout.long_form_comes_back(self, records: [Record], rows: [Record], wide: Reshaped) {
+  require any starts: Marks { @is_long_form(records, rows, starts.at) }
+  require @all_go_long(records), @have_landed(rows, wide)
+  claim every record in records {
+    every field, value in record { @is_back_or_reported(wide, record, field, value) }
+  }
+
+  prove every starts: Marks {
+    every i, record in records {
+      every field, value in record {
+        if @is_long_form(records, rows, starts.at) {
+          @is_back_or_reported(wide, record, field, value)
+        }
+      }
+    }
+  } by {
+    @a_value_comes_back(records, rows, starts, wide, i, field)
+  }
+}
