@@ -16,7 +16,11 @@ pub fn Layout.to_wide(self, rows: [Record]) -> Reshaped fails Refusal {
   @to_wide_combining(rows, never_combine)
 }
 
-fn never_combine(_measure: Str, _values: [Text]) -> Text? { none }
+fn never_combine(_measure: Str, _values: [Text]) -> Text? {
+  claim result is none
+
+  none
+}
 
 // Like `to_wide`, but asks `combine` about each cell that has several values for one measurement.
 // It gets the long field's name and the values in row order, and returns the cell's value, or none
