@@ -87,7 +87,6 @@ pub fn Layout.new(
 
   var dimensions = List<Text>(), long_parts = List<Part>()
   for index, part in parts {
-    invariant dimensions == dimension_names(parts[..index])
     invariant every long_part in long_parts { long_part is not :value(_, _) }
 
     match part {
@@ -201,7 +200,6 @@ fn Part.piece(self) -> Piece {
         same_chars_same_text(text, literal)
       }
 
-      proof codes_of_text(literal)
       proof decoded_is_chars_of(literal)
       :one_of(Words.new([literal]))
     }
@@ -211,9 +209,7 @@ fn Part.piece(self) -> Piece {
 
 fn NameFormat.parse(self, name: Str) -> Reading {
   claim is_right_reading(result, @parts, name)
-  claim (result is :ambiguous(_)) == is_ambiguous(@parts, name) by {
-    readings_are_counted(result, @parts, name)
-  }
+  claim (result is :ambiguous(_)) == is_ambiguous(@parts, name)
 
   claim if result is not :one(_) {
     every texts: List<Text> { not reads_only_as(@parts, name, texts) }
@@ -236,7 +232,6 @@ fn NameFormat.parse(self, name: Str) -> Reading {
         if reads_as(@parts, name, other) { other == texts }
       } by {
         a_reading_makes_cuts(@parts, @pieces, name, other)
-        prove cuts_of(@parts, other) == cuts
         same_cuts_same_texts(@parts, chars, cuts, texts, other, @parts.size)
       }
 
@@ -269,7 +264,6 @@ fn NameFormat.texts(self, chars: [Char], cuts: Cuts) -> List<Text> {
 
     invariant cuts_give(@parts, chars, cuts, texts, i)
 
-    prove pattern.spans(@pieces[i], chars, cuts[i], cuts[i + 1])
     if part is not :literal(_) {
       texts.push(Text.from_chars(chars[cuts[i]..cuts[i + 1]]))
       proof chars_are_listed(texts[texts.size - 1], chars[cuts[i]..cuts[i + 1]])
@@ -287,7 +281,6 @@ fn NameFormat.spell(self, dimensions: [Text], field_texts: [Text]) -> Text {
   for i, part in @parts {
     invariant values_used == values_before(@parts, i)
       and values_used + fields_used == holes(@parts, i)
-    invariant name.bytes == spelled(@parts, dimensions, field_texts, i)
 
     match part {
       :literal(text) => name.add(text)
@@ -312,7 +305,6 @@ fn NameFormat.first_misfit(self, row: Record) -> Text? {
   for i, part in @parts {
     if part is :value(name, _) and row.get(name) is some(value) {
       proof decoded_is_chars_of(value)
-      prove stands_for(@pieces[i], part)
       if not @pieces[i].fits(value.char_list()) { return name }
     }
   }

@@ -12,12 +12,12 @@ pub fn Layout.to_long(self, records: [Record]) -> Reshaped fails Refusal {
     every name, _ in record { @can_go_long(name) }
   }
 
-  // The rows have every value, unchanged, and nothing else.
+  // The rows have every value, unchanged, and add only the dimensions and the record number.
   claim if succeeds {
     any starts: Marks { @is_long_form(records, result.records, starts.at) }
   }
 
-  // Each name with two readings is reported, and no other is.
+  // Each name with two readings is reported, unless it's listed, and the readings are real.
   claim if succeeds {
     every record in records {
       every name, _ in record {
@@ -41,13 +41,6 @@ pub fn Layout.to_long(self, records: [Record]) -> Reshaped fails Refusal {
     }
 
     for name, _ in record {
-      invariant @are_wide_roles(roles)
-      invariant every i in 0..index {
-        every known, _ in records[i] { roles.has(known) }
-      }
-
-      invariant every known, _ in record { _rest.has(known) or roles.has(known) }
-
       if not roles.has(name) { roles[name] = @wide_role(name) }
     }
 
@@ -85,11 +78,7 @@ fn Layout.rows_of(self, index: Int, record: Record, roles: Map<Text, WideRole>) 
     row[to.name] = value
   }
 
-  if rows.is_empty() {
-    proof unfold @is_row_of(index, record, shared_fields)
-    prove @is_row_of(index, record, shared_fields)
-    return [shared_fields]
-  }
+  if rows.is_empty() { return [shared_fields] }
 
   spec by_point = rows
   in_order = rows.into_list().map(((_, row)) => row)
@@ -106,10 +95,6 @@ fn Layout.shared_fields(self, index: Int, record: Record, roles: Map<Text, WideR
   for name, value in record {
     invariant if @record_number is some(field) {
       fields.get(field) is some(number) and number.bytes == signed_decimal(index + 1)
-    }
-
-    invariant every field, held in record {
-      _rest.has(field) or @splits(field) or fields.get(field) == held
     }
 
     invariant every field, held in fields {

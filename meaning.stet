@@ -1,6 +1,7 @@
 part of reshape
 
-// The terms that the claims are written in. None of this runs, and none of it calls the code.
+// The terms that the claims are written in. None of this runs, and none of it calls the package's
+// code, so keep it that way: a slip in a shared helper would change both sides of a claim.
 
 // ## Names
 

@@ -18,12 +18,6 @@ fn Layout.wide_role(self, name: Str) -> WideRole fails Refusal {
   claim succeeds == @can_go_long(name)
   claim if succeeds { @is_wide_role(name, result) }
 
-  proof {
-    unfold @can_go_long(name)
-    unfold @splits(name)
-    unfold @is_measure(name)
-  }
-
   if @is_listed(name) { return :whole(none) }
 
   ambiguity: Ambiguity? = match @wide.parse(name) {
@@ -73,16 +67,13 @@ fn Layout.destination(self, name: Str, texts: [Text]) -> Destination fails Refus
     a_measure_is_spelled(@long.parts, measure, field_texts)
   }
 
-  proof unfold @is_measure(long_name)
   if @long_role(long_name) != :measure(field_texts) { fail :irreversible(name, long_name) }
-  proof unfold @spells(dimensions, long_name, name)
   Destination { dimensions, name: long_name }
 }
 
 fn Layout.long_role(self, name: Str) -> LongRole {
   claim @is_long_role(name, result)
 
-  proof unfold @is_measure(name)
   if @is_listed(name) { return :whole(none) }
   if @dimensions.has(name) { return :dimension }
   if @record_number == name { return :record_number }

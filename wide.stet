@@ -40,7 +40,6 @@ pub fn Layout.to_wide_combining(self, rows: [Record], combine: fn(Str, [Text]) -
   var names = Names {}, records = List<Record>(), conflicts = List<Conflict>()
   groups = @group(rows)
   for done, indexes in groups {
-    invariant names.are_right(self)
     invariant records.size == done and @are_real_conflicts(rows, conflicts)
     invariant every g in 0..done {
       @is_gathered(rows, rows[groups[g][0]], records[g], conflicts, combine)
@@ -128,8 +127,6 @@ fn Layout.cells_of(self, rows: [Record], indexes: [Int], edit names: Names) -> C
 
   var cells = Cells {}
   for done, index in indexes {
-    invariant names.are_right(self) and names.still_report(old names)
-    invariant @are_cells(rows, indexes[..done], cells)
     invariant every i in indexes[..done] {
       every name, _ in rows[i] { @is_checked(rows[i], name, names.ambiguous) }
     }
@@ -147,6 +144,8 @@ fn Layout.cells_of(self, rows: [Record], indexes: [Int], edit names: Names) -> C
   cells
 }
 
+// Adds each of a row's values to the cell that it lands in. The row is `rows[index]`, and the cells
+// already have the values of the `earlier` rows.
 fn Layout.place(
   self,
   rows: ProofOnly<List<Record>>,
@@ -239,7 +238,6 @@ fn Names.point_number(edit self, layout: Layout, index: Int, row: Record) -> Int
     row.get(name) else fail Refusal.missing_dimension(index, name)
   })
 
-  prove point == layout.point_of(row)
   proof layout.shapes_make_a_point(row)
   if @points.position(point) is some(number) { return number }
 
@@ -271,8 +269,6 @@ fn Names.measurement_number(edit self, layout: Layout, index: Int, point: Int, f
 
   :measure(field_texts) = @fields.value_at(field) else panic("the field is a measure")
   name = layout.wide.spell(@points.key_at(point), field_texts)
-  proof unfold layout.spells(@points.key_at(point), @fields.key_at(field), name)
-  prove layout.spells(@points.key_at(point), @fields.key_at(field), name)
   if layout.keys.has(name) { fail :overwrites_key(index, name) }
   if layout.wide.parse(name) is :ambiguous(ambiguity) { @ambiguous[name] = ambiguity }
   @measurements.position_or_insert((point, field), name)

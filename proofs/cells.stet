@@ -47,7 +47,6 @@ proof fn Layout.disagreeing_is_a_contest(
       entry.origin is not :copied or entry.value != entries[0].value
     })
 
-  unfold @is_contested(rows, keys, field)
   first = entries[0]
   if entries.size > 1 {
     prove every k, entry in entries {
@@ -57,7 +56,6 @@ proof fn Layout.disagreeing_is_a_contest(
     } by {
       other = if k == 0 { entries[1] } else { first }
       prove @is_entry(rows, field, entry) and @is_entry(rows, field, other)
-      prove entry.index != other.index or entry.name != other.name
     }
   }
 }

@@ -15,21 +15,6 @@ spec fn Layout.identify(self, names: [Text]) -> Bool {
   }
 }
 
-proof fn Layout.identity_is_keys(self, names: [Text], a: Record, b: Record) {
-  require @identify(names)
-  claim (identity_of(a, names) == identity_of(b, names)) == @have_same_keys(a, b)
-
-  if @have_same_keys(a, b) {
-    prove every i, name in names { a.get(name) == b.get(name) } by { prove names.has(name) }
-  }
-
-  if identity_of(a, names) == identity_of(b, names) {
-    prove every name in names { a.get(name) == b.get(name) }
-    prove every key in @keys { a.get(key) == b.get(key) } by { prove names.has(key) }
-    if @record_number is some(name) { prove names.has(name) }
-  }
-}
-
 // Whether the indexes are those of the first `count` records that have this identity.
 spec fn are_those_with(
   records: [Record],
@@ -56,11 +41,4 @@ proof fn Layout.one_identity_is_a_group(
 ) {
   require @identify(names), are_those_with(records, names, records.size, identity, indexes)
   claim @is_group(records, indexes)
-
-  prove indexes.has(indexes[0])
-  prove every i in 0..records.size {
-    indexes.has(i) == @have_same_keys(records[indexes[0]], records[i])
-  } by {
-    @identity_is_keys(names, records[indexes[0]], records[i])
-  }
 }

@@ -9,16 +9,11 @@ spec fn Layout.are_wide_roles(self, roles: Map<Text, WideRole>) -> Bool {
 proof fn Layout.spelling_is_unique(self, point: [Text], measure: Str, a: Str, b: Str) {
   require @spells(point, measure, a), @spells(point, measure, b)
   claim a == b
-
-  unfold @spells(point, measure, a)
-  unfold @spells(point, measure, b)
 }
 
 proof fn Layout.measures_are_apart(self, name: Str) {
   about @is_measure(name)
   claim if @is_measure(name) { not @adds(name) and not @lists(name) }
-
-  unfold @is_measure(name)
 }
 
 proof fn dimensions_are_counted(parts: [Part], count: Int) {
@@ -31,10 +26,7 @@ proof fn dimensions_are_counted(parts: [Part], count: Int) {
     }
   }
 
-  if count > 0 {
-    dimensions_are_counted(parts, count - 1)
-    prove parts[..count][..count - 1] == parts[..count - 1]
-  }
+  if count > 0 { dimensions_are_counted(parts, count - 1) }
 }
 
 // Whether these are the fields that each of the record's rows starts from.
@@ -106,8 +98,6 @@ proof fn Layout.row_is_finished(
       @spelling_is_unique(point, name, field, source)
     }
   }
-
-  unfold @is_row_of(index, record, row)
 }
 
 proof fn Layout.rows_are_finished(
@@ -146,12 +136,9 @@ proof fn Layout.rows_are_finished(
     }
   } by {
     if roles[field] is :measurement(to) and by_point.position(to.dimensions) is some(at) {
-      prove rows[at].get(to.name) == value
       prove @is_only_place(rows, at, to.name, field)
     }
   }
-
-  unfold @are_rows_of(index, record, rows)
 }
 
 spec fn is_placed(

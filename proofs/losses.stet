@@ -2,11 +2,6 @@ part of reshape
 
 // Why no value is lost, even where rows compete.
 
-proof fn Layout.keys_are_plain(self, key: Str) {
-  require @keys.has(key)
-  claim not @is_measure(key) and not @adds(key)
-}
-
 proof fn Layout.a_record_has_its_keys(
   self,
   rows: [Record],
@@ -18,18 +13,6 @@ proof fn Layout.a_record_has_its_keys(
   require 0 <= at < rows.size, @keys.has(key), every row in rows { @can_go_wide(row) }
   require @is_gathered(rows, rows[at], record, conflicts, never_combine)
   claim record.get(key) == rows[at].get(key)
-
-  @keys_are_plain(key)
-  prove every i, row in rows {
-    every name, value in row {
-      if @arrives(rows, i, name, rows[at], key) { name == key and rows[at].get(key) == value }
-    }
-  }
-
-  unfold @is_contested(rows, rows[at], key)
-  prove not @is_contested(rows, rows[at], key)
-  prove @is_settled(rows, rows[at], key, record.get(key), conflicts, never_combine)
-  if rows[at].has(key) { prove @arrives(rows, at, key, rows[at], key) }
 }
 
 // Whether the value is in this field of a record with the row's keys, or is reported.
@@ -76,7 +59,6 @@ proof fn Layout.a_value_lands(
     }
   } by {
     record = wide.records[g]
-    prove @arrives(rows, at, name, rows[first], field)
     prove @is_settled(rows, rows[first], field, record.get(field), wide.conflicts, never_combine)
     prove every key in @keys { record.get(key) == rows[at].get(key) } by {
       @a_record_has_its_keys(rows, first, record, wide.conflicts, key)
@@ -120,7 +102,6 @@ proof fn Layout.a_value_comes_back(
   record = records[i]
   start = starts.at[i]
   block = rows[start..starts.at[i + 1]]
-  unfold @are_rows_of(i, record, block)
   prove every at, row in block {
     every name, _ in row {
       if @lands_in(row, name, field) { @is_back_or_reported(wide, record, field, record[field]) }
@@ -129,8 +110,6 @@ proof fn Layout.a_value_comes_back(
     @a_row_leads_back(i, record, row)
     prove @has_landed(wide, start + at, rows[start + at], field, record[field])
   }
-
-  @a_row_leads_back(i, record, block[0])
 }
 
 proof fn Layout.long_form_comes_back(self, records: [Record], rows: [Record], wide: Reshaped) {

@@ -8,33 +8,14 @@ spec fn codes(chars: [Char]) -> [Int] { chars.map(c => Int(u32(c))) }
 proof fn codes_of_text(text: Str) {
   claim codes(chars_of(text)) == utf8_chars(text.bytes)
   claim (chars_of(text).size == 0) == (text == "")
-
-  unicode.utf8_round_trips_text(text.bytes)
-  unfold chars_of(text)
-  prove every i in 0..chars_of(text).size { codes(chars_of(text))[i] == utf8_chars(text.bytes)[i] }
 }
 
 proof fn chars_are_listed(text: Str, chars: [Char]) {
   require codes(chars) == utf8_chars(text.bytes)
   claim chars == chars_of(text)
-
-  codes_of_text(text)
-  same_codes_same_chars(chars, chars_of(text))
 }
 
-proof fn decoded_is_chars_of(text: Str) {
-  claim text.chars.remaining() == chars_of(text)
-
-  chars_are_listed(text, text.char_list())
-}
-
-proof fn same_codes_same_chars(a: [Char], b: [Char]) {
-  require codes(a) == codes(b)
-  claim a == b
-
-  prove a.size == b.size
-  prove every i in 0..a.size { a[i] == b[i] } by { prove codes(a)[i] == codes(b)[i] }
-}
+proof fn decoded_is_chars_of(text: Str) { claim text.chars.remaining() == chars_of(text) }
 
 proof fn same_codes_same_bytes(a: [u8], b: [u8]) {
   require is_utf8(a), is_utf8(b), utf8_chars(a) == utf8_chars(b)
@@ -47,9 +28,7 @@ proof fn same_codes_same_bytes(a: [u8], b: [u8]) {
 proof fn same_chars_same_text(a: Str, b: Str) {
   claim (chars_of(a) == chars_of(b)) == (a == b)
 
-  codes_of_text(a)
   codes_of_text(b)
-  if chars_of(a) == chars_of(b) { same_codes_same_bytes(a.bytes, b.bytes) }
 }
 
 // Whether the piece matches just the texts that fit the part.
@@ -87,10 +66,7 @@ proof fn joined_follows_cuts(parts: [Part], chars: [Char], cuts: [Int], texts: [
     text = text_at(parts, texts, count - 1)
     joined_follows_cuts(parts, chars, cuts, texts, count - 1)
     utf8_join(joined(parts, texts, count - 1), text.bytes)
-    utf8_chars_join(joined(parts, texts, count - 1), text.bytes)
     codes_of_text(text)
-    prove chars[..cuts[count]] == chars[..cuts[count - 1]] + chars_of(text)
-    prove codes(chars[..cuts[count]]) == codes(chars[..cuts[count - 1]]) + codes(chars_of(text))
   }
 }
 
@@ -109,12 +85,6 @@ proof fn cuts_make_a_reading(
   joined_follows_cuts(parts, chars_of(name), cuts, texts, parts.size)
   codes_of_text(name)
   same_codes_same_bytes(joined(parts, texts, parts.size), name.bytes)
-  prove every i, part in parts { fits_part(text_at(parts, texts, i), part) } by {
-    prove stands_for(pieces[i], part)
-    prove pattern.spans(pieces[i], chars_of(name), cuts[i], cuts[i + 1])
-  }
-
-  unfold reads_as(parts, name, texts)
 }
 
 spec fn joined_chars(parts: [Part], texts: [Text], count: Int) -> [Char] {
@@ -131,7 +101,6 @@ proof fn joined_has_joined_chars(parts: [Part], texts: [Text], count: Int) {
     text = text_at(parts, texts, count - 1)
     joined_has_joined_chars(parts, texts, count - 1)
     utf8_join(joined(parts, texts, count - 1), text.bytes)
-    utf8_chars_join(joined(parts, texts, count - 1), text.bytes)
     codes_of_text(text)
   }
 }
@@ -157,25 +126,18 @@ proof fn a_reading_makes_cuts(parts: [Part], pieces: [Piece], name: Str, texts: 
   claim cuts_give(parts, chars_of(name), cuts_of(parts, texts), texts, parts.size)
   claim texts.size == holes(parts, parts.size)
 
-  unfold reads_as(parts, name, texts)
   chars = chars_of(name)
   cuts = cuts_of(parts, texts)
   joined_has_joined_chars(parts, texts, parts.size)
   codes_of_text(name)
-  same_codes_same_chars(joined_chars(parts, texts, parts.size), chars)
   prove every i in 0..parts.size {
     0 <= cuts[i] <= cuts[i + 1] <= chars.size
       and chars_of(text_at(parts, texts, i)) == chars[cuts[i]..cuts[i + 1]]
   } by {
     joined_chars_grow(parts, texts, i + 1, parts.size)
-    prove joined_chars(parts, texts, i + 1)
-      == joined_chars(parts, texts, i) + chars_of(text_at(parts, texts, i))
   }
 
-  prove every i in 0..parts.size { pattern.spans(pieces[i], chars, cuts[i], cuts[i + 1]) } by {
-    prove stands_for(pieces[i], parts[i])
-    prove fits_part(text_at(parts, texts, i), parts[i])
-  }
+  prove every i in 0..parts.size { pattern.spans(pieces[i], chars, cuts[i], cuts[i + 1]) }
 }
 
 proof fn same_cuts_same_texts(

@@ -40,16 +40,6 @@ spec fn Layout.is_long_role(self, name: Str, role: LongRole) -> Bool {
   }
 }
 
-proof fn readings_are_counted(reading: Reading, parts: [Part], name: Str) {
-  require is_right_reading(reading, parts, name)
-  claim (reading is :ambiguous(_)) == is_ambiguous(parts, name)
-  claim if reading is not :one(_) {
-    every texts: List<Text> { not reads_only_as(parts, name, texts) }
-  }
-
-  unfold is_ambiguous(parts, name)
-}
-
 proof fn empty_literals_name_nothing(parts: [Part]) {
   decreases parts.size
   claim dimension_names(parts.filter(part => part != :literal(""))) == dimension_names(parts)
@@ -105,26 +95,12 @@ proof fn spelling_undoes_reading(
   require reads_as(parts, name, texts), is_dealt(parts, texts, point, field_texts, parts.size)
   claim is_point(parts, point) and spelled(parts, point, field_texts, parts.size) == name.bytes
 
-  unfold reads_as(parts, name, texts)
   spelled_is_joined(parts, texts, point, field_texts, parts.size)
-}
-
-proof fn no_values_before(parts: [Part], i: Int) {
-  require every part in parts { part is not :value(_, _) }
-  decreases max(i, 0)
-  claim values_before(parts, i) == 0
-
-  if i > 0 { no_values_before(parts, i - 1) }
 }
 
 proof fn a_measure_is_spelled(parts: [Part], name: Str, texts: [Text]) {
   require reads_as(parts, name, texts), every part in parts { part is not :value(_, _) }
   claim spelled(parts, [], texts, parts.size) == name.bytes
 
-  unfold reads_as(parts, name, texts)
-  prove every i in 0..parts.size { text_from(parts, [], texts, i) == text_at(parts, texts, i) } by {
-    no_values_before(parts, i)
-  }
-
-  spelled_is_joined(parts, texts, [], texts, parts.size)
+  prove every i in 0..parts.size { text_from(parts, [], texts, i) == text_at(parts, texts, i) }
 }

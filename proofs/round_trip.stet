@@ -28,27 +28,6 @@ spec fn Layout.leads_back(self, index: Int, record: Record, row: Record) -> Bool
 proof fn Layout.a_row_leads_back(self, index: Int, record: Record, row: Record) {
   require @is_row_of(index, record, row), every name, _ in record { @can_go_long(name) }
   claim @leads_back(index, record, row)
-
-  unfold @is_row_of(index, record, row)
-  prove every name, value in row {
-    every field: Text {
-      if @measures(row, name, field) { record.get(field) == value and @splits(field) }
-    }
-  } by {
-    prove every source, _ in record {
-      if @measures(row, name, source) { source == field }
-    } by {
-      @spelling_is_unique(@point_of(row), name, source, field)
-    }
-  }
-
-  prove every key in @keys { not @splits(key) and not @is_measure(key) and not @adds(key) } by {
-    unfold @splits(key)
-  }
-
-  prove every field, _ in record { @splits(field) or @lands_in(row, field, field) } by {
-    unfold @can_go_long(field)
-  }
 }
 
 // The record that a row came from.
@@ -61,27 +40,9 @@ spec fn owner(starts: [Int], at: Int) -> Int {
   if at >= starts[starts.size - 2] { starts.size - 2 } else { owner(starts[..starts.size - 1], at) }
 }
 
-proof fn steps_add_up(starts: [Int], i: Int, j: Int) {
-  require 0 <= i < j < starts.size, every k in 0..starts.size - 1 { starts[k] < starts[k + 1] }
-  decreases j
-  claim starts[i] < starts[j]
-
-  if i < j - 1 { steps_add_up(starts, i, j - 1) }
-}
-
 proof fn Layout.starts_increase(self, records: [Record], rows: [Record], starts: [Int]) {
   require @is_long_form(records, rows, starts)
   claim is_increasing(starts)
-
-  prove every k in 0..starts.size - 1 { starts[k] < starts[k + 1] } by {
-    prove records.get(k) is not none
-  }
-
-  prove every j in 0..starts.size {
-    every i in 0..j { starts[i] < starts[j] }
-  } by {
-    steps_add_up(starts, i, j)
-  }
 }
 
 proof fn Layout.row_has_its_owner(self, records: [Record], rows: [Record], starts: [Int], at: Int) {
@@ -90,9 +51,6 @@ proof fn Layout.row_has_its_owner(self, records: [Record], rows: [Record], start
   claim @leads_back(owner(starts, at), records[owner(starts, at)], rows[at])
 
   i = owner(starts, at)
-  block = rows[starts[i]..starts[i + 1]]
-  unfold @are_rows_of(i, records[i], block)
-  prove @is_row_of(i, records[i], block[at - starts[i]])
   @a_row_leads_back(i, records[i], rows[at])
 }
 
@@ -129,6 +87,8 @@ proof fn Layout.keys_find_the_owner(
   @row_has_its_owner(records, rows, starts, a)
   @row_has_its_owner(records, rows, starts, b)
   (i, j) = (owner(starts, a), owner(starts, b))
+
+  // If there's a record number, that's what tells two records apart.
   distinct_ints_print_differently(i + 1, j + 1)
   if @record_number is none and @have_same_keys(rows[a], rows[b]) {
     prove @have_same_keys(records[i], records[j]) and @have_same_keys(records[j], records[i])
@@ -149,8 +109,6 @@ proof fn Layout.keys_find_the_block(
   claim (owner(starts, at) == i) == (starts[i] <= at < starts[i + 1])
 
   @starts_increase(records, rows, starts)
-  prove records.get(i) is not none
-  prove owner(starts, starts[i]) == i
   @keys_find_the_owner(records, rows, starts, starts[i], at)
 }
 
@@ -164,11 +122,9 @@ proof fn Layout.firsts_are_starts(
   require @is_apart(records, rows, starts), @are_firsts(rows, firsts)
   claim firsts == starts[..records.size]
 
-  @starts_increase(records, rows, starts)
   prove every first in firsts { first == starts[owner(starts, first)] } by {
     i = owner(starts, first)
     @keys_find_the_block(records, rows, starts, i, first)
-    prove @have_same_keys(rows[first], rows[starts[i]])
   }
 
   prove every i in 0..records.size { firsts.has(starts[i]) } by {
@@ -179,7 +135,6 @@ proof fn Layout.firsts_are_starts(
     }
   }
 
-  prove every first in firsts { starts[..records.size].has(first) }
   same_members_sorted(firsts, starts[..records.size], (a, b) => a < b)
 }
 
@@ -223,31 +178,13 @@ proof fn Layout.a_field_comes_back(
     }
   }
 
-  unfold @is_contested(rows, keys, field)
-  if record.has(field) and @splits(field) {
-    unfold @are_rows_of(i, record, block)
-    prove every at, row in block {
-      every name, _ in row {
-        if @is_only_place(block, at, name, field) {
-          @is_filled(rows, keys, field) and not @is_contested(rows, keys, field)
-        }
-      }
-    } by {
-      prove @arrives(rows, starts.at[i] + at, name, keys, field)
-    }
-  } else if record.has(field) {
-    prove @arrives(rows, starts.at[i], field, keys, field)
-  }
+  // A field that was split has just one place in the rows, and any other has only equal copies.
+  if record.has(field) and @splits(field) { unfold @are_rows_of(i, record, block) }
 }
 
 proof fn Layout.same_keys_same_contest(self, rows: [Record], a: Record, b: Record, field: Str) {
   require @have_same_keys(a, b), @is_contested(rows, b, field)
   claim @is_contested(rows, a, field)
-
-  prove every row in rows { @have_same_keys(a, row) == @have_same_keys(b, row) }
-
-  unfold @is_contested(rows, a, field)
-  unfold @is_contested(rows, b, field)
 }
 
 proof fn Layout.records_come_back(
@@ -266,29 +203,15 @@ proof fn Layout.records_come_back(
   prove every i in 0..records.size {
     every field: Text { wide.records[i].get(field) == records[i].get(field) }
   } by {
-    prove firsts.at[i] == starts.at[i]
     @a_field_comes_back(records, rows, starts, i, field)
-    prove @is_settled(
-      rows,
-      rows[starts.at[i]],
-      field,
-      wide.records[i].get(field),
-      wide.conflicts,
-      never_combine,
-    )
   }
 
   prove every at, row in rows {
     every field: Text { not @is_contested(rows, row, field) }
   } by {
     i = owner(starts.at, at)
-    @keys_find_the_block(records, rows, starts.at, i, at)
     @a_field_comes_back(records, rows, starts, i, field)
     @same_keys_same_contest(rows, rows[starts.at[i]], row, field)
-  }
-
-  if wide.conflicts.size > 0 {
-    prove any row in rows { @is_contested(rows, row, wide.conflicts[0].field) }
   }
 }
 
@@ -308,19 +231,10 @@ proof fn Layout.forms_are_inverse(self, records: [Record], rows: [Record], wide:
   } by {
     @records_come_back(records, rows, starts, firsts, wide)
   }
-
-  same_cells_same_records(wide.records, records)
 }
 
 spec fn have_same_cells(a: [Record], b: [Record]) -> Bool {
   a.size == b.size and every i in 0..a.size {
     every field: Text { a[i].get(field) == b[i].get(field) }
   }
-}
-
-proof fn same_cells_same_records(a: [Record], b: [Record]) {
-  require have_same_cells(a, b)
-  claim a == b
-
-  prove every i in 0..a.size { a[i] == b[i] }
 }

@@ -47,12 +47,6 @@ proof fn Layout.shapes_make_a_point(self, row: Record) {
   claim @has_point(row) == has_shapes(@wide.parts, row)
 
   dimensions_are_counted(@wide.parts, @wide.parts.size)
-  prove @wide.parts[..@wide.parts.size] == @wide.parts
-  prove every i, part in @wide.parts {
-    if part is :value(name, _) {
-      row.get(name) is some(value) and @point_of(row).get(values_before(@wide.parts, i)) == value
-    }
-  }
 }
 
 spec fn has_shapes(parts: [Part], row: Record) -> Bool {
@@ -116,6 +110,4 @@ proof fn Layout.checked_names_are_reported(
   prove every name, _ in names.ambiguous {
     any found in report { found.name == name }
   }
-
-  unfold @reports_names(rows, report)
 }
