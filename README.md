@@ -86,16 +86,51 @@ A million cells take about half a second each way, in memory. Reading a name tak
 worst quadratic in its length, and the reading is remembered for the rest of the call.
 
 ## What's proved
-- The search that cuts a name into parts finds one reading only if there's no other, finds none only
-  if there's none, and otherwise gives two that are real and different. Setting that search up from a
-  layout, and acting on its answer, are only tested.
-- Of the values that land in a cell, several count as one only if they're all equal copies of an
-  unsplit field, and they may be combined exactly when they're all marked as the same measurement.
-  Finding and marking each value's cell, and writing the reports, are only tested.
+These hold for every layout and every input. The claims are on the calls themselves and in laws.stet,
+and meaning.stet defines their terms.
 
-## What's checked or tested
-- Going long checks on every call that each field name that it writes will be read back with the same
-  meaning.
-- The round trip, and keeping absent apart from empty, are tested on examples and on generated
-  records, with awkward names and repeated keys.
-- Going wide is tested against a plain search of the rows, and sums against whole-number arithmetic.
+- **The round trip.** If `to_long` accepts some records, `to_wide` doesn't refuse their rows. It gives
+  back the same records in the same order, with no conflicts, if the layout has a record number or no
+  two records have the same keys. So absent cells stay absent, and empty ones stay empty. If keys do
+  repeat, each value comes back under its name and keys, or is in a conflict for that name.
+- **No guessing.** `read_name` gives one reading only if there's no other, gives none only if there's
+  none, and otherwise gives two that are real and different. Neither direction splits a name that has
+  two readings. Both report it with two real readings, unless it's a field that the layout itself
+  names. Going wide also reports each ambiguous name that it builds.
+- **Going long** gives each record at least one row. A field that's split is in exactly one place,
+  whose measure and dimensions spell its name again, and any other is in each of the record's rows.
+  No value is changed, and nothing is added but the dimensions and the record number.
+- **Going wide** makes one record for each set of keys, in the order that they first appear, with no
+  field that no row gave it. A value that has its cell to itself is in that cell, unchanged. If values
+  compete, even equal ones, `to_wide` leaves the cell absent and reports each of them with its row's
+  index. Equal copies of an unsplit field don't compete, and no conflict is reported without a contest.
+- **With a combiner,** a contested cell is either reported in that way, or has only measurements, and
+  holds an answer that the combiner gives for a list with that value in it.
+- **Refusals.** Going long fails exactly when a name has no form in a long row that leads back to it.
+  Going wide fails exactly when a row has a measure whose dimension is absent or has the wrong shape,
+  or that would be named as a key.
+
+The proofs stop here:
+- They're about calls that return. That a call never panics, and how long it takes, aren't proved.
+- They take a combiner to have no effects, and to give the same answer to the same question.
+  proved.stet stands in for any such combiner with a table of answers.
+- `Layout.new` is proved to keep your parts, `keys`, `keep` and `record_number`, and to give none of
+  the dimensions or the record number a second job. Which layouts it accepts, and how it builds a
+  measure's name from `joiner` and `value_field`, are only tested.
+
+## What's checked at run time
+Going long checks on every call that each field name that it writes will be read back with the same
+meaning, and refuses the name otherwise. The proof of the round trip rests on that check.
+
+## What's only tested
+- The conflicts that `to_long` reports.
+- A conflict's `keys`, that it lists no other values, the order of the reports, and that each thing is
+  reported only once.
+- When the combiner is asked, and that it gets the right measure and just that cell's values, in order.
+- Which `Refusal` a call fails with, the wording of messages, and the order of a record's rows and
+  fields.
+- `field_names`, and the combiners in reshape/combine. Sums are tested against whole-number arithmetic.
+
+Besides the examples, both directions are compared with the slow, plain version in tests/plain.tests,
+on random layouts and records with awkward names, several keys and repeated keys. test/large.stet
+takes a million cells each way.
