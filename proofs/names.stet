@@ -85,6 +85,15 @@ proof fn cuts_make_a_reading(
   joined_follows_cuts(parts, chars_of(name), cuts, texts, parts.size)
   codes_of_text(name)
   same_codes_same_bytes(joined(parts, texts, parts.size), name.bytes)
+
+  // Each text fits its part, since that part's piece spans it.
+  prove every i, part in parts { fits_part(text_at(parts, texts, i), part) } by {
+    prove stands_for(pieces[i], part)
+    prove pattern.spans(pieces[i], chars_of(name), cuts[i], cuts[i + 1])
+  }
+
+  // That's the rest of what a reading needs.
+  unfold reads_as(parts, name, texts)
 }
 
 spec fn joined_chars(parts: [Part], texts: [Text], count: Int) -> [Char] {
