@@ -116,3 +116,15 @@ test "an ambiguous wide name in the rows is reported once, and isn't a measure" 
   expect wide.records == records(["net_sales_2023_north=5 sales_2023_north=1 sales_2024_north=2"])
   expect wide.ambiguous.map(ambiguity => ambiguity.name) == ["net_sales_2023_north"]
 }
+
+test "the value field is the measure, even if it could be read two ways as a wide name" {
+  parts: List<Part> = [:value("item", :text), :literal("_"), :value("region", :text)]
+  layout = Layout.new(parts, keys: [], value_field: "amount_in_usd")
+  original = records(["sales_north=1 sales_south=1"])
+  rows =
+    records(["item=sales region=north amount_in_usd=1", "item=sales region=south amount_in_usd=1"])
+
+  wide = layout.to_wide(rows)
+  expect wide.records == original and wide.ambiguous.is_empty()
+  expect layout.to_long(original).records == rows
+}
