@@ -85,6 +85,9 @@ pub fn Layout.new(
     result.keys == keys and result.keep == keep and result.record_number == record_number
   }
 
+  // The name that the caller chose for measurements is a measure, however it's spelled.
+  claim if succeeds and not parts.any(part => part is :field(_)) { result.is_measure(value_field) }
+
   var dimensions = List<Text>(), long_parts = List<Part>()
   for index, part in parts {
     invariant every long_part in long_parts { long_part is not :value(_, _) }
