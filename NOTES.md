@@ -24,6 +24,7 @@
   combiner never gets it, since a sum would count it once for each row.
 - Different measurements that spell the same wide name are a conflict, even with a combiner.
 - In a long row, a name that's ambiguous as a wide name is reported and copied, and isn't a measure.
+  But if no part is a `:field`, `value_field` is the measure, however it would read as a wide name.
 - A field that's named in `keys` or `keep` is never read, so it's never reported as ambiguous. Going
   wide still reports an ambiguous name that it builds for a measurement, even if `keep` lists it.
 - Indexes in reports count from 0, and record numbers from 1.

@@ -50,6 +50,8 @@ pub type Layout {
   keys: List<Text>,
   keep: List<Text>,
   record_number: Text?,
+  // The only measure, if no part is a :field.
+  value_field: Text?,
 }
   claim @dimensions == dimension_names(@wide.parts)
   claim every part in @long.parts { part is not :value(_, _) }
@@ -61,6 +63,7 @@ pub type Layout {
     not @keys.has(name) and not @keep.has(name) and @record_number != name
   }
   claim if @record_number is some(name) { not @keys.has(name) and not @keep.has(name) }
+  claim if @value_field is some(name) { reads_only_as(@long.parts, name, []) }
 
 // - `parts` spells out a wide field's name, from left to right.
 // - `keys` are the fields that tell one wide record from another.
@@ -109,7 +112,8 @@ pub fn Layout.new(
   if dimensions.is_empty() { fail :no_value_part }
 
   var added_fields = copy dimensions
-  if long_parts.is_empty() {
+  has_value_field = long_parts.is_empty()
+  if has_value_field {
     long_parts.push(:literal(value_field))
     added_fields.push(value_field)
   }
@@ -131,6 +135,7 @@ pub fn Layout.new(
   }
 
   proof empty_literals_name_nothing(parts)
+  proof if has_value_field { a_literal_has_one_reading(long_parts, value_field) }
   Layout {
     wide: NameFormat.new(parts),
     long: NameFormat.new(long_parts),
@@ -138,6 +143,7 @@ pub fn Layout.new(
     keys,
     keep,
     record_number,
+    value_field: if has_value_field { value_field } else { none },
   }
 }
 

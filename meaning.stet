@@ -143,11 +143,16 @@ spec fn Layout.splits(self, name: Str) -> Bool {
   not @lists(name) and any texts: List<Text> { reads_only_as(@wide.parts, name, texts) }
 }
 
+// Whether going long may leave a field of this name in the rows because it has two readings.
+spec fn Layout.is_left_whole(self, name: Str) -> Bool {
+  @value_field != name and is_ambiguous(@wide.parts, name)
+}
+
 // Only a long name that has exactly one reading is a measure.
 spec fn Layout.is_measure_of(self, name: Str, texts: [Text]) -> Bool {
   not @lists(name)
     and not @adds(name)
-    and not is_ambiguous(@wide.parts, name)
+    and not @is_left_whole(name)
     and reads_only_as(@long.parts, name, texts)
 }
 
@@ -186,9 +191,7 @@ spec fn Layout.is_unclear_in_record(self, name: Str) -> Bool {
 }
 
 spec fn Layout.is_unclear_in_row(self, name: Str) -> Bool {
-  not @lists(name)
-    and not @adds(name)
-    and (is_ambiguous(@wide.parts, name) or is_ambiguous(@long.parts, name))
+  not @lists(name) and not @adds(name) and (@is_left_whole(name) or is_ambiguous(@long.parts, name))
 }
 
 // ## Long rows

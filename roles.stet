@@ -77,6 +77,7 @@ fn Layout.long_role(self, name: Str) -> LongRole {
   if @is_listed(name) { return :whole(none) }
   if @dimensions.has(name) { return :dimension }
   if @record_number == name { return :record_number }
+  if @value_field == name { return :measure([]) }
 
   // Going long leaves an ambiguous name in the rows, where it mustn't be taken for a measure.
   if @wide.parse(name) is :ambiguous(ambiguity) { return :whole(ambiguity) }

@@ -104,3 +104,8 @@ proof fn a_measure_is_spelled(parts: [Part], name: Str, texts: [Text]) {
 
   prove every i in 0..parts.size { text_from(parts, [], texts, i) == text_at(parts, texts, i) }
 }
+
+proof fn a_literal_has_one_reading(parts: [Part], name: Str) {
+  require parts is [:literal(text)] and text == name
+  claim reads_only_as(parts.filter(part => part != :literal("")), name, [])
+}

@@ -71,10 +71,13 @@ fn Plan.is_added(self, name: Str) -> Bool {
   @record_number == name or @dimensions().any(((dimension, _)) => dimension == name)
 }
 
+fn Plan.is_value_field(self, name: Str) -> Bool { @long_parts() == [Part.literal(name)] }
+
 fn Plan.is_ambiguous(self, name: Str) -> Bool { readings(@parts, name).size > 1 }
 
 // The texts of the :field parts, if this field of a long row is a measure.
 fn Plan.measure(self, name: Str) -> List<Text>? {
+  if @is_value_field(name) { return [] }
   if @is_listed(name) or @is_added(name) or @is_ambiguous(name) { return none }
   [only] = readings(@long_parts(), name) else return none
   only
