@@ -110,3 +110,8 @@ test "values go long and come back byte for byte, in cells, keys and kept fields
   expect layout.to_long([wide]).records == [row]
   expect layout.to_wide([row]).records == [wide]
 }
+
+test "a wide field that has the value field's name is told that the name is taken" {
+  layout = Layout.new([:literal("y"), :value("year", :digits)], keys: [])
+  expect layout.to_long(records(["y2023=1 value=high"])) fails :name_taken("value")
+}
