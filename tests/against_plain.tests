@@ -192,3 +192,21 @@ test "both directions agree with the plain version from any seed" (seed: Int) {
   _ = compare_long(seed, 5)
   _ = compare_wide(seed, 5)
 }
+
+test "a stray field goes long once it's listed in keep, as its refusal advises" {
+  var rng = random.new(1), advised = 0
+  for _ in 0..500 {
+    plan = random_plan(edit rng)
+    for name in [random_name(edit rng, plan.long_parts()), plan.value_field, "k", "n", "?"] {
+      record: Record = Map.of_pairs([(name, "x")])
+      _ = plan.layout().to_long([record]) catch refusal {
+        :stray_field(stray) = refusal else continue
+        mended = Plan { ..plan, keep: plan.keep + [stray] }
+        expect mended.layout().to_long([record]).records[0].get(name) == "x"
+        advised += 1
+      }
+    }
+  }
+
+  expect advised >= 100
+}
