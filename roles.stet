@@ -29,6 +29,7 @@ fn Layout.wide_role(self, name: Str) -> WideRole fails Refusal {
   match @long_role(name) {
     :whole(_) => :whole(ambiguity)
     :dimension | :record_number => fail :name_taken(name)
+    :measure(_) if @value_field == name => fail :name_taken(name)
     :measure(_) => fail :stray_field(name)
   }
 }

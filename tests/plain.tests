@@ -152,8 +152,12 @@ pub fn Plan.to_long(self, records: [Record]) -> Expected {
         splits.push((point, measure, value))
         source = (measure, point.values())
       } else {
-        if @is_added(name) { out.refusals.push(:name_taken(name)) }
-        if @measure(name) is not none { out.refusals.push(:stray_field(name)) }
+        if @is_added(name) or @is_value_field(name) {
+          out.refusals.push(:name_taken(name))
+        } else if @measure(name) is not none {
+          out.refusals.push(:stray_field(name))
+        }
+
         if not @is_listed(name) and @is_ambiguous(name) { out.ambiguous.add(name) }
         whole[name] = value
       }
