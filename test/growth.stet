@@ -25,8 +25,8 @@ fn grows_gently<E>(case: Str, size: Int, power: Size, run: fn(Int) -> Bool fails
   false
 }
 
-fn by_year() -> Layout {
-  Layout.new([:field(:text), :literal("_"), :value("year", :digits)], keys: ["store"])
+fn by_year(keep: [Text] = []) -> Layout {
+  Layout.new([:field(:text), :literal("_"), :value("year", :text)], keys: ["store"], keep: keep)
 }
 
 fn record_of(prefix: Str, field_count: Int) -> Record {
@@ -40,8 +40,46 @@ fn repeated_record(size: Int) -> Bool {
   by_year().to_long(List.filled(2, record_of("x_", size))).conflicts.size == size
 }
 
+fn repeated_row(size: Int) -> Bool {
+  var row = record_of("x", size)
+  row["year"] = "2023"
+  by_year().to_wide(List.filled(2, row)).conflicts.size == size
+}
+
+fn crowded_cell(size: Int) -> Bool {
+  long = by_year().to_long(List.filled(size, record_of("x_", 1)))
+  by_year().to_wide(long.records).conflicts[0].contenders.size == size
+}
+
+fn comes_back(layout: Layout, records: [Record]) -> Bool {
+  layout.to_wide(layout.to_long(records).records).records == records
+}
+
+fn many_records(size: Int) -> Bool {
+  records: List<Record> =
+    List.filled_by(size, n => Map.of_pairs([("store", "{n}"), ("x_{n}", "1")]))
+  comes_back(by_year(), records)
+}
+
+fn split_fields(size: Int) -> Bool { comes_back(by_year(), [record_of("x_", size)]) }
+
+fn ambiguous_fields(size: Int) -> Bool { comes_back(by_year(), [record_of("x_y_", size)]) }
+
+fn kept_fields(size: Int) -> Bool {
+  record = record_of("x", size)
+  comes_back(by_year(keep: record.keys()), [record])
+}
+
 fn main() -> u8 {
-  results = [grows_gently("a repeated record", 64_000, 1, repeated_record)]
+  results = [
+    grows_gently("a repeated record", 64_000, 1, repeated_record),
+    grows_gently("a repeated row", 64_000, 1, repeated_row),
+    grows_gently("a crowded cell", 64_000, 1, crowded_cell),
+    grows_gently("many records", 64_000, 1, many_records),
+    grows_gently("many fields to split", 64_000, 1, split_fields),
+    grows_gently("many ambiguous fields", 64_000, 1, ambiguous_fields),
+    grows_gently("many kept fields", 64_000, 1, kept_fields),
+  ]
 
   if results.has(false) { 1 } else { 0 }
 }
