@@ -64,8 +64,11 @@ fn Layout.conflict(self, input: [Record], field: Str, entries: [Entry]) -> Confl
     any rival in result.contenders { rival.index == entry.index and rival.value == entry.value }
   }
 
-  names = @identifying_fields()
-  keys = input[entries[0].index].filter((name, _) => names.has(name))
+  var keys = Record()
+  for name in @identifying_fields() {
+    if input[entries[0].index].get(name) is some(value) { keys[name] = value }
+  }
+
   contenders = entries.map(entry => Contender { index: entry.index, value: entry.value })
   Conflict { keys, field, contenders }
 }

@@ -48,7 +48,7 @@ pub type Layout {
   // The fields that the :value parts go in, in the order of those parts.
   dimensions: List<Text>,
   keys: List<Text>,
-  keep: List<Text>,
+  keep: Set<Text>,
   record_number: Text?,
   // The only measure, if no part is a :field.
   value_field: Text?,
@@ -85,7 +85,9 @@ pub fn Layout.new(
   }
 
   claim if succeeds {
-    result.keys == keys and result.keep == keep and result.record_number == record_number
+    result.keys == keys
+      and result.record_number == record_number
+      and every name: Text { result.keep.has(name) == keep.has(name) }
   }
 
   // The name that the caller chose for measurements is a measure, however it's spelled.
@@ -141,7 +143,7 @@ pub fn Layout.new(
     long: NameFormat.new(long_parts),
     dimensions,
     keys,
-    keep,
+    keep: Set.of(keep),
     record_number,
     value_field: if has_value_field { value_field } else { none },
   }
