@@ -70,6 +70,12 @@ fn kept_fields(size: Int) -> Bool {
   comes_back(by_year(keep: record.keys()), [record])
 }
 
+fn long_choices(size: Int) -> Bool {
+  questions = List.filled_by(50, n => "q".repeat(size) + "{n}?")
+  layout = Layout.new([:field(:one_of(questions)), :value("who", :text)], keys: [])
+  layout.read_name(questions[7] + "ann") == :one([questions[7], "ann"])
+}
+
 fn main() -> u8 {
   results = [
     grows_gently("a repeated record", 64_000, 1, repeated_record),
@@ -79,6 +85,7 @@ fn main() -> u8 {
     grows_gently("many fields to split", 64_000, 1, split_fields),
     grows_gently("many ambiguous fields", 64_000, 1, ambiguous_fields),
     grows_gently("many kept fields", 64_000, 1, kept_fields),
+    grows_gently("long choices", 4_000, 2, long_choices),
   ]
 
   if results.has(false) { 1 } else { 0 }
