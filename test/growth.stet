@@ -1,6 +1,6 @@
 // Checks that time doesn't grow much faster than it should. Each case is run once on a large input,
 // and on enough small ones to take as long, so the machine's speed doesn't matter.
-import reshape { Layout, Record }
+import reshape { Layout, Record, Shape }
 
 const scale = 16
 const max_slowdown = 4.0
@@ -76,8 +76,27 @@ fn long_choices(size: Int) -> Bool {
   layout.read_name(questions[7] + "ann") == :one([questions[7], "ann"])
 }
 
+type ShapeKind = text | digits | exact_digits | without | one_of
+
+// A shape of this kind that allows a run of `size` ones.
+fn ShapeKind.shape(self, size: Int) -> Shape {
+  match self {
+    :text => :text
+    :digits => :digits
+    :exact_digits => :exact_digits(size)
+    :without => :without("_")
+    :one_of => :one_of(List.filled_by(50, n => "{n}".pad_start(size, '1')))
+  }
+}
+
+// Nearly every stretch of this name fits each shape, or only just fails to.
+fn adjacent_shapes(first: ShapeKind, second: ShapeKind, size: Int) -> Bool {
+  layout = Layout.new([:field(first.shape(size)), :value("k", second.shape(size))], keys: [])
+  layout.read_name("1".repeat(2 * size)) is not :unmatched
+}
+
 fn main() -> u8 {
-  results = [
+  var results: List<Bool> = [
     grows_gently("a repeated record", 64_000, 1, repeated_record),
     grows_gently("a repeated row", 64_000, 1, repeated_row),
     grows_gently("a crowded cell", 64_000, 1, crowded_cell),
@@ -87,6 +106,13 @@ fn main() -> u8 {
     grows_gently("many kept fields", 64_000, 1, kept_fields),
     grows_gently("long choices", 4_000, 2, long_choices),
   ]
+
+  for first in ShapeKind.all {
+    for second in ShapeKind.all {
+      case = "{first.name} and then {second.name}"
+      results.push(grows_gently(case, 1_600, 2, size => adjacent_shapes(first, second, size)))
+    }
+  }
 
   if results.has(false) { 1 } else { 0 }
 }
