@@ -83,7 +83,8 @@ name that wouldn't survive the way back, such as a wide field called `year`. Goi
 measurement whose dimension is absent or has the wrong shape, or that would overwrite a key.
 
 A million cells take about half a second each way, in memory. Reading a name takes time that is at
-worst quadratic in its length, and the reading is remembered for the rest of the call.
+worst quadratic in its length, for each part, and for each different length of word in a `:one_of`.
+The reading is remembered for the rest of the call.
 
 ## What's proved
 These hold for every layout and every input. The claims are on the calls themselves and in laws.stet,

@@ -3,22 +3,23 @@
 // What one piece of a name may be. No piece is empty.
 pub type Piece = digits | exact_digits(Int) | without(List<Char>) | one_of(Words)
 
-pub type Words { pub readonly set: Set<List<Char>>, longest: Size }
-  claim every word in @set { word.size <= @longest }
+pub type Words { pub readonly set: Set<List<Char>>, sizes: Set<Int>, longest: Size }
+  claim every word in @set { @sizes.has(word.size) and word.size <= @longest }
 
 pub fn Words.new(texts: [Text]) -> Words {
   claim every chars: List<Char> {
     result.set.has(chars) == any text in texts { text.chars.remaining() == chars }
   }
 
-  var set = Set<List<Char>>(), longest: Size = 0
+  var set = Set<List<Char>>(), sizes = Set<Int>(), longest: Size = 0
   for text in texts {
     word = text.char_list()
     longest = max(longest, word.size)
+    sizes.add(word.size)
     set.add(word)
   }
 
-  Words { set, longest }
+  Words { set, sizes, longest }
 }
 
 // The positions at which a name is cut, from 0 to its size. Piece i is `cuts[i]..cuts[i + 1]`.
@@ -34,7 +35,8 @@ pub fn Piece.fits(self, chars: [Char]) -> Bool {
     :digits => chars.all(c => c is '0'..='9')
     :exact_digits(count) => chars.size == count and chars.all(c => c is '0'..='9')
     :without(banned) => chars.all(c => not banned.has(c))
-    :one_of(words) => words.set.has(chars)
+    // Hashing every stretch of a name, whatever its size, would take cubic time.
+    :one_of(words) => words.sizes.has(chars.size) and words.set.has(chars)
   }
 }
 
