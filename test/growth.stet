@@ -1,6 +1,7 @@
 // Checks that time doesn't grow much faster than it should. Each case is run once on a large input,
 // and on enough small ones to take as long, so the machine's speed doesn't matter.
 import reshape { Layout, Record, Shape }
+import reshape/combine
 
 const scale = 16
 const max_slowdown = 4.0
@@ -95,6 +96,11 @@ fn adjacent_shapes(first: ShapeKind, second: ShapeKind, size: Int) -> Bool {
   layout.read_name("1".repeat(2 * size)) is not :unmatched
 }
 
+fn precise_sum(size: Int) -> Bool {
+  fraction = "." + "7".repeat(size)
+  combine.sum("x", [fraction] + List.filled(size, copy "1")) == "{size}{fraction}"
+}
+
 fn main() -> u8 {
   var results: List<Bool> = [
     grows_gently("a repeated record", 64_000, 1, repeated_record),
@@ -105,6 +111,7 @@ fn main() -> u8 {
     grows_gently("many ambiguous fields", 64_000, 1, ambiguous_fields),
     grows_gently("many kept fields", 64_000, 1, kept_fields),
     grows_gently("long choices", 4_000, 2, long_choices),
+    grows_gently("a sum with one long fraction", 32_000, 1, precise_sum),
   ]
 
   for first in ShapeKind.all {
