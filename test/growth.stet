@@ -96,9 +96,15 @@ fn adjacent_shapes(first: ShapeKind, second: ShapeKind, size: Int) -> Bool {
   layout.read_name("1".repeat(2 * size)) is not :unmatched
 }
 
-fn precise_sum(size: Int) -> Bool {
-  fraction = "." + "7".repeat(size)
-  combine.sum("x", [fraction] + List.filled(size, copy "1")) == "{size}{fraction}"
+type LongSide = whole | fraction
+
+// Adds one long number to many short ones that cancel out, after this percentage of them.
+fn lopsided_sum(side: LongSide, percent: Int, size: Int) -> Bool {
+  digits = "7".repeat(size)
+  long = if side is :whole { "{digits}.5" } else { "5.{digits}" }
+  var values: List<Text> = List.filled_by(size, n => if n % 2 == 0 { "1.5" } else { "-1.5" })
+  values.insert(size * percent / 100, long)
+  combine.sum("x", values) == long
 }
 
 fn main() -> u8 {
@@ -111,13 +117,19 @@ fn main() -> u8 {
     grows_gently("many ambiguous fields", 64_000, 1, ambiguous_fields),
     grows_gently("many kept fields", 64_000, 1, kept_fields),
     grows_gently("long choices", 4_000, 2, long_choices),
-    grows_gently("a sum with one long fraction", 32_000, 1, precise_sum),
   ]
 
   for first in ShapeKind.all {
     for second in ShapeKind.all {
       case = "{first.name} and then {second.name}"
       results.push(grows_gently(case, 1_600, 2, size => adjacent_shapes(first, second, size)))
+    }
+  }
+
+  for side in LongSide.all {
+    for percent in [0, 50, 100] {
+      case = "a sum with a long {side.name} part at {percent}%"
+      results.push(grows_gently(case, 32_000, 1, size => lopsided_sum(side, percent, size)))
     }
   }
 
