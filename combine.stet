@@ -22,7 +22,9 @@ pub fn agreed(_measure: Str, values: [Text]) -> Text? {
 // number.
 pub fn sum(_measure: Str, values: [Text]) -> Text? {
   var total: Number? = none
-  for value in values {
+
+  // The shortest come first, since a long number slows down each addition after it.
+  for value in values.sorted_by(text => text.size) {
     if value.is_empty() { continue }
     number = try Number.parse(value)
     total = if total is some(so_far) { so_far.plus(number) } else { number }
