@@ -104,7 +104,8 @@ and meaning.stet defines their terms.
 - **Going wide** makes one record for each set of keys, in the order that they first appear, with no
   field that no row gave it. A value that has its cell to itself is in that cell, unchanged. If values
   compete, even equal ones, `to_wide` leaves the cell absent and reports each of them with its row's
-  index. Equal copies of an unsplit field don't compete, and no conflict is reported without a contest.
+  index. Equal copies of an unsplit field don't compete. Each conflict has the keys and the field of a
+  cell that's really contested, and lists no value from elsewhere.
 - **With a combiner,** a contested cell is either reported in that way, or has only measurements, and
   holds an answer that the combiner gives for a list with that value in it.
 - **Refusals.** Going long fails exactly when a name has no form in a long row that leads back to it.
@@ -125,7 +126,7 @@ meaning, and refuses the name otherwise. The proof of the round trip rests on th
 
 ## What's only tested
 - The conflicts that `to_long` reports.
-- A conflict's `keys`, that it lists no other values, the order of the reports, and that each thing is
+- That a conflict's `keys` has no other fields, the order of the reports, and that each thing is
   reported only once.
 - When the combiner is asked, and that it gets the right measure and just that cell's values, in order.
 - Which `Refusal` a call fails with, the wording of messages, and the order of a record's rows and

@@ -59,7 +59,12 @@ fn Cells.add(edit self, name: Str, take entry: Entry) {
 }
 
 fn Layout.conflict(self, input: [Record], field: Str, entries: [Entry]) -> Conflict {
-  claim result.field == field
+  require entries.size > 0 and 0 <= entries[0].index < input.size
+  claim result.field == field and @have_same_keys(input[entries[0].index], result.keys)
+  claim every rival in result.contenders {
+    any entry in entries { rival.index == entry.index and rival.value == entry.value }
+  }
+
   claim every entry in entries {
     any rival in result.contenders { rival.index == entry.index and rival.value == entry.value }
   }

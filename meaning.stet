@@ -434,9 +434,22 @@ spec fn Layout.is_wide_form(
   }
 }
 
+// Whether the conflict names these keys, and lists only values that arrive in its cell.
+spec fn Layout.is_about(self, rows: [Record], keys: Record, conflict: Conflict) -> Bool {
+  opaque
+
+  @have_same_keys(keys, conflict.keys) and every rival in conflict.contenders {
+    rows.get(rival.index) is some(row) and any name, value in row {
+      value == rival.value and @arrives(rows, rival.index, name, keys, conflict.field)
+    }
+  }
+}
+
 spec fn Layout.are_real_conflicts(self, rows: [Record], conflicts: [Conflict]) -> Bool {
   every conflict in conflicts {
-    any row in rows { @is_contested(rows, row, conflict.field) }
+    any row in rows {
+      @is_contested(rows, row, conflict.field) and @is_about(rows, row, conflict)
+    }
   }
 }
 

@@ -100,7 +100,11 @@ fn Layout.settle(
 
     match take settled {
       some(value) => record[name] = value
-      none => conflicts.push(@conflict(rows, name, entries))
+      none => {
+        report = @conflict(rows, name, entries)
+        proof @arrivals_make_a_report(rows, keys, entries, report)
+        conflicts.push(report)
+      }
     }
 
     prove @is_settled(rows, keys, name, record.get(name), conflicts, combine)

@@ -59,3 +59,19 @@ proof fn Layout.disagreeing_is_a_contest(
     }
   }
 }
+
+proof fn Layout.arrivals_make_a_report(
+  self,
+  rows: [Record],
+  keys: Record,
+  entries: [Entry],
+  conflict: Conflict,
+) {
+  require @are_arrivals(rows, keys, conflict.field, entries)
+  require @have_same_keys(rows[entries[0].index], conflict.keys)
+  require every rival in conflict.contenders {
+    any entry in entries { rival.index == entry.index and rival.value == entry.value }
+  }
+
+  claim @is_about(rows, keys, conflict)
+}
