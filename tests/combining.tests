@@ -44,3 +44,14 @@ test "a combiner's empty value makes an empty cell, and not an absent one" {
   wide = sales_layout().to_wide_combining(rows, combine.sum)
   expect wide.records == records(["sales_1_n="]) and wide.conflicts.is_empty()
 }
+
+test "a combiner that keeps state is asked once about each contested cell, and no other" {
+  var asked = List<Text>()
+  wide = sales_layout().to_wide_combining(repeats(), (measure, values) => {
+    asked.push("{measure}:{values.join(";")}")
+    "{asked.size}"
+  })
+
+  expect asked == ["sales:10;2.5", "note:early;late"]
+  expect wide.records == records(["store=A sales_1_n=1 sales_2_n=n/a note_1_n=2"])
+}

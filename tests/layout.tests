@@ -1,4 +1,4 @@
-import reshape { Ambiguity, Layout, Shape }
+import reshape { Ambiguity, Layout, Part, Shape }
 import ./helpers { loose_layout, sales_layout, sales_parts }
 
 test "a name is read into its parts" {
@@ -54,4 +54,26 @@ test "a field can't have two jobs" {
   expect Layout.new(sales_parts(), keys: [], keep: ["region"]) fails :repeated_name("region")
   expect Layout.new(sales_parts() + [:value("year", :text)], keys: []) fails :repeated_name("year")
   expect Layout.new([:value("value", :text)], keys: []) fails :repeated_name("value")
+}
+
+test "a layout is accepted exactly when each field that it adds has a name to itself" {
+  first = each("a", "b")
+  second = each("b", "c")
+  value_field = each("a", "c", "v")
+  number = each("b", "v", "n")
+  key = each("a", "v", "id")
+  kept = each("c", "n", "id")
+  has_field_part = each(false, true)
+
+  var parts: List<Part> = [:value(first, :digits), :value(second, :text)]
+  var added: List<Text> = [first, second, number]
+  if has_field_part { parts.push(:field(:text)) } else { added.push(value_field) }
+  clashes = added.filter(name => added.count(other => other == name) > 1 or [key, kept].has(name))
+
+  _ = Layout.new(parts, [key], [kept], number, value_field) catch error {
+    expect error is :repeated_name(name) and clashes.has(name)
+    return
+  }
+
+  expect clashes.is_empty()
 }
