@@ -2,23 +2,31 @@
 
 ## Open questions about the spec
 - **Should two wide records with the same keys come back as two?** Nothing in their rows tells them
-  apart, so they come back as one, and both directions report any cells that they compete for. A
-  layout with a `record_number` field keeps them apart.
+  apart, so they come back as one, and both directions report any cells that they compete for. If they
+  have no cell in common, they merge with no report at all. A layout with a `record_number` field keeps
+  them apart. The alternative is for going long to refuse or report any repeated keys.
 - **What happens to the values under a name with two readings?** The spec only says not to guess. The
-  field is copied whole to each of its record's rows, so it survives the round trip.
+  field is copied whole to each of its record's rows, so it survives the round trip. That can be
+  costly: a record with 4,000 such names and 4,000 rows makes 16 million cells. The alternative is to
+  put those fields in just one row of their own.
+- **Should going wide report a row that has dimensions but no measure?** It doesn't, and those
+  dimensions are neither checked nor kept. So if the only measure is `sales`, the misspelled row
+  `year=2023 region=north Sales=10` becomes `Sales=10`. The alternative is to refuse such a row, which
+  would also refuse one whose measurements are all absent.
 - **What is in a cell that rows compete for?** Nothing: it's absent, and the report has every value.
 
 ## Rules that must always hold
-1. Going long and then wide gives me back every value, under its name and in its record.
+1. Going long and then wide gives me back every value, under its name and in its record. If
+   records repeat their keys, with no record number, it's in their merged record or in a conflict.
 2. Two rows that land in one cell are reported, even if they agree, unless I said how to combine them.
 3. A name that can be read two ways is reported, and is never split.
 4. An absent cell never turns into an empty one, nor an empty cell into an absent one.
-5. No value vanishes: it's in the new records, in a report, or was given to my combiner.
+5. No value vanishes: it's in the new records, in a report, or was given to my combiner. Going wide
+   drops only the record number, and the dimensions of a row with no measure.
 
 ## Other rules
 - Records and rows are in the order that they first appear. A round trip may reorder a record's fields.
 - A record with nothing to split becomes one row without dimensions, so that it isn't lost.
-- A row with no measure fills no cell, so its dimensions are neither checked nor kept.
 - An absent key and an empty key identify different records. With no keys, all rows are one record.
 - An unsplit field has to be equal in all of a record's rows that have it, or it's a conflict. A
   combiner never gets it, since a sum would count it once for each row.
@@ -27,6 +35,7 @@
   But if no part is a `:field`, `value_field` is the measure, however it would read as a wide name.
 - A field that's named in `keys` or `keep` is never read, so it's never reported as ambiguous. Going
   wide still reports an ambiguous name that it builds for a measurement, even if `keep` lists it.
+- A conflict's `keys` has any record number first, and then the keys in the layout's order.
 - Indexes in reports count from 0, and record numbers from 1.
 - Names are compared exactly, with no trimming or case folding, and digits are 0 to 9.
 - `combine.sum` skips empty values, and gives an empty total if there are no others. It doesn't read

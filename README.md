@@ -80,7 +80,8 @@ returns none, as `sum` does for `n/a`, the conflict is reported.
 
 Where there's no safe result, a call fails with a `Refusal` that names the field. Going long refuses a
 name that wouldn't survive the way back, such as a wide field called `year`. Going wide refuses a
-measurement whose dimension is absent or has the wrong shape, or that would overwrite a key.
+measurement whose dimension is absent or has the wrong shape, or that would overwrite a key. A row with
+no measure isn't refused, and its dimensions are dropped.
 
 A million cells take about half a second each way, in memory. Reading a name takes time that is at
 worst quadratic in its length, for each part, and for each different length of word in a `:one_of`.
@@ -117,8 +118,9 @@ The proofs stop here:
 - They take a combiner to have no effects, and to give the same answer to the same question.
   proved.stet stands in for any such combiner with a table of answers.
 - `Layout.new` is proved to keep your parts, `keys`, `keep` and `record_number`, and to give none of
-  the dimensions or the record number a second job. Which layouts it accepts, and how it builds a
-  measure's name from `joiner` and `value_field`, are only tested.
+  the dimensions or the record number a second job. If no part is a `:field`, it's proved to make
+  `value_field` a measure. Which layouts it accepts, and how it builds a measure's name from `:field`
+  parts and `joiner`, are only tested.
 
 ## What's checked at run time
 Going long checks on every call that each field name that it writes will be read back with the same
@@ -135,4 +137,4 @@ meaning, and refuses the name otherwise. The proof of the round trip rests on th
 
 Besides the examples, both directions are compared with the slow, plain version in tests/plain.tests,
 on random layouts and records with awkward names, several keys and repeated keys. test/large.stet
-takes a million cells each way.
+takes a million cells each way, and test/growth.stet checks how time grows with the size of the input.

@@ -73,3 +73,16 @@ test "going long reports an unsplit field that differs between records with the 
   expect long.conflicts.map(conflict => "{conflict}")
     == [`boss of (store=A) could be "Ann" at index 0 or "" at index 1`]
 }
+
+test "records with the same keys and no cell in common come back as one, with no report" {
+  long = sales_layout().to_long(records(["store=A sales_1_n=", "store=A sales_2_n=5"]))
+  wide = sales_layout().to_wide(long.records)
+  expect wide.records == records(["store=A sales_1_n= sales_2_n=5"])
+  expect long.conflicts.is_empty() and wide.conflicts.is_empty()
+}
+
+test "a conflict names the record number and then the keys, in the layout's order" {
+  layout = Layout.new(sales_parts(), keys: ["chain", "till", "store"], record_number: "n")
+  row = records(["store=A chain=X n=7 year=1 region=a x=1"])
+  expect layout.to_wide(row + row).conflicts[0].keys.keys() == ["n", "chain", "store"]
+}
