@@ -178,8 +178,6 @@ fn Shape.piece(self) -> Piece {
         decoded_is_chars_of(word)
       }
     }
-
-    if self is :without(banned) { decoded_is_chars_of(banned) }
   }
 
   match self {

@@ -86,9 +86,12 @@ proof fn cuts_make_a_reading(
   codes_of_text(name)
   same_codes_same_bytes(joined(parts, texts, parts.size), name.bytes)
 
-  // Each text fits its part, since that part's piece spans it.
+  // Each text fits its part.
   prove every i, part in parts { fits_part(text_at(parts, texts, i), part) } by {
+    // The part allows whatever its piece does.
     prove stands_for(pieces[i], part)
+
+    // That piece spans the text.
     prove pattern.spans(pieces[i], chars_of(name), cuts[i], cuts[i + 1])
   }
 
@@ -138,7 +141,6 @@ proof fn a_reading_makes_cuts(parts: [Part], pieces: [Piece], name: Str, texts: 
   chars = chars_of(name)
   cuts = cuts_of(parts, texts)
   joined_has_joined_chars(parts, texts, parts.size)
-  codes_of_text(name)
   prove every i in 0..parts.size {
     0 <= cuts[i] <= cuts[i + 1] <= chars.size
       and chars_of(text_at(parts, texts, i)) == chars[cuts[i]..cuts[i + 1]]

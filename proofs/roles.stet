@@ -95,6 +95,7 @@ proof fn spelling_undoes_reading(
   require reads_as(parts, name, texts), is_dealt(parts, texts, point, field_texts, parts.size)
   claim is_point(parts, point) and spelled(parts, point, field_texts, parts.size) == name.bytes
 
+  // Each part says the same in both, so the whole names are equal.
   spelled_is_joined(parts, texts, point, field_texts, parts.size)
 }
 
