@@ -7,6 +7,11 @@ pub fn sales_parts(measure: Shape = :text, year: Shape = :digits) -> List<Part> 
 
 pub fn sales_layout() -> Layout { Layout.new(sales_parts(), keys: ["store"]) }
 
+// Only sales and returns are measures, so a field of any other name is a plain column.
+pub fn strict_layout(keep: [Text] = []) -> Layout {
+  Layout.new(sales_parts(measure: :one_of(["sales", "returns"])), keys: ["store"], keep: keep)
+}
+
 // Any part may hold an underscore, so a name with a third underscore is ambiguous.
 pub fn loose_layout() -> Layout { Layout.new(sales_parts(year: :text), keys: ["store"]) }
 

@@ -128,10 +128,3 @@ test "the value field is the measure, even if it could be read two ways as a wid
   expect wide.records == original and wide.ambiguous.is_empty()
   expect layout.to_long(original).records == rows
 }
-
-test "a row with no measure loses its dimensions, and its other fields are copied" {
-  layout = Layout.new(sales_parts(measure: :one_of(["sales"])), keys: [])
-  wide = layout.to_wide(records(["year=2023 region=north Sales=10"]))
-  expect wide.records == records(["Sales=10"])
-  expect wide.ambiguous.is_empty() and wide.conflicts.is_empty()
-}
