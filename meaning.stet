@@ -203,6 +203,10 @@ spec fn Layout.point_of(self, row: Record) -> [Text] {
   @dimensions.map(name => row.get(name) else "")
 }
 
+spec fn Layout.has_dimension(self, row: Record) -> Bool {
+  any name in @dimensions { row.has(name) }
+}
+
 spec fn Layout.has_point(self, row: Record) -> Bool {
   (every name in @dimensions { row.has(name) }) and is_point(@wide.parts, @point_of(row))
 }
@@ -327,6 +331,22 @@ spec fn Layout.reports_names(self, rows: [Record], report: [Ambiguity]) -> Bool 
         }
     }
   }) and every found in report { is_real(found, @wide.parts) or is_real(found, @long.parts) }
+}
+
+// No value silently loses its row's dimensions. They're spelled into the name of a measurement,
+// unless each field of the row is one that the layout names or the report has.
+spec fn Layout.keeps_dimensions(self, rows: [Record], report: [Ambiguity]) -> Bool {
+  opaque
+
+  every row in rows {
+    not @has_dimension(row)
+      or (@has_point(row) and any name, _ in row {
+        any field: Text { @measures(row, name, field) }
+      })
+      or every name, _ in row {
+        @lists(name) or @adds(name) or any found in report { found.name == name }
+      }
+  }
 }
 
 // Whether the value under `name` in row i belongs in `field` of the record with these keys.

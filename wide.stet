@@ -5,6 +5,7 @@ part of reshape
 pub fn Layout.to_wide(self, rows: [Record]) -> Reshaped fails Refusal {
   claim succeeds == every row in rows { @can_go_wide(row) }
   claim if succeeds { @reports_names(rows, result.ambiguous) }
+  claim if succeeds { @keeps_dimensions(rows, result.ambiguous) }
   claim if succeeds {
     any firsts: Marks { @is_wide_form(rows, firsts.at, result, never_combine) }
   }
@@ -29,6 +30,7 @@ pub fn Layout.to_wide_combining(self, rows: [Record], combine: fn(Str, [Text]) -
     fails Refusal {
   claim succeeds == every row in rows { @can_go_wide(row) }
   claim if succeeds { @reports_names(rows, result.ambiguous) }
+  claim if succeeds { @keeps_dimensions(rows, result.ambiguous) }
   claim if succeeds {
     any firsts: Marks { @is_wide_form(rows, firsts.at, result, combine) }
   }
