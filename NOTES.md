@@ -9,10 +9,6 @@
   field is copied whole to each of its record's rows, so it survives the round trip. That can be
   costly: a record with 4,000 such names and 4,000 rows makes 16 million cells. The alternative is to
   put those fields in just one row of their own.
-- **Should going wide report a row that has dimensions but no measure?** It doesn't, and those
-  dimensions are neither checked nor kept. So if the only measure is `sales`, the misspelled row
-  `year=2023 region=north Sales=10` becomes `Sales=10`. The alternative is to refuse such a row, which
-  would also refuse one whose measurements are all absent.
 - **What is in a cell that rows compete for?** Nothing: it's absent, and the report has every value.
 
 ## Rules that must always hold
@@ -22,7 +18,9 @@
 3. A name that can be read two ways is reported, and is never split.
 4. An absent cell never turns into an empty one, nor an empty cell into an absent one.
 5. No value vanishes: it's in the new records, in a report, or was given to my combiner. Going wide
-   drops only the record number, and the dimensions of a row with no measure.
+   drops the record number. It drops a row's dimensions only if all else in that row is a key, in
+   `keep`, the record number, or reported as ambiguous.
+6. Going wide never refuses rows that going long made.
 
 ## Other rules
 - Records and rows are in the order that they first appear. A round trip may reorder a record's fields.
@@ -35,6 +33,7 @@
   But if no part is a `:field`, `value_field` is the measure, however it would read as a wide name.
 - A field that's named in `keys` or `keep` is never read, so it's never reported as ambiguous. Going
   wide still reports an ambiguous name that it builds for a measurement, even if `keep` lists it.
+- If going wide could refuse several rows, it names the first such row of the first record with one.
 - A conflict's `keys` has any record number first, and then the keys in the layout's order.
 - Indexes in reports count from 0, and record numbers from 1.
 - Names are compared exactly, with no trimming or case folding, and digits are 0 to 9.

@@ -60,9 +60,9 @@ and always matches at least one character. Parts needn't have a literal between 
 | `value_field` | The measure's name if no part is a `:field`. The default is `value` |
 | `joiner` | What goes between several `:field` parts in a measure's name. The default is `_` |
 
-A field that doesn't match the parts is copied without being listed, unless its name could be a
-measure's. With `:field(:text)` nearly any name could, so list such fields in `keep`, or name your
-measures with `:field(:one_of([…]))`.
+A field that doesn't match the parts is copied without being listed, as a plain column, unless its
+name could be a measure's. With `:field(:text)` nearly any name could, so list such fields in `keep`,
+or name your measures with `:field(:one_of([…]))`.
 
 ## Results
 Each direction returns the new `records` and two reports. Look at both before you rely on the records.
@@ -80,8 +80,15 @@ returns none, as `sum` does for `n/a`, the conflict is reported.
 
 Where there's no safe result, a call fails with a `Refusal` that names the field. Going long refuses a
 name that wouldn't survive the way back, such as a wide field called `year`. Going wide refuses a
-measurement whose dimension is absent or has the wrong shape, or that would overwrite a key. A row with
-no measure isn't refused, and its dimensions are dropped.
+measurement whose dimension is absent or has the wrong shape, or that would overwrite a key.
+
+Going wide also refuses a row that has a dimension and a plain column, even empty ones, but no measure,
+such as the misspelled `year=2024 region=north Sales=10`. That's `:not_a_measure`, with the row's index
+and its first plain column. Correct the name, or list it in `keep`. If all else in a row is a key, in
+`keep`, the record number or reported as ambiguous, its dimensions are dropped without being checked.
+
+**Beside a real measure, a misspelled one can't be told from a plain column,** so it's copied, with no
+report: `year=2024 region=north Sales=10 returns=2` gives `Sales=10 returns_2024_north=2`.
 
 A million cells take about half a second each way, in memory. Reading a name takes time that is at
 worst quadratic in its length, for each part, and for each different length of word in a `:one_of`.
@@ -101,7 +108,8 @@ and meaning.stet defines their terms.
   names. Going wide also reports each ambiguous name that it builds.
 - **Going long** gives each record at least one row. A field that's split is in exactly one place,
   whose measure and dimensions spell its name again, and any other is in each of the record's rows.
-  No value is changed, and nothing is added but the dimensions and the record number.
+  No value is changed, and nothing is added but the dimensions and the record number. A row only has
+  dimensions if it has a measure.
 - **Going wide** makes one record for each set of keys, in the order that they first appear, with no
   field that no row gave it. A value that has its cell to itself is in that cell, unchanged. If values
   compete, even equal ones, `to_wide` leaves the cell absent and reports each of them with its row's
@@ -109,9 +117,12 @@ and meaning.stet defines their terms.
   cell that's really contested, and lists no value from elsewhere.
 - **With a combiner,** a contested cell is either reported in that way, or has only measurements, and
   holds an answer that the combiner gives for a list with that value in it.
+- **Dimensions.** Going wide, with or without a combiner, spells a row's dimensions into the name of a
+  measurement, unless all else in that row is a key, in `keep`, the record number, or reported as
+  ambiguous.
 - **Refusals.** Going long fails exactly when a name has no form in a long row that leads back to it.
   Going wide fails exactly when a row has a measure whose dimension is absent or has the wrong shape,
-  or that would be named as a key.
+  or that would be named as a key, or when a row has a dimension and a plain column but no measure.
 
 The proofs stop here:
 - They're about calls that return. That a call never panics, and how long it takes, aren't proved.
@@ -131,8 +142,8 @@ meaning, and refuses the name otherwise. The proof of the round trip rests on th
 - That a conflict's `keys` has no other fields, the order of the reports, and that each thing is
   reported only once.
 - When the combiner is asked, and that it gets the right measure and just that cell's values, in order.
-- Which `Refusal` a call fails with, the wording of messages, and the order of a record's rows and
-  fields.
+- Which `Refusal` a call fails with, the row and the field that it names, the wording of messages, and
+  the order of a record's rows and fields.
 - `field_names`, and the combiners in reshape/combine. Sums are tested against whole-number arithmetic.
 
 Besides the examples, both directions are compared with the slow, plain version in tests/plain.tests,

@@ -194,6 +194,11 @@ spec fn Layout.is_unclear_in_row(self, name: Str) -> Bool {
   not @lists(name) and not @adds(name) and (@is_left_whole(name) or is_ambiguous(@long.parts, name))
 }
 
+// A plain column is a field of a long row that has no job in the layout, and isn't ambiguous.
+spec fn Layout.is_plain_column(self, name: Str) -> Bool {
+  not @lists(name) and not @adds(name) and not @is_measure(name) and not @is_unclear_in_row(name)
+}
+
 // ## Long rows
 
 spec fn Layout.point_of(self, row: Record) -> [Text] {
@@ -207,6 +212,17 @@ spec fn Layout.has_dimension(self, row: Record) -> Bool {
   any name in @dimensions { row.has(name) }
 }
 
+spec fn Layout.has_measure(self, row: Record) -> Bool {
+  any name, _ in row { @is_measure(name) }
+}
+
+// Whether the row has dimensions and a plain column, but no measure.
+spec fn Layout.lacks_its_measure(self, row: Record) -> Bool {
+  opaque
+
+  @has_dimension(row) and not @has_measure(row) and any name, _ in row { @is_plain_column(name) }
+}
+
 spec fn Layout.has_point(self, row: Record) -> Bool {
   (every name in @dimensions { row.has(name) }) and is_point(@wide.parts, @point_of(row))
 }
@@ -217,7 +233,7 @@ spec fn Layout.measures(self, row: Record, name: Str, field: Str) -> Bool {
 }
 
 // A row has its record's number and all of its unsplit fields, and says nothing that the record
-// doesn't.
+// doesn't. It only has dimensions if it has a measure.
 spec fn Layout.is_row_of(self, index: Int, record: Record, row: Record) -> Bool {
   opaque
 
@@ -227,6 +243,7 @@ spec fn Layout.is_row_of(self, index: Int, record: Record, row: Record) -> Bool 
     and (every field, value in record {
       if not @splits(field) { row.get(field) == value }
     })
+    and (if @has_dimension(row) { @has_measure(row) })
     and every name, value in row {
       if @is_measure(name) {
         @has_point(row) and any field, held in record {
@@ -306,8 +323,9 @@ spec fn Layout.lands_in(self, row: Record, name: Str, field: Str) -> Bool {
 }
 
 // A measure needs a value of the right shape for each dimension, and mustn't be named as a key.
+// Dimensions beside a plain column need a measure.
 spec fn Layout.can_go_wide(self, row: Record) -> Bool {
-  every name, _ in row {
+  not @lacks_its_measure(row) and every name, _ in row {
     if @is_measure(name) {
       @has_point(row) and every key in @keys { not @measures(row, name, key) }
     }

@@ -65,6 +65,8 @@ pub type Refusal =
   | misfit(Int, Text, Text)
   // A row's index, and the key that one of its measurements would be named as.
   | overwrites_key(Int, Text)
+  // The index of a row that has dimensions but no measure, and its first plain column.
+  | not_a_measure(Int, Text)
 
 Refusal is Shown {
   fn text(self) -> Text {
@@ -81,6 +83,10 @@ Refusal is Shown {
         "the row at index {index} has the {name} \"{value}\", which doesn't fit that part's shape"
       }
       :overwrites_key(index, name) => "the row at index {index} would overwrite the key {name}"
+      :not_a_measure(index, name) => {
+        "the row at index {index} has dimensions, but {name} isn't a measure: "
+          + "correct its name or list it in the layout's keep"
+      }
     }
   }
 }

@@ -7,8 +7,9 @@ type WideRole = whole(Ambiguity?) | measurement(Destination)
 // Where a wide field's value goes: in the row with these dimensions, under this name.
 type Destination { dimensions: List<Text>, name: Text }
 
-// What a field's name means in a long row. A :measure holds the text of each :field part.
-type LongRole = whole(Ambiguity?) | dimension | record_number | measure(List<Text>)
+// What a field's name means in a long row. A :listed field is a key or is in `keep`, and is copied
+// as a :whole one is. A :measure holds the text of each :field part.
+type LongRole = listed | whole(Ambiguity?) | dimension | record_number | measure(List<Text>)
 
 fn Layout.is_listed(self, name: Str) -> Bool { @keys.has(name) or @keep.has(name) }
 
@@ -27,7 +28,7 @@ fn Layout.wide_role(self, name: Str) -> WideRole fails Refusal {
   }
 
   match @long_role(name) {
-    :whole(_) => :whole(ambiguity)
+    :listed | :whole(_) => :whole(ambiguity)
     :dimension | :record_number => fail :name_taken(name)
     :measure(_) if @value_field == name => fail :name_taken(name)
     :measure(_) => fail :stray_field(name)
@@ -75,7 +76,7 @@ fn Layout.destination(self, name: Str, texts: [Text]) -> Destination fails Refus
 fn Layout.long_role(self, name: Str) -> LongRole {
   claim @is_long_role(name, result)
 
-  if @is_listed(name) { return :whole(none) }
+  if @is_listed(name) { return :listed }
   if @dimensions.has(name) { return :dimension }
   if @record_number == name { return :record_number }
   if @value_field == name { return :measure([]) }

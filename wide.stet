@@ -48,9 +48,7 @@ pub fn Layout.to_wide_combining(self, rows: [Record], combine: fn(Str, [Text]) -
     }
 
     invariant every g in 0..done {
-      every i in groups[g] {
-        every name, _ in rows[i] { @is_checked(rows[i], name, names.ambiguous) }
-      }
+      every i in groups[g] { @is_row_checked(rows[i], names.ambiguous) }
     }
 
     cells = @cells_of(rows, indexes, edit names)
@@ -126,16 +124,12 @@ fn Layout.cells_of(self, rows: [Record], indexes: [Int], edit names: Names) -> C
   claim if succeeds { names.are_right(self) and names.still_report(old names) }
   claim if succeeds { @are_cells(rows, indexes, result) }
   claim if succeeds {
-    every i in indexes {
-      every name, _ in rows[i] { @is_checked(rows[i], name, names.ambiguous) }
-    }
+    every i in indexes { @is_row_checked(rows[i], names.ambiguous) }
   }
 
   var cells = Cells {}
   for done, index in indexes {
-    invariant every i in indexes[..done] {
-      every name, _ in rows[i] { @is_checked(rows[i], name, names.ambiguous) }
-    }
+    invariant every i in indexes[..done] { @is_row_checked(rows[i], names.ambiguous) }
 
     @place(
       proof_only(rows),
@@ -167,14 +161,24 @@ fn Layout.place(
   claim if fails { not @can_go_wide(row) }
   claim if succeeds { names.are_right(self) and names.still_report(old names) }
   claim if succeeds { @are_cells(rows, earlier + [index], cells) }
-  claim if succeeds {
-    every name, _ in row { @is_checked(row, name, names.ambiguous) }
-  }
+  claim if succeeds { @is_row_checked(row, names.ambiguous) }
 
-  var known_point: Int? = none
+  var known_point: Int? = none  // It stays none if the row has no measure.
+  var first_plain: Str? = none
   for name, value in row {
     invariant names.are_right(self) and names.still_report(old names)
-    invariant if known_point is some(point) { names.has_point(self, row, point) }
+    invariant if known_point is some(point) {
+      names.has_point(self, row, point) and @has_measure(row)
+    }
+
+    invariant if first_plain is some(column) { row.has(column) and @is_plain_column(column) }
+    invariant every done, _ in row {
+      if not _rest.has(done) {
+        (if @is_measure(done) { known_point is not none })
+          and if @is_plain_column(done) { first_plain is not none }
+      }
+    }
+
     invariant every done, _ in row { _rest.has(done) or @is_checked(row, done, names.ambiguous) }
     invariant every done, _ in row { _rest.has(done) or @is_entered(cells, index, row, done) }
     invariant every i in earlier {
@@ -189,9 +193,12 @@ fn Layout.place(
     }
 
     field = names.field_number(self, name)
+    if first_plain is none and names.fields.value_at(field) is :whole(none) { first_plain = name }
+
     match names.fields.value_at(field) {
       :dimension | :record_number => {}
-      :whole(_) => cells.add(name, Entry { index, name: proof_only(name), origin: :copied, value })
+      :listed | :whole(_) =>
+        cells.add(name, Entry { index, name: proof_only(name), origin: :copied, value })
       :measure(_) => {
         point = known_point else names.point_number(self, index, row)
         known_point = point
@@ -207,6 +214,13 @@ fn Layout.place(
         cells.add(names.measurements.value_at(number), entry)
       }
     }
+  }
+
+  // A plain column may be a misspelled measure, whose value would lose the row's dimensions.
+  if known_point is none
+      and first_plain is some(column)
+      and @dimensions.any(name => row.has(name)) {
+    fail :not_a_measure(index, column)
   }
 }
 

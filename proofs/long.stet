@@ -61,6 +61,7 @@ spec fn Layout.is_row_at(
     and point.size == @dimensions.size
     and (every i, name in @dimensions { row.get(name) == point[i] })
     and (every name, value in shared_fields { row.get(name) == value })
+    and @has_measure(row)
     and every name, value in row {
       shared_fields.has(name)
         or @dimensions.has(name)

@@ -25,11 +25,13 @@ spec fn Layout.is_wide_role(self, name: Str, role: WideRole) -> Bool {
 
 spec fn Layout.is_long_role(self, name: Str, role: LongRole) -> Bool {
   match role {
+    :listed => @lists(name) and not @adds(name) and not @is_measure(name)
     :dimension | :record_number => @adds(name) and not @is_measure(name)
     :measure(texts) =>
       @is_measure_of(name, texts) and @is_measure(name) and not @is_unclear_in_row(name)
     :whole(found) => {
-      not @adds(name)
+      not @lists(name)
+        and not @adds(name)
         and not @is_measure(name)
         and (found is not none) == @is_unclear_in_row(name)
         and if found is some(ambiguity) {

@@ -36,6 +36,10 @@ spec fn Layout.is_checked(self, row: Record, name: Str, reported: Map<Text, Ambi
     }
 }
 
+spec fn Layout.is_row_checked(self, row: Record, reported: Map<Text, Ambiguity>) -> Bool {
+  not @lacks_its_measure(row) and every name, _ in row { @is_checked(row, name, reported) }
+}
+
 spec fn Names.has_point(self, layout: Layout, row: Record, number: Int) -> Bool {
   0 <= number < @points.size
     and layout.has_point(row)
@@ -99,13 +103,11 @@ proof fn Layout.checked_names_are_reported(
   report: [Ambiguity],
 ) {
   require names.are_right(self), report == names.ambiguous.entry_list().map(entry => entry.value)
-  require every row in rows {
-    every name, _ in row { @is_checked(row, name, names.ambiguous) }
-  }
-
+  require every row in rows { @is_row_checked(row, names.ambiguous) }
   claim @reports_names(rows, report)
   claim every row in rows { @can_go_wide(row) }
   claim @have_cells(rows)
+  claim @keeps_dimensions(rows, report)
 
   prove every name, _ in names.ambiguous {
     any found in report { found.name == name }

@@ -210,3 +210,21 @@ test "a stray field goes long once it's listed in keep, as its refusal advises" 
 
   expect advised >= 100
 }
+
+test "a field that isn't a measure goes wide once it's listed in keep, as its refusal advises" {
+  var rng = random.new(1), advised = 0
+  for _ in 0..500 {
+    plan = random_plan(edit rng)
+    for name in [random_name(edit rng, plan.parts), plan.value_field, "j", "n", "?"] {
+      row: Record = Map.of_pairs([("k", "1"), (name, "x")])
+      _ = plan.layout().to_wide([row]) catch refusal {
+        :not_a_measure(_, column) = refusal else continue
+        mended = Plan { ..plan, keep: plan.keep + [column] }
+        expect mended.layout().to_wide([row]).records[0].get(name) == "x"
+        advised += 1
+      }
+    }
+  }
+
+  expect advised >= 100
+}

@@ -12,6 +12,9 @@ test "a refusal names the field, and the row if there is one" {
     == `the row at index 3 has the year "n/a", which doesn't fit that part's shape`
   expect "{Refusal.overwrites_key(3, "id_1_n")}"
     == "the row at index 3 would overwrite the key id_1_n"
+  expect "{Refusal.not_a_measure(3, "Sales")}"
+    == "the row at index 3 has dimensions, but Sales isn't a measure: "
+      + "correct its name or list it in the layout's keep"
 }
 
 test "a layout's error says what to mend" {

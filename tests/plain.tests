@@ -190,6 +190,7 @@ pub fn Plan.to_long(self, records: [Record]) -> Expected {
 pub fn Plan.to_wide(self, rows: [Record], combine: fn(Str, [Text]) -> Text?) -> Expected {
   var out = Expected {}, claims = List<Claim>()
   for index, row in rows {
+    var plain_columns = List<Text>()
     for name, value in row {
       if @is_added(name) { continue }
 
@@ -201,9 +202,16 @@ pub fn Plan.to_wide(self, rows: [Record], combine: fn(Str, [Text]) -> Text?) -> 
         if @is_ambiguous(field) { out.ambiguous.add(field) }
       } else if not @is_listed(name) {
         if @is_ambiguous(name) or readings(@long_parts(), name).size > 1 { out.ambiguous.add(name) }
+        if not out.ambiguous.has(name) { plain_columns.push(name) }
       }
 
       claims.push(Claim { keys: @keys_of(row), field, source, by: Contender { index, value } })
+    }
+
+    if @dimensions().any(((dimension, _)) => row.has(dimension))
+        and row.all((name, _) => @measure(name) is none)
+        and plain_columns.first() is some(first) {
+      out.refusals.push(:not_a_measure(index, first))
     }
   }
 
