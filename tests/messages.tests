@@ -1,4 +1,4 @@
-import reshape { LayoutError, Refusal }
+import reshape { Layout, LayoutError, Part, Refusal }
 
 test "a refusal names the field, and the row if there is one" {
   expect "{Refusal.name_taken("year")}"
@@ -21,4 +21,12 @@ test "a layout's error says what to mend" {
   expect "{LayoutError.no_value_part}" == "at least one part of the name has to become a value"
   expect "{LayoutError.empty_shape(2)}" == "the part at index 2 has to match at least one character"
   expect "{LayoutError.repeated_name("year")}" == "the layout gives the field year two jobs"
+}
+
+test "an ambiguity shows where each part ends, even if the separator is a comma" {
+  parts: List<Part> = [:value("city", :text), :literal(", "), :value("country", :text)]
+  reading = Layout.new(parts, keys: []).read_name("Paris, Texas, US")
+  :ambiguous(ambiguity) = reading else panic("the name has two readings")
+  expect "{ambiguity}"
+    == `Paris, Texas, US could be ("Paris", "Texas, US") or ("Paris, Texas", "US")`
 }
