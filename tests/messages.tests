@@ -1,4 +1,4 @@
-import reshape { Layout, LayoutError, Part, Refusal }
+import reshape { Ambiguity, Layout, LayoutError, Part, Refusal }
 
 test "a refusal names the field, and the row if there is one" {
   expect "{Refusal.name_taken("year")}"
@@ -29,4 +29,55 @@ test "an ambiguity shows where each part ends, even if the separator is a comma"
   :ambiguous(ambiguity) = reading else panic("the name has two readings")
   expect "{ambiguity}"
     == `Paris, Texas, US could be ("Paris", "Texas, US") or ("Paris, Texas", "US")`
+}
+
+// Reads a reading such as ("a", "b") from the start of a text. Returns its parts and the rest.
+fn read_reading(text: Str) -> (List<Text>, Str)? {
+  var rest = try text.strip_prefix("(\"")
+  var parts = List<Text>()
+  loop {
+    var part = ""
+    while not rest.starts_with("\"") {
+      is_escaped = rest.starts_with("\\")
+      if is_escaped { rest = rest[1..] }
+      c = try rest.chars.first()
+      if is_escaped != (c is '"' | '\\') { return none }
+      part.push_char(c)
+      rest = rest[c.utf8_size()..]
+    }
+
+    parts.push(part)
+    if rest.strip_prefix("\")") is some(after) { return (parts, after) }
+    rest = try rest.strip_prefix(`", "`)
+  }
+}
+
+// If each reading can be read back from the message, no two can print alike.
+fn expect_reads_back(ambiguity: Ambiguity) {
+  message = "{ambiguity}"
+  opening = "{ambiguity.name} could be "
+  expect message.starts_with(opening)
+
+  (first, rest) = read_reading(message[opening.size..]) else panic("can't read {message}")
+  expect first == ambiguity.first and rest.starts_with(" or ")
+  expect read_reading(rest.trim_prefix(" or ")) == (ambiguity.second, "")
+}
+
+test "readings can be read back from a message, even if their parts have its punctuation" {
+  marks: List<Text> = ["", "a", "é", " ", ", ", "\"", "\\", "(", ")", " or ", "\n"]
+  for a in marks {
+    for b in marks {
+      for c in marks {
+        name = a + b + c
+        expect_reads_back(Ambiguity { name, first: [a + b, c, name], second: [name, a, b + c] })
+      }
+    }
+  }
+}
+
+// A layout has at least one :value part, so no reading is empty.
+type Texts = List<Text> where not it.is_empty()
+
+test "any readings can be read back from a message" (name: Text, first: Texts, second: Texts) {
+  expect_reads_back(Ambiguity { name, first, second })
 }
