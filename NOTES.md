@@ -21,6 +21,7 @@
    drops the record number. It drops a row's dimensions only if all else in that row is a key, in
    `keep`, the record number, or reported as ambiguous.
 6. Going wide never refuses rows that going long made.
+7. Two different readings never print alike.
 
 ## Other rules
 - Records and rows are in the order that they first appear. A round trip may reorder a record's fields.

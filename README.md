@@ -69,7 +69,9 @@ Each direction returns the new `records` and two reports. Look at both before yo
 
 - **`ambiguous`** has each name that can be read two ways, with two of its readings. Going long copies
   such a field whole. To have it split, narrow a shape until one reading is left. Going wide also
-  reports the ambiguous names that it builds.
+  reports the ambiguous names that it builds. An ambiguity prints as
+  `Paris, Texas, US could be ("Paris", "Texas, US") or ("Paris, Texas", "US")`, with a backslash before
+  any double quote or backslash in a part.
 - **`conflicts`** has each cell that values compete for, with all those values and the indexes of
   their records. Going wide leaves that cell absent. Going long keeps every value, and reports the
   conflicts that records with the same keys will cause on the way back.
@@ -144,6 +146,7 @@ meaning, and refuses the name otherwise. The proof of the round trip rests on th
 - When the combiner is asked, and that it gets the right measure and just that cell's values, in order.
 - Which `Refusal` a call fails with, the row and the field that it names, the wording of messages, and
   the order of a record's rows and fields.
+- That two different readings never print alike. The tests read them back from the message.
 - `field_names`, and the combiners in reshape/combine. Sums are tested against whole-number arithmetic.
 
 Besides the examples, both directions are compared with the slow, plain version in tests/plain.tests,

@@ -22,8 +22,13 @@ pub data Ambiguity { name: Text, first: List<Text>, second: List<Text> }
 
 Ambiguity is Shown {
   fn text(self) -> Text {
-    "{@name} could be ({@first.join(", ")}) or ({@second.join(", ")})"
+    "{@name} could be ({quote_each(@first)}) or ({quote_each(@second)})"
   }
+}
+
+// A part may hold a comma or a quote, so it takes quotes and escapes to show where each one ends.
+fn quote_each(texts: [Text]) -> Text {
+  texts.map(text => `"` + text.replace(`\`, `\\`).replace(`"`, `\"`) + `"`).join(", ")
 }
 
 pub type LayoutError =

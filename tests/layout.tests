@@ -16,7 +16,8 @@ test "an ambiguous name comes with two readings" {
 
   expect loose_layout().read_name("net_sales_2023_north") == :ambiguous(expected)
   expect "{expected}"
-    == "net_sales_2023_north could be (net, sales, 2023_north) or (net_sales, 2023, north)"
+    == "net_sales_2023_north could be "
+      + `("net", "sales", "2023_north") or ("net_sales", "2023", "north")`
 }
 
 fn accepts(shape: Shape, name: Str) -> Bool {
