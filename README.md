@@ -119,6 +119,8 @@ and meaning.stet defines their terms.
   cell that's really contested, and lists no value from elsewhere.
 - **With a combiner,** a contested cell is either reported in that way, or has only measurements, and
   holds an answer that the combiner gives for a list with that value in it.
+- **`combine.agreed`** gives a value only if all the values that it's given are that one, and gives
+  none only if they differ or there are none.
 - **Dimensions.** Going wide, with or without a combiner, spells a row's dimensions into the name of a
   measurement, unless all else in that row is a key, in `keep`, the record number, or reported as
   ambiguous.
@@ -147,7 +149,8 @@ meaning, and refuses the name otherwise. The proof of the round trip rests on th
 - Which `Refusal` a call fails with, the row and the field that it names, the wording of messages, and
   the order of a record's rows and fields.
 - That two different readings never print alike. The tests read them back from the message.
-- `field_names`, and the combiners in reshape/combine. Sums are tested against whole-number arithmetic.
+- `field_names`, `combine.first`, `combine.last` and `combine.sum`. Sums are tested against
+  whole-number arithmetic.
 
 Besides the examples, both directions are compared with the slow, plain version in tests/plain.tests,
 on random layouts and records with awkward names, several keys and repeated keys. test/large.stet

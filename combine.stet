@@ -13,6 +13,14 @@ pub fn last(_measure: Str, values: [Text]) -> Text? { values.last() }
 
 // The value that all the rows have, if they agree.
 pub fn agreed(_measure: Str, values: [Text]) -> Text? {
+  claim if result is some(common) {
+    values.has(common) and every other in values { other == common }
+  }
+
+  claim if result is none {
+    values.is_empty() or any other in values { other != values[0] }
+  }
+
   value = try values.first()
   if values.all(other => other == value) { value } else { none }
 }

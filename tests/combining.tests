@@ -1,6 +1,6 @@
-import reshape { Layout, Record }
+import reshape { Conflict, Contender, Layout, Record }
 import reshape/combine
-import ./helpers { loose_layout, records, sales_layout, sales_parts }
+import ./helpers { loose_layout, records, sales_layout, sales_parts, strict_layout }
 
 fn repeats() -> List<Record> {
   records([
@@ -54,4 +54,25 @@ test "a combiner that keeps state is asked once about each contested cell, and n
 
   expect asked == ["sales:10;2.5", "note:early;late"]
   expect wide.records == records(["store=A sales_1_n=1 sales_2_n=n/a note_1_n=2"])
+}
+
+test "rows don't agree just because the first and the last do" {
+  wide = strict_layout().to_wide_combining(
+    records([
+      "store=A year=2023 region=north sales=5",
+      "store=A year=2023 region=north sales=7",
+      "store=A year=2023 region=north sales=5",
+    ]),
+    combine.agreed,
+  )
+
+  keys = records(["store=A"])[0]
+  contenders = [
+    Contender { index: 0, value: "5" },
+    Contender { index: 1, value: "7" },
+    Contender { index: 2, value: "5" },
+  ]
+
+  expect wide.records == [keys]
+  expect wide.conflicts == [Conflict { keys, field: "sales_2023_north", contenders }]
 }
