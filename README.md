@@ -134,8 +134,8 @@ The proofs stop here:
   proved.stet stands in for any such combiner with a table of answers.
 - `Layout.new` is proved to keep your parts, `keys`, `keep` and `record_number`, and to give none of
   the dimensions or the record number a second job. If no part is a `:field`, it's proved to make
-  `value_field` a measure. Which layouts it accepts, and how it builds a measure's name from `:field`
-  parts and `joiner`, are only tested.
+  `value_field` a measure, and otherwise to make a measure's name from the `:field` parts, in order,
+  with `joiner` between every two. Which layouts it accepts is only tested.
 
 ## What's checked at run time
 Going long checks on every call that each field name that it writes will be read back with the same

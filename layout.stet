@@ -98,9 +98,19 @@ pub fn Layout.new(
   // The name that the caller chose for measurements is a measure, however it's spelled.
   claim if succeeds and not parts.any(part => part is :field(_)) { result.is_measure(value_field) }
 
+  // Otherwise a measure's name is the :field parts, with the joiner between every two.
+  spec fields = parts.filter(part => part is :field(_))
+  claim if succeeds and fields.size > 0 { is_joined(result.long.parts, fields, joiner) }
+
   var dimensions = List<Text>(), long_parts = List<Part>()
   for index, part in parts {
     invariant every long_part in long_parts { long_part is not :value(_, _) }
+    invariant long_parts.is_empty() == parts[..index].filter(done => done is :field(_)).is_empty()
+    invariant is_joined(
+      long_parts.filter(done => done != :literal("")),
+      parts[..index].filter(done => done is :field(_)),
+      joiner,
+    )
 
     match part {
       :literal(_) => {}

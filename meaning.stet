@@ -94,6 +94,14 @@ spec fn dimension_names(parts: [Part]) -> [Text] {
   dimension_names(parts[..parts.size - 1]) + if part is :value(name, _) { [name] } else { [] }
 }
 
+// Whether the parts are these fields, in order, with the joiner between every two and nothing else.
+spec fn is_joined(parts: [Part], fields: [Part], joiner: Str) -> Bool {
+  if joiner == "" or fields.is_empty() { return parts == fields }
+  parts.size == 2 * fields.size - 1 and every i, part in parts {
+    if i % 2 == 0 { part == fields[i / 2] } else { part is :literal(text) and text == joiner }
+  }
+}
+
 spec fn values_before(parts: [Part], i: Int) -> Int {
   claim 0 <= result <= max(i, 0)
 

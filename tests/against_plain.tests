@@ -24,7 +24,7 @@ fn random_shape(edit rng: Rng) -> Shape {
 fn random_plan(edit rng: Rng) -> Plan {
   var parts: List<Part> = [:value("k", random_shape(edit rng))]
   if rng.below(2) == 0 { parts.push(:value("j", random_shape(edit rng))) }
-  for _ in 0..rng.below(3) { parts.push(:field(random_shape(edit rng))) }
+  for _ in 0..rng.below(4) { parts.push(:field(random_shape(edit rng))) }
   rng.shuffle(edit parts)
   for at in reverse 0..=parts.size {
     is_between = 0 < at < parts.size

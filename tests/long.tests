@@ -44,6 +44,18 @@ test "several parts can remain in the name" {
   expect long.records == records(["year=2023 net_sales.north=1 sales.south=2"])
 }
 
+test "the joiner goes between every two parts that remain" {
+  word = Part.field(:without("_"))
+  gap = Part.literal("_")
+  parts: List<Part> = [word, gap, word, gap, word, gap, :value("year", :digits)]
+  layout = Layout.new(parts, keys: ["store"], joiner: ".")
+  original = records(["store=A net_sales_usd_2023=5"])
+
+  long = layout.to_long(original)
+  expect long.records == records(["store=A year=2023 net.sales.usd=5"])
+  expect layout.to_wide(long.records).records == original
+}
+
 test "an ambiguous name is reported once, and copied whole" {
   long = loose_layout().to_long(records([
     "store=A net_sales_2023_north=5 sales_2023_north=1 sales_2024_north=2",
