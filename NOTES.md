@@ -1,15 +1,7 @@
 # Notes
 
 ## Open questions about the spec
-- **Should two wide records with the same keys come back as two?** Nothing in their rows tells them
-  apart, so they come back as one, and both directions report any cells that they compete for. If they
-  have no cell in common, they merge with no report at all. A layout with a `record_number` field keeps
-  them apart. The alternative is for going long to refuse or report any repeated keys.
-- **What happens to the values under a name with two readings?** The spec only says not to guess. The
-  field is copied whole to each of its record's rows, so it survives the round trip. That can be
-  costly: a record with 4,000 such names and 4,000 rows makes 16 million cells. The alternative is to
-  put those fields in just one row of their own.
-- **What is in a cell that rows compete for?** Nothing: it's absent, and the report has every value.
+None.
 
 ## Rules that must always hold
 1. Going long and then wide gives me back every value, under its name and in its record. If
@@ -24,6 +16,10 @@
 7. Two different readings never print alike.
 
 ## Other rules
+- Records with the same keys are one record unless they're numbered. If they have no cell in common,
+  they merge with no report.
+- An ambiguous field is copied whole to each of its record's rows.
+- A contested cell is absent, and the report has every value.
 - Records and rows are in the order that they first appear. A round trip may reorder a record's fields.
 - A record with nothing to split becomes one row without dimensions, so that it isn't lost.
 - An absent key and an empty key identify different records. With no keys, all rows are one record.
