@@ -147,8 +147,6 @@ proof fn a_reading_makes_cuts(parts: [Part], pieces: [Piece], name: Str, texts: 
   } by {
     joined_chars_grow(parts, texts, i + 1, parts.size)
   }
-
-  prove every i in 0..parts.size { pattern.spans(pieces[i], chars, cuts[i], cuts[i + 1]) }
 }
 
 proof fn same_cuts_same_texts(
