@@ -4,6 +4,8 @@
 None.
 
 ## Rules that must always hold
+Each holds however many forms of name the layout has.
+
 1. Going long and then wide gives me back every value, under its name and in its record. If
    records repeat their keys, with no record number, it's in their merged record or in a conflict.
 2. Two rows that land in one cell are reported, even if they agree, unless I said how to combine them.
@@ -14,6 +16,9 @@ None.
    `keep`, the record number, or reported as ambiguous.
 6. Going wide never refuses rows that going long made.
 7. Two different readings never print alike.
+8. The order in which I list the forms never changes the records, which names and cells are reported,
+   or whether a call is refused.
+9. A measurement has the same dimensions in its row as in its wide name. It never gains or loses one.
 
 ## Other rules
 - Records with the same keys are one record unless they're numbered. If they have no cell in common,
@@ -26,8 +31,20 @@ None.
 - An unsplit field has to be equal in all of a record's rows that have it, or it's a conflict. A
   combiner never gets it, since a sum would count it once for each row.
 - Different measurements that spell the same wide name are a conflict, even with a combiner.
-- In a long row, a name that's ambiguous as a wide name is reported and copied, and isn't a measure.
-  But if no part is a `:field`, `value_field` is the measure, however it would read as a wide name.
+- In a long row, a name that's ambiguous as a wide name, or that any single form reads as a measure in
+  two ways, is reported and copied, and isn't a measure. But if no part is a `:field`, `value_field` is
+  the measure, however it would read as a wide name.
+- A layout has at least one form. Each must be acceptable alone, and either all have a `:field` part
+  or none has. The error names the first form that's unacceptable, or that differs from form 0 in that.
+- A name that two forms match is ambiguous, even if its parts are the same in both. Of more than two
+  readings, the report has two from the lowest forms.
+- A field is a dimension if it's one in any form, even if another form would read it as a measure.
+- A record's values share a row exactly when they have the same dimensions with the same values. The
+  row's dimensions are in the order that they have in its first value's name.
+- Going wide, the one form that fits a measurement spells its name. With several forms, it's refused
+  if none fits, or if more than one does, and then the lowest two are named. Going long refuses a name
+  whose measurement two forms would fit.
+- Two measurements are the same if their measure, dimensions and dimensions' values are.
 - A field that's named in `keys` or `keep` is never read, so it's never reported as ambiguous. Going
   wide still reports an ambiguous name that it builds for a measurement, even if `keep` lists it.
 - If going wide could refuse several rows, it names the first such row of the first record with one.
