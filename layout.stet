@@ -46,20 +46,23 @@ LayoutError is Shown {
   }
 }
 
-// Describes both forms of a set of records, so one layout serves for both directions.
+// Describes a set of records both wide and long, so one layout serves for both directions.
 pub type Layout {
-  wide: NameFormat,
-  long: NameFormat,
-  // The fields that the :value parts go in, in the order of those parts.
+  forms: List<Form>,
+  // Each field that's a dimension in any form.
   dimensions: List<Text>,
   keys: List<Text>,
   keep: Set<Text>,
   record_number: Text?,
   // The only measure, if no part is a :field.
   value_field: Text?,
-}
-  claim @dimensions == dimension_names(@wide.parts)
-  claim every part in @long.parts { part is not :value(_, _) }
+} where forms.size > 0
+  claim every form in @forms {
+    every name in form.dimensions { @dimensions.has(name) }
+  }
+  claim every name in @dimensions {
+    any form in @forms { form.dimensions.has(name) }
+  }
   // No field has two jobs.
   claim every j in 0..@dimensions.size {
     every i in 0..j { @dimensions[i] != @dimensions[j] }
@@ -68,7 +71,22 @@ pub type Layout {
     not @keys.has(name) and not @keep.has(name) and @record_number != name
   }
   claim if @record_number is some(name) { not @keys.has(name) and not @keep.has(name) }
-  claim if @value_field is some(name) { reads_only_as(@long.parts, name, []) }
+  claim if @value_field is some(name) {
+    every form in @forms { reads_only_as(form.long.parts, name, []) }
+  }
+
+// One form of name: how it's spelled in a wide record, and how its measure is in a long row.
+type Form {
+  wide: NameFormat,
+  long: NameFormat,
+  // The fields that the :value parts go in, in the order of those parts.
+  dimensions: List<Text>,
+}
+  claim @dimensions == dimension_names(@wide.parts)
+  claim every part in @long.parts { part is not :value(_, _) }
+  claim every j in 0..@dimensions.size {
+    every i in 0..j { @dimensions[i] != @dimensions[j] }
+  }
 
 // - `parts` spells out a wide field's name, from left to right.
 // - `keys` are the fields that tell one wide record from another.
@@ -86,7 +104,8 @@ pub fn Layout.new(
   joiner: Str = "_",
 ) -> Layout fails LayoutError {
   claim if succeeds {
-    result.wide.parts == parts.filter(part => part != :literal(""))
+    result.forms.size == 1
+      and result.forms[0].wide.parts == parts.filter(part => part != :literal(""))
   }
 
   claim if succeeds {
@@ -100,7 +119,45 @@ pub fn Layout.new(
 
   // Otherwise a measure's name is the :field parts, with the joiner between every two.
   spec fields = parts.filter(part => part is :field(_))
-  claim if succeeds and fields.size > 0 { is_joined(result.long.parts, fields, joiner) }
+  claim if succeeds and fields.size > 0 { is_joined(result.forms[0].long.parts, fields, joiner) }
+
+  form = Form.new(parts, keys, keep, record_number, value_field, joiner)
+  Layout {
+    dimensions: form.dimensions,
+    forms: [form],
+    keys,
+    keep: Set.of(keep),
+    record_number,
+    value_field: if has_field_part(parts) { none } else { value_field },
+  }
+}
+
+fn has_field_part(parts: [Part]) -> Bool { parts.any(part => part is :field(_)) }
+
+fn Form.new(
+  parts: [Part],
+  keys: [Text],
+  keep: [Text],
+  record_number: Str?,
+  value_field: Str,
+  joiner: Str,
+) -> Form fails LayoutError {
+  claim if succeeds { result.is_made_from(parts, value_field, joiner) }
+
+  // No field has two jobs.
+  claim if succeeds {
+    every name in result.dimensions {
+      not keys.has(name) and not keep.has(name) and record_number != name
+    }
+  }
+
+  claim if succeeds and record_number is some(name) { not keys.has(name) and not keep.has(name) }
+  claim if succeeds and not parts.any(part => part is :field(_)) {
+    not keys.has(value_field)
+      and not keep.has(value_field)
+      and not result.dimensions.has(value_field)
+      and record_number != value_field
+  }
 
   var dimensions = List<Text>(), long_parts = List<Part>()
   for index, part in parts {
@@ -153,23 +210,15 @@ pub fn Layout.new(
 
   proof empty_literals_name_nothing(parts)
   proof if has_value_field { a_literal_has_one_reading(long_parts, value_field) }
-  Layout {
-    wide: NameFormat.new(parts),
-    long: NameFormat.new(long_parts),
-    dimensions,
-    keys,
-    keep: Set.of(keep),
-    record_number,
-    value_field: if has_value_field { value_field } else { none },
-  }
+  Form { wide: NameFormat.new(parts), long: NameFormat.new(long_parts), dimensions }
 }
 
 // Returns how a wide field's name reads, which is a quick way to try out a layout.
 pub fn Layout.read_name(self, name: Str) -> Reading {
   // It gives one reading only if there's no other, none only if there's none, and otherwise two.
-  claim is_right_reading(result, @wide.parts, name)
+  claim is_right_reading(result, @forms[0].wide.parts, name)
 
-  @wide.parse(name)
+  @forms[0].wide.parse(name)
 }
 
 fn Shape.is_empty(self) -> Bool {

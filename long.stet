@@ -29,7 +29,7 @@ pub fn Layout.to_long(self, records: [Record]) -> Reshaped fails Refusal {
   }
 
   claim if succeeds {
-    every found in result.ambiguous { is_real(found, @wide.parts) }
+    every found in result.ambiguous { is_real(found, @forms[0].wide.parts) }
   }
 
   var roles = Map<Text, WideRole>(), rows = List<Record>()
@@ -60,7 +60,7 @@ fn Layout.rows_of(self, index: Int, record: Record, roles: Map<Text, WideRole>) 
 
   shared_fields = @shared_fields(index, record, roles)
   var rows = Map<List<Text>, Record>()
-  proof dimensions_are_counted(@wide.parts, @wide.parts.size)
+  proof dimensions_are_counted(@forms[0].wide.parts, @forms[0].wide.parts.size)
   for name, value in record {
     invariant every point, row in rows { @is_row_at(record, roles, shared_fields, point, row) }
     invariant every field, held in record {

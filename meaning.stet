@@ -102,6 +102,19 @@ spec fn is_joined(parts: [Part], fields: [Part], joiner: Str) -> Bool {
   }
 }
 
+// A form has the parts that it was given. Its measure's name is the :field parts, with the joiner
+// between every two, or `value_field` if there are none.
+spec fn Form.is_made_from(self, parts: [Part], value_field: Str, joiner: Str) -> Bool {
+  opaque
+
+  @wide.parts == parts.filter(part => part != :literal(""))
+    and if parts.any(part => part is :field(_)) {
+      is_joined(@long.parts, parts.filter(part => part is :field(_)), joiner)
+    } else {
+      reads_only_as(@long.parts, value_field, [])
+    }
+}
+
 spec fn values_before(parts: [Part], i: Int) -> Int {
   claim 0 <= result <= max(i, 0)
 
@@ -148,12 +161,12 @@ spec fn Layout.adds(self, name: Str) -> Bool { @dimensions.has(name) or @record_
 spec fn Layout.splits(self, name: Str) -> Bool {
   opaque
 
-  not @lists(name) and any texts: List<Text> { reads_only_as(@wide.parts, name, texts) }
+  not @lists(name) and any texts: List<Text> { reads_only_as(@forms[0].wide.parts, name, texts) }
 }
 
 // Whether going long may leave a field of this name in the rows because it has two readings.
 spec fn Layout.is_left_whole(self, name: Str) -> Bool {
-  @value_field != name and is_ambiguous(@wide.parts, name)
+  @value_field != name and is_ambiguous(@forms[0].wide.parts, name)
 }
 
 // Only a long name that has exactly one reading is a measure.
@@ -161,7 +174,7 @@ spec fn Layout.is_measure_of(self, name: Str, texts: [Text]) -> Bool {
   not @lists(name)
     and not @adds(name)
     and not @is_left_whole(name)
-    and reads_only_as(@long.parts, name, texts)
+    and reads_only_as(@forms[0].long.parts, name, texts)
 }
 
 spec fn Layout.is_measure(self, name: Str) -> Bool {
@@ -176,7 +189,7 @@ spec fn Layout.spells(self, point: [Text], measure: Str, field: Str) -> Bool {
 
   any texts: List<Text> {
     @is_measure_of(measure, texts)
-      and field.bytes == spelled(@wide.parts, point, texts, @wide.parts.size)
+      and field.bytes == spelled(@forms[0].wide.parts, point, texts, @forms[0].wide.parts.size)
   }
 }
 
@@ -186,20 +199,25 @@ spec fn Layout.can_go_long(self, name: Str) -> Bool {
 
   if not @splits(name) { return not @adds(name) and not @is_measure(name) }
   every texts: List<Text> {
-    if reads_as(@wide.parts, name, texts) {
+    if reads_as(@forms[0].wide.parts, name, texts) {
       any measure: Text {
-        @is_measure_of(measure, field_texts_of(@wide.parts, texts, @wide.parts.size))
+        @is_measure_of(
+          measure,
+          field_texts_of(@forms[0].wide.parts, texts, @forms[0].wide.parts.size),
+        )
       }
     }
   }
 }
 
 spec fn Layout.is_unclear_in_record(self, name: Str) -> Bool {
-  not @lists(name) and is_ambiguous(@wide.parts, name)
+  not @lists(name) and is_ambiguous(@forms[0].wide.parts, name)
 }
 
 spec fn Layout.is_unclear_in_row(self, name: Str) -> Bool {
-  not @lists(name) and not @adds(name) and (@is_left_whole(name) or is_ambiguous(@long.parts, name))
+  not @lists(name)
+    and not @adds(name)
+    and (@is_left_whole(name) or is_ambiguous(@forms[0].long.parts, name))
 }
 
 // A plain column is a field of a long row that has no job in the layout, and isn't ambiguous.
@@ -232,7 +250,7 @@ spec fn Layout.lacks_its_measure(self, row: Record) -> Bool {
 }
 
 spec fn Layout.has_point(self, row: Record) -> Bool {
-  (every name in @dimensions { row.has(name) }) and is_point(@wide.parts, @point_of(row))
+  (every name in @dimensions { row.has(name) }) and is_point(@forms[0].wide.parts, @point_of(row))
 }
 
 // Whether the row has this measure, and `field` is its wide name there.
@@ -351,12 +369,15 @@ spec fn Layout.reports_names(self, rows: [Record], report: [Ambiguity]) -> Bool 
         any found in report { found.name == name }
       })
         and every field: Text {
-          if @measures(row, name, field) and is_ambiguous(@wide.parts, field) {
+          if @measures(row, name, field) and is_ambiguous(@forms[0].wide.parts, field) {
             any found in report { found.name == field }
           }
         }
     }
-  }) and every found in report { is_real(found, @wide.parts) or is_real(found, @long.parts) }
+  })
+    and every found in report {
+      is_real(found, @forms[0].wide.parts) or is_real(found, @forms[0].long.parts)
+    }
 }
 
 // No value silently loses its row's dimensions. They're spelled into the name of a measurement,

@@ -21,7 +21,7 @@ fn Layout.wide_role(self, name: Str) -> WideRole fails Refusal {
 
   if @is_listed(name) { return :whole(none) }
 
-  ambiguity: Ambiguity? = match @wide.parse(name) {
+  ambiguity: Ambiguity? = match @forms[0].wide.parse(name) {
     :one(texts) => return :measurement(@destination(name, texts))
     :ambiguous(ambiguity) => ambiguity
     :unmatched => none
@@ -36,22 +36,22 @@ fn Layout.wide_role(self, name: Str) -> WideRole fails Refusal {
 }
 
 fn Layout.destination(self, name: Str, texts: [Text]) -> Destination fails Refusal {
-  proved require reads_as(@wide.parts, name, texts)
+  proved require reads_as(@forms[0].wide.parts, name, texts)
   claim succeeds == any measure: Text {
-    @is_measure_of(measure, field_texts_of(@wide.parts, texts, @wide.parts.size))
+    @is_measure_of(measure, field_texts_of(@forms[0].wide.parts, texts, @forms[0].wide.parts.size))
   }
 
   // The long name and the dimensions spell the wide name again.
   claim if succeeds {
     @is_measure(result.name)
-      and is_point(@wide.parts, result.dimensions)
+      and is_point(@forms[0].wide.parts, result.dimensions)
       and @spells(result.dimensions, result.name, name)
   }
 
   var dimensions = List<Text>(), field_texts = List<Text>()
-  for i, part in @wide.parts {
-    invariant is_dealt(@wide.parts, texts, dimensions, field_texts, i)
-    invariant field_texts == field_texts_of(@wide.parts, texts, i)
+  for i, part in @forms[0].wide.parts {
+    invariant is_dealt(@forms[0].wide.parts, texts, dimensions, field_texts, i)
+    invariant field_texts == field_texts_of(@forms[0].wide.parts, texts, i)
 
     next = dimensions.size + field_texts.size
     match part {
@@ -61,12 +61,12 @@ fn Layout.destination(self, name: Str, texts: [Text]) -> Destination fails Refus
     }
   }
 
-  proof spelling_undoes_reading(@wide.parts, name, texts, dimensions, field_texts)
-  long_name = @long.spell([], field_texts)
+  proof spelling_undoes_reading(@forms[0].wide.parts, name, texts, dimensions, field_texts)
+  long_name = @forms[0].long.spell([], field_texts)
   prove every measure: Text {
     if @is_measure_of(measure, field_texts) { measure == long_name }
   } by {
-    a_measure_is_spelled(@long.parts, measure, field_texts)
+    a_measure_is_spelled(@forms[0].long.parts, measure, field_texts)
   }
 
   if @long_role(long_name) != :measure(field_texts) { fail :irreversible(name, long_name) }
@@ -82,9 +82,9 @@ fn Layout.long_role(self, name: Str) -> LongRole {
   if @value_field == name { return :measure([]) }
 
   // Going long leaves an ambiguous name in the rows, where it mustn't be taken for a measure.
-  if @wide.parse(name) is :ambiguous(ambiguity) { return :whole(ambiguity) }
+  if @forms[0].wide.parse(name) is :ambiguous(ambiguity) { return :whole(ambiguity) }
 
-  match @long.parse(name) {
+  match @forms[0].long.parse(name) {
     :one(texts) => :measure(texts)
     :ambiguous(ambiguity) => :whole(ambiguity)
     :unmatched => :whole(none)

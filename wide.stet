@@ -262,7 +262,7 @@ fn Names.point_number(edit self, layout: Layout, index: Int, row: Record) -> Int
   if @points.position(point) is some(number) { return number }
 
   // A name that was built from such a value couldn't be split again.
-  if layout.wide.first_misfit(row) is some(name) { fail :misfit(index, name, row[name]) }
+  if layout.forms[0].wide.first_misfit(row) is some(name) { fail :misfit(index, name, row[name]) }
   @points.put(point)
   @points.size - 1
 }
@@ -288,9 +288,9 @@ fn Names.measurement_number(edit self, layout: Layout, index: Int, point: Int, f
   if @measurements.position((point, field)) is some(number) { return number }
 
   :measure(field_texts) = @fields.value_at(field) else panic("the field is a measure")
-  name = layout.wide.spell(@points.key_at(point), field_texts)
+  name = layout.forms[0].wide.spell(@points.key_at(point), field_texts)
   if layout.keys.has(name) { fail :overwrites_key(index, name) }
-  if layout.wide.parse(name) is :ambiguous(ambiguity) { @ambiguous[name] = ambiguity }
+  if layout.forms[0].wide.parse(name) is :ambiguous(ambiguity) { @ambiguous[name] = ambiguity }
   @measurements.position_or_insert((point, field), name)
 }
 

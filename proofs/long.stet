@@ -57,7 +57,7 @@ spec fn Layout.is_row_at(
   point: [Text],
   row: Record,
 ) -> Bool {
-  is_point(@wide.parts, point)
+  is_point(@forms[0].wide.parts, point)
     and point.size == @dimensions.size
     and (every i, name in @dimensions { row.get(name) == point[i] })
     and (every name, value in shared_fields { row.get(name) == value })

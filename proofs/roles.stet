@@ -8,7 +8,7 @@ spec fn Layout.is_wide_role(self, name: Str, role: WideRole) -> Bool {
       @splits(name)
         and not @is_unclear_in_record(name)
         and @is_measure(to.name)
-        and is_point(@wide.parts, to.dimensions)
+        and is_point(@forms[0].wide.parts, to.dimensions)
         and @spells(to.dimensions, to.name, name)
     }
     :whole(found) => {
@@ -17,7 +17,7 @@ spec fn Layout.is_wide_role(self, name: Str, role: WideRole) -> Bool {
         and not @is_measure(name)
         and (found is not none) == @is_unclear_in_record(name)
         and if found is some(ambiguity) {
-          ambiguity.name == name and is_real(ambiguity, @wide.parts)
+          ambiguity.name == name and is_real(ambiguity, @forms[0].wide.parts)
         }
     }
   }
@@ -36,7 +36,8 @@ spec fn Layout.is_long_role(self, name: Str, role: LongRole) -> Bool {
         and (found is not none) == @is_unclear_in_row(name)
         and if found is some(ambiguity) {
           ambiguity.name == name
-            and (is_real(ambiguity, @wide.parts) or is_real(ambiguity, @long.parts))
+            and (is_real(ambiguity, @forms[0].wide.parts)
+              or is_real(ambiguity, @forms[0].long.parts))
         }
     }
   }

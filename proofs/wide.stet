@@ -6,17 +6,18 @@ spec fn Names.are_right(self, layout: Layout) -> Bool {
   (every name, role in @fields {
     layout.is_long_role(name, role) and if layout.is_unclear_in_row(name) { @ambiguous.has(name) }
   })
-    and (every point in @points { is_point(layout.wide.parts, point) })
+    and (every point in @points { is_point(layout.forms[0].wide.parts, point) })
     and (every (point, field), name in @measurements {
       0 <= point < @points.size
         and 0 <= field < @fields.size
         and layout.spells(@points.key_at(point), @fields.key_at(field), name)
         and not layout.keys.has(name)
-        and if is_ambiguous(layout.wide.parts, name) { @ambiguous.has(name) }
+        and if is_ambiguous(layout.forms[0].wide.parts, name) { @ambiguous.has(name) }
     })
     and every name, found in @ambiguous {
       found.name == name
-        and (is_real(found, layout.wide.parts) or is_real(found, layout.long.parts))
+        and (is_real(found, layout.forms[0].wide.parts)
+          or is_real(found, layout.forms[0].long.parts))
     }
 }
 
@@ -30,7 +31,8 @@ spec fn Layout.is_checked(self, row: Record, name: Str, reported: Map<Text, Ambi
     and if @is_measure(name) {
       @has_point(row) and (any field: Text { @measures(row, name, field) }) and every field: Text {
         if @measures(row, name, field) {
-          not @keys.has(field) and if is_ambiguous(@wide.parts, field) { reported.has(field) }
+          not @keys.has(field)
+            and if is_ambiguous(@forms[0].wide.parts, field) { reported.has(field) }
         }
       }
     }
@@ -48,9 +50,9 @@ spec fn Names.has_point(self, layout: Layout, row: Record, number: Int) -> Bool 
 
 proof fn Layout.shapes_make_a_point(self, row: Record) {
   require every name in @dimensions { row.has(name) }
-  claim @has_point(row) == has_shapes(@wide.parts, row)
+  claim @has_point(row) == has_shapes(@forms[0].wide.parts, row)
 
-  dimensions_are_counted(@wide.parts, @wide.parts.size)
+  dimensions_are_counted(@forms[0].wide.parts, @forms[0].wide.parts.size)
 }
 
 spec fn has_shapes(parts: [Part], row: Record) -> Bool {
