@@ -46,6 +46,26 @@ LayoutError is Shown {
   }
 }
 
+// Why a list of forms makes no layout.
+pub type FormsError =
+  | no_forms
+  // The index of a form that wouldn't be accepted alone, and why not.
+  | bad_form(Int, LayoutError)
+  // The index of a form that has a :field part while form 0 has none, or the other way around.
+  | mixed_forms(Int)
+
+FormsError is Shown {
+  fn text(self) -> Text {
+    match self {
+      :no_forms => "a layout needs at least one form"
+      :bad_form(index, error) => "in form {index}, {error}"
+      :mixed_forms(index) => {
+        "only one of forms 0 and {index} has a :field part: give one to every form, or to none"
+      }
+    }
+  }
+}
+
 // Describes a set of records both wide and long, so one layout serves for both directions.
 pub type Layout {
   forms: List<Form>,
@@ -121,14 +141,59 @@ pub fn Layout.new(
   spec fields = parts.filter(part => part is :field(_))
   claim if succeeds and fields.size > 0 { is_joined(result.forms[0].long.parts, fields, joiner) }
 
-  form = Form.new(parts, keys, keep, record_number, value_field, joiner)
+  Layout.with_forms([parts], keys, keep, record_number, value_field, joiner) catch error {
+    :bad_form(_, cause) = error else panic("a single form can only be at fault by itself")
+    fail cause
+  }
+}
+
+// Like `Layout.new`, for a table that mixes several forms of name. Each form is a list of parts,
+// and the other arguments serve them all. Dimensions with the same name are one dimension.
+pub fn Layout.with_forms(
+  forms: [List<Part>],
+  keys: [Text],
+  keep: [Text] = [],
+  record_number: Str? = none,
+  value_field: Str = "value",
+  joiner: Str = "_",
+) -> Layout fails FormsError {
+  claim if succeeds {
+    result.forms.size == forms.size
+      and every i, parts in forms { result.forms[i].is_made_from(parts, value_field, joiner) }
+  }
+
+  claim if succeeds {
+    result.keys == keys
+      and result.record_number == record_number
+      and every name: Text { result.keep.has(name) == keep.has(name) }
+  }
+
+  // The name that the caller chose for measurements is a measure, however it's spelled.
+  claim if succeeds {
+    every parts in forms {
+      parts.any(part => part is :field(_)) or result.is_measure(value_field)
+    }
+  }
+
+  first = forms.first() else fail :no_forms
+  var accepted = List<Form>(), dimensions = Set<Text>()
+  for index, parts in forms {
+    form = Form.new(parts, keys, keep, record_number, value_field, joiner) catch error {
+      fail :bad_form(index, error)
+    }
+
+    if has_field_part(parts) != has_field_part(first) { fail :mixed_forms(index) }
+    dimensions.extend(form.dimensions)
+    accepted.push(form)
+  }
+
   Layout {
-    dimensions: form.dimensions,
-    forms: [form],
+    forms: accepted,
+    dimensions: dimensions.into_list(),
     keys,
     keep: Set.of(keep),
     record_number,
-    value_field: if has_field_part(parts) { none } else { value_field },
+    value_field: if has_field_part(first) { none } else { value_field },
   }
 }
 

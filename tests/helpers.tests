@@ -15,6 +15,20 @@ pub fn strict_layout(keep: [Text] = []) -> Layout {
 // Any part may hold an underscore, so a name with a third underscore is ambiguous.
 pub fn loose_layout() -> Layout { Layout.new(sales_parts(year: :text), keys: ["store"]) }
 
+// The parts of a name such as staff_2023.
+pub fn yearly_parts(measure: Shape) -> List<Part> {
+  [:field(measure), :literal("_"), :value("year", :digits)]
+}
+
+// Sales and returns by year and region, and then sales and staff by year alone.
+pub fn mixed_forms() -> List<List<Part>> {
+  [sales_parts(measure: :one_of(["sales", "returns"])), yearly_parts(:one_of(["sales", "staff"]))]
+}
+
+pub fn mixed_layout(more_forms: [List<Part>] = []) -> Layout {
+  Layout.with_forms(mixed_forms() + more_forms, keys: ["store"])
+}
+
 // Reads a record from each line, such as "store=A sales=10 returns=".
 pub fn records(lines: [Str]) -> List<Record> {
   lines.map(line => Map.of(line.words().list(), field => {

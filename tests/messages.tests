@@ -1,4 +1,4 @@
-import reshape { Ambiguity, Layout, LayoutError, Part, Refusal }
+import reshape { Ambiguity, FormsError, Layout, LayoutError, Part, Refusal }
 
 test "a refusal names the field, and the row if there is one" {
   expect "{Refusal.name_taken("year")}"
@@ -21,6 +21,14 @@ test "a layout's error says what to mend" {
   expect "{LayoutError.no_value_part}" == "at least one part of the name has to become a value"
   expect "{LayoutError.empty_shape(2)}" == "the part at index 2 has to match at least one character"
   expect "{LayoutError.repeated_name("year")}" == "the layout gives the field year two jobs"
+}
+
+test "an error in a list of forms says which is at fault" {
+  expect "{FormsError.no_forms}" == "a layout needs at least one form"
+  expect "{FormsError.bad_form(2, :repeated_name("store"))}"
+    == "in form 2, the layout gives the field store two jobs"
+  expect "{FormsError.mixed_forms(2)}"
+    == "only one of forms 0 and 2 has a :field part: give one to every form, or to none"
 }
 
 test "an ambiguity shows where each part ends, even if the separator is a comma" {
