@@ -17,12 +17,17 @@ pub type Part =
 // How a name reads. A reading has the text of each part that isn't a literal.
 pub type Reading = unmatched | one(List<Text>) | ambiguous(Ambiguity)
 
-// A name and two different ways to read it. There may be more.
-pub data Ambiguity { name: Text, first: List<Text>, second: List<Text> }
+// A name and two different ways to read it. There may be more. If the layout has several forms,
+// `forms` has the index of each reading's form, and the lower one comes first.
+pub data Ambiguity { name: Text, first: List<Text>, second: List<Text>, forms: (Int, Int)? = none }
 
 Ambiguity is Shown {
   fn text(self) -> Text {
-    "{@name} could be ({quote_each(@first)}) or ({quote_each(@second)})"
+    (first, second) = (quote_each(@first), quote_each(@second))
+    match @forms {
+      some((a, b)) => "{@name} could be ({first}) in form {a} or ({second}) in form {b}"
+      none => "{@name} could be ({first}) or ({second})"
+    }
   }
 }
 
@@ -278,12 +283,70 @@ fn Form.new(
   Form { wide: NameFormat.new(parts), long: NameFormat.new(long_parts), dimensions }
 }
 
-// Returns how a wide field's name reads, which is a quick way to try out a layout.
+// Returns how a wide field's name reads in all the forms together, which is a quick way to try out
+// a layout.
 pub fn Layout.read_name(self, name: Str) -> Reading {
   // It gives one reading only if there's no other, none only if there's none, and otherwise two.
-  claim is_right_reading(result, @forms[0].wide.parts, name)
+  claim match result {
+    :unmatched => @has_no_reading(name)
+    :one(texts) => any form in 0..@forms.size { @has_only_reading(name, form, texts) }
+    :ambiguous(ambiguity) => ambiguity.name == name and @is_real_as_wide(ambiguity)
+  }
 
-  @forms[0].wide.parse(name)
+  match @parse(name) {
+    :unmatched => :unmatched
+    :one(_, texts) => :one(texts)
+    :ambiguous(ambiguity) => :ambiguous(ambiguity)
+  }
+}
+
+// Returns the index of the form that a name's one reading is from. It's none if the name is
+// unmatched or ambiguous, and an `Ambiguity` gives its own readings' forms.
+pub fn Layout.form_of(self, name: Str) -> Int? {
+  claim every form in 0..@forms.size {
+    (result == form) == any texts: List<Text> { @has_only_reading(name, form, texts) }
+  }
+
+  claim if result is some(form) { 0 <= form < @forms.size }
+
+  if @parse(name) is :one(form, _) { form } else { none }
+}
+
+// A `Reading` that also says which form a single reading is from.
+type FormReading = unmatched | one(Int, List<Text>) | ambiguous(Ambiguity)
+
+fn Layout.parse(self, name: Str) -> FormReading {
+  claim match result {
+    :unmatched => @has_no_reading(name)
+    :one(form, texts) => @has_only_reading(name, form, texts)
+    :ambiguous(ambiguity) => ambiguity.name == name and @is_real_as_wide(ambiguity)
+  }
+
+  claim (result is :ambiguous(_)) == @has_two_readings(name)
+
+  var found: FormReading = :unmatched
+  for index, form in @forms {
+    texts = match form.wide.parse(name) {
+      :unmatched => continue
+      :one(only) => only
+      :ambiguous(both) if found is :unmatched => return :ambiguous(@in_form(index, both))
+      :ambiguous(both) => both.first
+    }
+
+    if found is :one(earlier, first) {
+      return :ambiguous(Ambiguity { name, first, second: texts, forms: (earlier, index) })
+    }
+
+    found = :one(index, texts)
+  }
+
+  found
+}
+
+// Says that both readings are from this form, unless it's the only one.
+fn Layout.in_form(self, form: Int, take ambiguity: Ambiguity) -> Ambiguity {
+  ambiguity.forms = if @forms.size > 1 { (form, form) } else { none }
+  ambiguity
 }
 
 fn Shape.is_empty(self) -> Bool {

@@ -87,6 +87,52 @@ spec fn is_ambiguous(parts: [Part], name: Str) -> Bool {
   }
 }
 
+// ## Names in all the forms together
+
+spec fn Layout.has_reading(self, name: Str, form: Int, texts: [Text]) -> Bool {
+  0 <= form < @forms.size and reads_as(@forms[form].wide.parts, name, texts)
+}
+
+spec fn Layout.has_no_reading(self, name: Str) -> Bool {
+  every form in 0..@forms.size {
+    every texts: List<Text> { not @has_reading(name, form, texts) }
+  }
+}
+
+spec fn Layout.has_only_reading(self, name: Str, form: Int, texts: [Text]) -> Bool {
+  @has_reading(name, form, texts) and every other_form in 0..@forms.size {
+    every other: List<Text> {
+      if @has_reading(name, other_form, other) { other_form == form and other == texts }
+    }
+  }
+}
+
+// Readings from two forms are two readings, even if their texts are the same.
+spec fn Layout.has_two_readings(self, name: Str) -> Bool {
+  opaque
+
+  any a in 0..@forms.size {
+    any first: List<Text> {
+      @has_reading(name, a, first) and any b in 0..@forms.size {
+        any second: List<Text> {
+          @has_reading(name, b, second) and (a != b or first != second)
+        }
+      }
+    }
+  }
+}
+
+// Whether these are two readings of a wide name. Their forms are given just if there are several.
+spec fn Layout.is_real_as_wide(self, ambiguity: Ambiguity) -> Bool {
+  opaque
+
+  (a, b) = ambiguity.forms else (0, 0)
+  (ambiguity.forms is none) == (@forms.size == 1)
+    and (a < b or (a == b and ambiguity.first != ambiguity.second))
+    and @has_reading(ambiguity.name, a, ambiguity.first)
+    and @has_reading(ambiguity.name, b, ambiguity.second)
+}
+
 // ## Dimensions and measures
 
 spec fn dimension_names(parts: [Part]) -> [Text] {

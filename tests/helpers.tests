@@ -29,6 +29,11 @@ pub fn mixed_layout(more_forms: [List<Part>] = []) -> Layout {
   Layout.with_forms(mixed_forms() + more_forms, keys: ["store"])
 }
 
+// A name such as sales_2023_q1, which `sales_parts` also matches.
+pub fn quarterly_parts() -> List<Part> {
+  yearly_parts(:one_of(["sales"])) + [:literal("_"), :value("quarter", :one_of(["q1", "q2"]))]
+}
+
 // Reads a record from each line, such as "store=A sales=10 returns=".
 pub fn records(lines: [Str]) -> List<Record> {
   lines.map(line => Map.of(line.words().list(), field => {

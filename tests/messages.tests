@@ -66,9 +66,14 @@ fn expect_reads_back(ambiguity: Ambiguity) {
   opening = "{ambiguity.name} could be "
   expect message.starts_with(opening)
 
+  (first_form, second_form) = match ambiguity.forms {
+    some((a, b)) => (" in form {a}", " in form {b}")
+    none => ("", "")
+  }
+
   (first, rest) = read_reading(message[opening.size..]) else panic("can't read {message}")
-  expect first == ambiguity.first and rest.starts_with(" or ")
-  expect read_reading(rest.trim_prefix(" or ")) == (ambiguity.second, "")
+  expect first == ambiguity.first and rest.starts_with("{first_form} or ")
+  expect read_reading(rest.trim_prefix("{first_form} or ")) == (ambiguity.second, second_form[..])
 }
 
 test "readings can be read back from a message, even if their parts have its punctuation" {
@@ -86,6 +91,12 @@ test "readings can be read back from a message, even if their parts have its pun
 // A layout has at least one :value part, so no reading is empty.
 type Texts = List<Text> where not it.is_empty()
 
-test "any readings can be read back from a message" (name: Text, first: Texts, second: Texts) {
+test "any readings can be read back from a message" (
+  name: Text,
+  first: Texts,
+  second: Texts,
+  forms: (Int, Int),
+) {
   expect_reads_back(Ambiguity { name, first, second })
+  expect_reads_back(Ambiguity { name, first, second, forms })
 }
