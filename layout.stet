@@ -32,9 +32,9 @@ Ambiguity is Shown {
 }
 
 // A part may hold a comma or a quote, so it takes quotes and escapes to show where each one ends.
-fn quote_each(texts: [Text]) -> Text {
-  texts.map(text => `"` + text.replace(`\`, `\\`).replace(`"`, `\"`) + `"`).join(", ")
-}
+fn quote(text: Str) -> Text { `"` + text.replace(`\`, `\\`).replace(`"`, `\"`) + `"` }
+
+fn quote_each(texts: [Text]) -> Text { texts.map(text => quote(text)).join(", ") }
 
 pub type LayoutError =
   | no_value_part

@@ -29,7 +29,7 @@ pub fn Layout.to_long(self, records: [Record]) -> Reshaped fails Refusal {
   }
 
   claim if succeeds {
-    every found in result.ambiguous { is_real(found, @forms[0].wide.parts) }
+    every found in result.ambiguous { @is_real_as_wide(found) }
   }
 
   var roles = Map<Text, WideRole>(), rows = List<Record>()

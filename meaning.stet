@@ -133,6 +133,17 @@ spec fn Layout.is_real_as_wide(self, ambiguity: Ambiguity) -> Bool {
     and @has_reading(ambiguity.name, b, ambiguity.second)
 }
 
+// Whether these are two ways in which a single form reads a name as a measure.
+spec fn Layout.is_real_as_measure(self, ambiguity: Ambiguity) -> Bool {
+  opaque
+
+  (a, b) = ambiguity.forms else (0, 0)
+  (ambiguity.forms is none) == (@forms.size == 1)
+    and a == b
+    and 0 <= a < @forms.size
+    and is_real(ambiguity, @forms[a].long.parts)
+}
+
 // ## Dimensions and measures
 
 spec fn dimension_names(parts: [Part]) -> [Text] {
@@ -212,7 +223,7 @@ spec fn Layout.splits(self, name: Str) -> Bool {
 
 // Whether going long may leave a field of this name in the rows because it has two readings.
 spec fn Layout.is_left_whole(self, name: Str) -> Bool {
-  @value_field != name and is_ambiguous(@forms[0].wide.parts, name)
+  @value_field != name and @has_two_readings(name)
 }
 
 // Only a long name that has exactly one reading is a measure.
@@ -223,10 +234,20 @@ spec fn Layout.is_measure_of(self, name: Str, texts: [Text]) -> Bool {
     and reads_only_as(@forms[0].long.parts, name, texts)
 }
 
+spec fn Form.has_measure(self, name: Str) -> Bool {
+  opaque
+
+  any texts: List<Text> { reads_as(@long.parts, name, texts) }
+}
+
+// A long name is only a measure if some form reads it as one, and none does in two ways.
 spec fn Layout.is_measure(self, name: Str) -> Bool {
   opaque
 
-  any texts: List<Text> { @is_measure_of(name, texts) }
+  not @lists(name)
+    and not @adds(name)
+    and not @is_unclear_in_row(name)
+    and any form in @forms { form.has_measure(name) }
 }
 
 // Whether `field` is the wide name for this measure at this point.
@@ -257,13 +278,13 @@ spec fn Layout.can_go_long(self, name: Str) -> Bool {
 }
 
 spec fn Layout.is_unclear_in_record(self, name: Str) -> Bool {
-  not @lists(name) and is_ambiguous(@forms[0].wide.parts, name)
+  not @lists(name) and @has_two_readings(name)
 }
 
 spec fn Layout.is_unclear_in_row(self, name: Str) -> Bool {
   not @lists(name)
     and not @adds(name)
-    and (@is_left_whole(name) or is_ambiguous(@forms[0].long.parts, name))
+    and (@is_left_whole(name) or any form in @forms { is_ambiguous(form.long.parts, name) })
 }
 
 // A plain column is a field of a long row that has no job in the layout, and isn't ambiguous.
@@ -273,7 +294,7 @@ spec fn Layout.is_plain_column(self, name: Str) -> Bool {
 
 // ## Long rows
 
-spec fn Layout.point_of(self, row: Record) -> [Text] {
+spec fn Form.values_in(self, row: Record) -> [Text] {
   claim result.size == @dimensions.size
   claim every i, name in @dimensions { result[i] == (row.get(name) else "") }
 
@@ -295,13 +316,65 @@ spec fn Layout.lacks_its_measure(self, row: Record) -> Bool {
   @has_dimension(row) and not @has_measure(row) and any name, _ in row { @is_plain_column(name) }
 }
 
-spec fn Layout.has_point(self, row: Record) -> Bool {
-  (every name in @dimensions { row.has(name) }) and is_point(@forms[0].wide.parts, @point_of(row))
+// Whether the form's dimensions are exactly those that the row has, each with its shape.
+spec fn Layout.has_dimensions_of(self, form: Form, row: Record) -> Bool {
+  opaque
+
+  (every name in form.dimensions { row.has(name) })
+    and (every name in @dimensions {
+      if row.has(name) { form.dimensions.has(name) }
+    })
+    and has_shapes(form.wide.parts, row)
+}
+
+spec fn has_shapes(parts: [Part], row: Record) -> Bool {
+  every part in parts {
+    if part is :value(name, shape) and row.get(name) is some(value) { has_shape(value, shape) }
+  }
+}
+
+spec fn Layout.fits(self, form: Int, row: Record, measure: Str) -> Bool {
+  0 <= form < @forms.size
+    and @forms[form].has_measure(measure)
+    and @has_dimensions_of(@forms[form], row)
+}
+
+spec fn Layout.is_only_fit(self, form: Int, row: Record, measure: Str) -> Bool {
+  @fits(form, row, measure) and every other in 0..@forms.size {
+    if @fits(other, row, measure) { other == form }
+  }
+}
+
+spec fn Layout.has_one_fit(self, row: Record, measure: Str) -> Bool {
+  opaque
+
+  any form in 0..@forms.size { @is_only_fit(form, row, measure) }
+}
+
+// Whether the form spells this measure, with the row's dimensions, as `field`.
+spec fn Form.spells(self, row: Record, measure: Str, field: Str) -> Bool {
+  opaque
+
+  any texts: List<Text> {
+    reads_only_as(@long.parts, measure, texts)
+      and field.bytes == spelled(@wide.parts, @values_in(row), texts, @wide.parts.size)
+  }
+}
+
+// The one form that fits a measurement spells its wide name.
+spec fn Layout.is_wide_name(self, row: Record, measure: Str, field: Str) -> Bool {
+  opaque
+
+  claim if result { @has_one_fit(row, measure) }
+
+  any index, form in @forms {
+    @is_only_fit(index, row, measure) and form.spells(row, measure, field)
+  }
 }
 
 // Whether the row has this measure, and `field` is its wide name there.
 spec fn Layout.measures(self, row: Record, name: Str, field: Str) -> Bool {
-  row.has(name) and @is_measure(name) and @spells(@point_of(row), name, field)
+  row.has(name) and @is_measure(name) and @is_wide_name(row, name, field)
 }
 
 // A row has its record's number and all of its unsplit fields, and says nothing that the record
@@ -318,7 +391,7 @@ spec fn Layout.is_row_of(self, index: Int, record: Record, row: Record) -> Bool 
     and (if @has_dimension(row) { @has_measure(row) })
     and every name, value in row {
       if @is_measure(name) {
-        @has_point(row) and any field, held in record {
+        any field, held in record {
           held == value and @splits(field) and @measures(row, name, field)
         }
       } else {
@@ -394,12 +467,12 @@ spec fn Layout.lands_in(self, row: Record, name: Str, field: Str) -> Bool {
     and if @is_measure(name) { @measures(row, name, field) } else { field == name }
 }
 
-// A measure needs a value of the right shape for each dimension, and mustn't be named as a key.
+// A measure needs exactly one form that fits it, and mustn't be named as a key.
 // Dimensions beside a plain column need a measure.
 spec fn Layout.can_go_wide(self, row: Record) -> Bool {
   not @lacks_its_measure(row) and every name, _ in row {
     if @is_measure(name) {
-      @has_point(row) and every key in @keys { not @measures(row, name, key) }
+      @has_one_fit(row, name) and every key in @keys { not @measures(row, name, key) }
     }
   }
 }
@@ -415,15 +488,12 @@ spec fn Layout.reports_names(self, rows: [Record], report: [Ambiguity]) -> Bool 
         any found in report { found.name == name }
       })
         and every field: Text {
-          if @measures(row, name, field) and is_ambiguous(@forms[0].wide.parts, field) {
+          if @measures(row, name, field) and @has_two_readings(field) {
             any found in report { found.name == field }
           }
         }
     }
-  })
-    and every found in report {
-      is_real(found, @forms[0].wide.parts) or is_real(found, @forms[0].long.parts)
-    }
+  }) and every found in report { @is_real_as_wide(found) or @is_real_as_measure(found) }
 }
 
 // No value silently loses its row's dimensions. They're spelled into the name of a measurement,
@@ -433,7 +503,7 @@ spec fn Layout.keeps_dimensions(self, rows: [Record], report: [Ambiguity]) -> Bo
 
   every row in rows {
     not @has_dimension(row)
-      or (@has_point(row) and any name, _ in row {
+      or (any name, _ in row {
         any field: Text { @measures(row, name, field) }
       })
       or every name, _ in row {

@@ -8,7 +8,7 @@ pub module
 part layout, roles, groups, long, wide
 part meaning, laws
 part proofs/names, proofs/roles, proofs/long, proofs/groups, proofs/wide, proofs/cells
-part proofs/round_trip, proofs/losses
+part proofs/points, proofs/round_trip, proofs/losses
 
 import unicode
 import ./src/cell { Entry, Origin }
@@ -59,14 +59,19 @@ pub type Refusal =
   | stray_field(Text)
   // A wide field's name, and the long name that wouldn't lead back to it.
   | irreversible(Text, Text)
-  // The index of a row that has a measure, and a dimension that it lacks.
+  // With one form, the index of a row that has a measure, and a dimension that it lacks.
   | missing_dimension(Int, Text)
-  // A row's index, a dimension, and its value, which doesn't have that part's shape.
+  // With one form, a row's index, a dimension, and its value, which doesn't have that part's shape.
   | misfit(Int, Text, Text)
   // A row's index, and the key that one of its measurements would be named as.
   | overwrites_key(Int, Text)
   // The index of a row that has dimensions but no measure, and its first plain column.
   | not_a_measure(Int, Text)
+  // With several forms, a row's index, a measure that none of them fits there, and the name and
+  // value of each dimension that the row has.
+  | no_form_fits(Int, Text, List<(Text, Text)>)
+  // A row's index, a measure, and the lowest two of the forms that fit it there.
+  | several_forms_fit(Int, Text, Int, Int)
 
 Refusal is Shown {
   fn text(self) -> Text {
@@ -86,6 +91,14 @@ Refusal is Shown {
       :not_a_measure(index, name) => {
         "the row at index {index} has dimensions, but {name} isn't a measure: "
           + "correct its name or list it in the layout's keep"
+      }
+      :no_form_fits(index, measure, dimensions) => {
+        pairs = dimensions.map(((name, value)) => "{name}={quote(value)}")
+        shown = if pairs.is_empty() { "no dimensions" } else { pairs.join(", ") }
+        "the row at index {index} has {measure} with {shown}, which no form fits"
+      }
+      :several_forms_fit(index, measure, first, second) => {
+        "the row at index {index} has {measure}, which forms {first} and {second} both fit"
       }
     }
   }

@@ -8,8 +8,15 @@ type WideRole = whole(Ambiguity?) | measurement(Destination)
 type Destination { dimensions: List<Text>, name: Text }
 
 // What a field's name means in a long row. A :listed field is a key or is in `keep`, and is copied
-// as a :whole one is. A :measure holds the text of each :field part.
-type LongRole = listed | whole(Ambiguity?) | dimension | record_number | measure(List<Text>)
+// as a :whole one is.
+type LongRole = listed | whole(Ambiguity?) | dimension | record_number | measure(TextsByForm)
+
+// For each form, the text of each of its :field parts in a measure's name, or none if the form
+// doesn't have that measure.
+type TextsByForm = List<List<Text>?>
+
+// A row's value for each of the layout's dimensions, or none if the row doesn't have it.
+type Point = List<Text?>
 
 fn Layout.is_listed(self, name: Str) -> Bool { @keys.has(name) or @keep.has(name) }
 
@@ -69,7 +76,7 @@ fn Layout.destination(self, name: Str, texts: [Text]) -> Destination fails Refus
     a_measure_is_spelled(@forms[0].long.parts, measure, field_texts)
   }
 
-  if @long_role(long_name) != :measure(field_texts) { fail :irreversible(name, long_name) }
+  if @long_role(long_name) != :measure([field_texts]) { fail :irreversible(name, long_name) }
   Destination { dimensions, name: long_name }
 }
 
@@ -79,14 +86,51 @@ fn Layout.long_role(self, name: Str) -> LongRole {
   if @is_listed(name) { return :listed }
   if @dimensions.has(name) { return :dimension }
   if @record_number == name { return :record_number }
-  if @value_field == name { return :measure([]) }
+  if @value_field == name {
+    return :measure(List<List<Text>?>.filled(@forms.size, some([])))
+  }
 
   // Going long leaves an ambiguous name in the rows, where it mustn't be taken for a measure.
-  if @forms[0].wide.parse(name) is :ambiguous(ambiguity) { return :whole(ambiguity) }
+  if @parse(name) is :ambiguous(ambiguity) { return :whole(ambiguity) }
 
-  match @forms[0].long.parse(name) {
-    :one(texts) => :measure(texts)
-    :ambiguous(ambiguity) => :whole(ambiguity)
-    :unmatched => :whole(none)
+  var by_form = TextsByForm()
+  for index, form in @forms {
+    match form.long.parse(name) {
+      :one(texts) => by_form.push(texts)
+      :ambiguous(ambiguity) => return :whole(@in_form(index, ambiguity))
+      :unmatched => by_form.push(none)
+    }
   }
+
+  if by_form.all(texts => texts is none) { :whole(none) } else { :measure(by_form) }
+}
+
+fn Layout.point(self, row: Record) -> Point {
+  claim result == @point_of(row)
+
+  @dimensions.map(name => row.get(name))
+}
+
+// Returns the index of each form that fits a measure in this row, from the lowest.
+fn Layout.fitting_forms(self, row: Record, measure: TextsByForm) -> List<Int> {
+  proved require measure.size == @forms.size
+  claim is_increasing(result) and every index in result { 0 <= index < @forms.size }
+  claim every index, form in @forms {
+    result.has(index) == (measure[index] is not none and @has_dimensions_of(form, row))
+  }
+
+  var fitting = List<Int>()
+  for index, form in @forms {
+    if measure[index] is not none and @dimensions_fit(form, row) { fitting.push(index) }
+  }
+
+  fitting
+}
+
+fn Layout.dimensions_fit(self, form: Form, row: Record) -> Bool {
+  claim result == @has_dimensions_of(form, row)
+
+  form.dimensions.all(name => row.has(name))
+    and @dimensions.all(name => form.dimensions.has(name) or not row.has(name))
+    and form.wide.first_misfit(row) is none
 }

@@ -200,14 +200,13 @@ fn Layout.place(
       :listed | :whole(_) =>
         cells.add(name, Entry { index, name: proof_only(name), origin: :copied, value })
       :measure(_) => {
-        point = known_point else names.point_number(self, index, row)
+        point = known_point else names.point_number(self, row)
         known_point = point
-        number = names.measurement_number(self, index, point, field)
-        prove @point_of(row) == names.points.key_at(point)
+        number = names.measurement_number(self, index, row, point, field)
         prove every other: Text {
           if @measures(row, name, other) { other == names.measurements.value_at(number) }
         } by {
-          @spelling_is_unique(@point_of(row), name, other, names.measurements.value_at(number))
+          @a_wide_name_is_unique(row, name, other, names.measurements.value_at(number))
         }
 
         entry = Entry { index, name: proof_only(name), origin: :measured(number), value }
@@ -224,12 +223,42 @@ fn Layout.place(
   }
 }
 
+// Spells a measurement's name in the one form that fits it.
+fn Layout.wide_name(self, index: Int, row: Record, measure: Str, by_form: TextsByForm) -> Text
+    fails Refusal {
+  proved require @are_texts_of(measure, by_form)
+  claim succeeds == @has_one_fit(row, measure)
+  claim if succeeds { @is_wide_name(row, measure, result) }
+
+  match @fitting_forms(row, by_form) {
+    [] => fail @no_fit_refusal(index, row, measure)
+    [only] => {
+      field_texts = by_form[only] else panic("a form that fits has the measure")
+      form = @forms[only]
+      form.wide.spell(form.dimensions.map(name => copy row[name]), field_texts)
+    }
+    [first, second, ..] => fail :several_forms_fit(index, measure, first, second)
+  }
+}
+
+fn Layout.no_fit_refusal(self, index: Int, row: Record, measure: Str) -> Refusal {
+  // If there's only one form that the row could be meant for, it's clear which dimension is wrong.
+  if @forms is [form] {
+    if form.dimensions.first_where(dimension => not row.has(dimension)) is some(name) {
+      return :missing_dimension(index, name)
+    }
+
+    if form.wide.first_misfit(row) is some(name) { return :misfit(index, name, row[name]) }
+  }
+
+  :no_form_fits(index, measure, row.filter((name, _) => @dimensions.has(name)).into_list())
+}
+
 // What has been learned about the names so far, so that each is read and spelled only once. An
 // entry's number is its position in its map.
 type Names {
   fields: Map<Text, LongRole> = Map(),
-  // A point is a value for each dimension.
-  points: Set<List<Text>> = Set(),
+  points: Set<Point> = Set(),
   // The wide name for each point and measure, by their numbers.
   measurements: Map<(Int, Int), Text> = Map(),
   ambiguous: Map<Text, Ambiguity> = Map(),
@@ -247,33 +276,30 @@ fn Names.field_number(edit self, layout: Layout, name: Str) -> Int {
   @fields.position_or_insert(name, role)
 }
 
-// A row without measures needn't have dimensions, so this is only called for a row that has one.
-fn Names.point_number(edit self, layout: Layout, index: Int, row: Record) -> Int fails Refusal {
+fn Names.point_number(edit self, layout: Layout, row: Record) -> Int {
   proved require @are_right(layout)
-  claim succeeds == layout.has_point(row)
-  claim if succeeds { @are_right(layout) and @has_point(layout, row, result) }
+  claim @are_right(layout) and @has_point(layout, row, result)
   claim identical(@fields, old @fields) and identical(@ambiguous, old @ambiguous)
 
-  point: List<Text> = layout.dimensions.map(name => {
-    row.get(name) else fail Refusal.missing_dimension(index, name)
-  })
-
-  proof layout.shapes_make_a_point(row)
+  point = layout.point(row)
   if @points.position(point) is some(number) { return number }
 
-  // A name that was built from such a value couldn't be split again.
-  if layout.forms[0].wide.first_misfit(row) is some(name) { fail :misfit(index, name, row[name]) }
   @points.put(point)
   @points.size - 1
 }
 
-fn Names.measurement_number(edit self, layout: Layout, index: Int, point: Int, field: Int) -> Int
-    fails Refusal {
-  proved require @are_right(layout) and 0 <= point < @points.size and 0 <= field < @fields.size
+fn Names.measurement_number(
+  edit self,
+  layout: Layout,
+  index: Int,
+  row: Record,
+  point: Int,
+  field: Int,
+) -> Int fails Refusal {
+  proved require @are_right(layout) and @has_point(layout, row, point) and 0 <= field < @fields.size
   claim if fails {
-    any key in layout.keys {
-      layout.spells(@points.key_at(point), @fields.key_at(field), key)
-    }
+    not layout.has_one_fit(row, @fields.key_at(field))
+      or any key in layout.keys { layout.is_wide_name(row, @fields.key_at(field), key) }
   }
 
   claim if succeeds {
@@ -287,10 +313,10 @@ fn Names.measurement_number(edit self, layout: Layout, index: Int, point: Int, f
 
   if @measurements.position((point, field)) is some(number) { return number }
 
-  :measure(field_texts) = @fields.value_at(field) else panic("the field is a measure")
-  name = layout.forms[0].wide.spell(@points.key_at(point), field_texts)
+  :measure(by_form) = @fields.value_at(field) else panic("the field is a measure")
+  name = layout.wide_name(index, row, @fields.key_at(field), by_form)
   if layout.keys.has(name) { fail :overwrites_key(index, name) }
-  if layout.forms[0].wide.parse(name) is :ambiguous(ambiguity) { @ambiguous[name] = ambiguity }
+  if layout.parse(name) is :ambiguous(ambiguity) { @ambiguous[name] = ambiguity }
   @measurements.position_or_insert((point, field), name)
 }
 

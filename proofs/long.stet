@@ -80,14 +80,14 @@ proof fn Layout.row_is_finished(
 ) {
   require @are_wide_roles(roles), @are_shared(index, record, shared_fields)
   require @is_row_at(record, roles, shared_fields, point, row)
-  claim @is_row_of(index, record, row) and @point_of(row) == point
+  claim @is_row_of(index, record, row) and @forms[0].values_in(row) == point
   claim every name, _ in row {
     every field: Text {
       if @measures(row, name, field) { goes_to(roles, field, point, name) }
     }
   }
 
-  prove @point_of(row) == point
+  prove @forms[0].values_in(row) == point
   prove every name, _ in row {
     every field: Text {
       if @measures(row, name, field) { goes_to(roles, field, point, name) }
@@ -120,11 +120,13 @@ proof fn Layout.rows_are_finished(
 
   entries = by_point.entry_list()
   prove every i, row in rows {
-    @is_row_of(index, record, row) and @point_of(row) == entries[i].key and every name, _ in row {
-      every field: Text {
-        if @measures(row, name, field) { goes_to(roles, field, entries[i].key, name) }
+    @is_row_of(index, record, row)
+      and @forms[0].values_in(row) == entries[i].key
+      and every name, _ in row {
+        every field: Text {
+          if @measures(row, name, field) { goes_to(roles, field, entries[i].key, name) }
+        }
       }
-    }
   } by {
     @row_is_finished(index, record, roles, shared_fields, entries[i].key, row)
   }

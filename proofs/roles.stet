@@ -16,9 +16,7 @@ spec fn Layout.is_wide_role(self, name: Str, role: WideRole) -> Bool {
         and not @adds(name)
         and not @is_measure(name)
         and (found is not none) == @is_unclear_in_record(name)
-        and if found is some(ambiguity) {
-          ambiguity.name == name and is_real(ambiguity, @forms[0].wide.parts)
-        }
+        and if found is some(ambiguity) { ambiguity.name == name and @is_real_as_wide(ambiguity) }
     }
   }
 }
@@ -27,20 +25,29 @@ spec fn Layout.is_long_role(self, name: Str, role: LongRole) -> Bool {
   match role {
     :listed => @lists(name) and not @adds(name) and not @is_measure(name)
     :dimension | :record_number => @adds(name) and not @is_measure(name)
-    :measure(texts) =>
-      @is_measure_of(name, texts) and @is_measure(name) and not @is_unclear_in_row(name)
+    :measure(by_form) =>
+      @are_texts_of(name, by_form) and @is_measure(name) and not @is_unclear_in_row(name)
     :whole(found) => {
       not @lists(name)
         and not @adds(name)
         and not @is_measure(name)
         and (found is not none) == @is_unclear_in_row(name)
         and if found is some(ambiguity) {
-          ambiguity.name == name
-            and (is_real(ambiguity, @forms[0].wide.parts)
-              or is_real(ambiguity, @forms[0].long.parts))
+          ambiguity.name == name and (@is_real_as_wide(ambiguity) or @is_real_as_measure(ambiguity))
         }
     }
   }
+}
+
+spec fn Layout.are_texts_of(self, measure: Str, by_form: TextsByForm) -> Bool {
+  opaque
+
+  by_form.size == @forms.size and every i, form in @forms { form.gives(measure, by_form[i]) }
+}
+
+spec fn Form.gives(self, measure: Str, found: List<Text>?) -> Bool {
+  (found is not none) == @has_measure(measure)
+    and if found is some(texts) { reads_only_as(@long.parts, measure, texts) }
 }
 
 proof fn empty_literals_name_nothing(parts: [Part]) {

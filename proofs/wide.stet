@@ -6,18 +6,15 @@ spec fn Names.are_right(self, layout: Layout) -> Bool {
   (every name, role in @fields {
     layout.is_long_role(name, role) and if layout.is_unclear_in_row(name) { @ambiguous.has(name) }
   })
-    and (every point in @points { is_point(layout.forms[0].wide.parts, point) })
     and (every (point, field), name in @measurements {
       0 <= point < @points.size
         and 0 <= field < @fields.size
-        and layout.spells(@points.key_at(point), @fields.key_at(field), name)
+        and layout.is_wide_name_at(@points.key_at(point), @fields.key_at(field), name)
         and not layout.keys.has(name)
-        and if is_ambiguous(layout.forms[0].wide.parts, name) { @ambiguous.has(name) }
+        and if layout.has_two_readings(name) { @ambiguous.has(name) }
     })
     and every name, found in @ambiguous {
-      found.name == name
-        and (is_real(found, layout.forms[0].wide.parts)
-          or is_real(found, layout.forms[0].long.parts))
+      found.name == name and (layout.is_real_as_wide(found) or layout.is_real_as_measure(found))
     }
 }
 
@@ -29,12 +26,13 @@ spec fn Names.still_report(self, earlier: Names) -> Bool {
 spec fn Layout.is_checked(self, row: Record, name: Str, reported: Map<Text, Ambiguity>) -> Bool {
   (if @is_unclear_in_row(name) { reported.has(name) })
     and if @is_measure(name) {
-      @has_point(row) and (any field: Text { @measures(row, name, field) }) and every field: Text {
-        if @measures(row, name, field) {
-          not @keys.has(field)
-            and if is_ambiguous(@forms[0].wide.parts, field) { reported.has(field) }
+      @has_one_fit(row, name)
+        and (any field: Text { @measures(row, name, field) })
+        and every field: Text {
+          if @measures(row, name, field) {
+            not @keys.has(field) and if @has_two_readings(field) { reported.has(field) }
+          }
         }
-      }
     }
 }
 
@@ -43,22 +41,7 @@ spec fn Layout.is_row_checked(self, row: Record, reported: Map<Text, Ambiguity>)
 }
 
 spec fn Names.has_point(self, layout: Layout, row: Record, number: Int) -> Bool {
-  0 <= number < @points.size
-    and layout.has_point(row)
-    and @points.key_at(number) == layout.point_of(row)
-}
-
-proof fn Layout.shapes_make_a_point(self, row: Record) {
-  require every name in @dimensions { row.has(name) }
-  claim @has_point(row) == has_shapes(@forms[0].wide.parts, row)
-
-  dimensions_are_counted(@forms[0].wide.parts, @forms[0].wide.parts.size)
-}
-
-spec fn has_shapes(parts: [Part], row: Record) -> Bool {
-  every part in parts {
-    if part is :value(name, shape) and row.get(name) is some(value) { has_shape(value, shape) }
-  }
+  0 <= number < @points.size and @points.key_at(number) == layout.point_of(row)
 }
 
 spec fn Layout.is_entry(self, rows: [Record], field: Str, entry: Entry) -> Bool {

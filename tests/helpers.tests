@@ -34,6 +34,14 @@ pub fn quarterly_parts() -> List<Part> {
   yearly_parts(:one_of(["sales"])) + [:literal("_"), :value("quarter", :one_of(["q1", "q2"]))]
 }
 
+// Names such as new_sp_m014, whose diagnosis has this shape, and then ones such as newrel_m014.
+pub fn cases_layout(diagnosis: Shape) -> Layout {
+  group: List<Part> = [:literal("_"), :value("sex", :one_of(["m", "f"])), :value("age", :digits)]
+  usual: List<Part> = [:literal("new_"), :value("diagnosis", diagnosis)]
+  relapse: List<Part> = [:literal("new"), :value("diagnosis", :one_of(["rel"]))]
+  Layout.with_forms([usual + group, relapse + group], keys: ["country"], value_field: "cases")
+}
+
 // Reads a record from each line, such as "store=A sales=10 returns=".
 pub fn records(lines: [Str]) -> List<Record> {
   lines.map(line => Map.of(line.words().list(), field => {

@@ -17,6 +17,19 @@ test "a refusal names the field, and the row if there is one" {
       + "correct its name or list it in the layout's keep"
 }
 
+test "a refusal for want of a form shows the row's dimensions with their values" {
+  dimensions: List<(Text, Text)> = [("year", `"23"`), ("region", "")]
+  expect "{Refusal.no_form_fits(3, "sales", dimensions)}"
+    == `the row at index 3 has sales with year="\"23\"", region="", which no form fits`
+  expect "{Refusal.no_form_fits(3, "sales", [])}"
+    == "the row at index 3 has sales with no dimensions, which no form fits"
+}
+
+test "a refusal for too many forms names two of them" {
+  expect "{Refusal.several_forms_fit(3, "cases", 0, 2)}"
+    == "the row at index 3 has cases, which forms 0 and 2 both fit"
+}
+
 test "a layout's error says what to mend" {
   expect "{LayoutError.no_value_part}" == "at least one part of the name has to become a value"
   expect "{LayoutError.empty_shape(2)}" == "the part at index 2 has to match at least one character"
