@@ -1,8 +1,9 @@
 part of reshape
 
 // Gives each record a row for each combination of :value parts in its field names, in the order
-// that they first appear. A field that isn't split is copied to each of those rows. A record with
-// nothing to split becomes one row, with no dimensions.
+// that they first appear. A value's row has just the dimensions of its name's form. A field that
+// isn't split is copied to each of those rows. A record with nothing to split becomes one row, with
+// no dimensions.
 //
 // Every value is in the rows. The conflicts are those that going wide will meet, because several
 // records have the same keys.
@@ -59,8 +60,7 @@ fn Layout.rows_of(self, index: Int, record: Record, roles: Map<Text, WideRole>) 
   claim result.size > 0 and @are_rows_of(index, record, result)
 
   shared_fields = @shared_fields(index, record, roles)
-  var rows = Map<List<Text>, Record>()
-  proof dimensions_are_counted(@forms[0].wide.parts, @forms[0].wide.parts.size)
+  var rows = Map<Point, Record>()
   for name, value in record {
     invariant every point, row in rows { @is_row_at(record, roles, shared_fields, point, row) }
     invariant every field, held in record {
@@ -69,12 +69,12 @@ fn Layout.rows_of(self, index: Int, record: Record, roles: Map<Text, WideRole>) 
 
     :measurement(to) = roles[name] else continue
     prove every field, _ in record {
-      if goes_to(roles, field, to.dimensions, to.name) { field == name }
+      if goes_to(roles, field, to.point, to.name) { field == name }
     } by {
-      @spelling_is_unique(to.dimensions, to.name, field, name)
+      @a_wide_name_is_unique(to.dimensions, to.name, field, name)
     }
 
-    edit row = rows.get_or_insert_by(to.dimensions, () => @new_row(shared_fields, to.dimensions))
+    edit row = rows.get_or_insert_by(to.point, () => new_row(shared_fields, to.dimensions))
     row[to.name] = value
   }
 
@@ -107,15 +107,13 @@ fn Layout.shared_fields(self, index: Int, record: Record, roles: Map<Text, WideR
   fields
 }
 
-fn Layout.new_row(self, shared_fields: Record, dimensions: [Text]) -> Record {
-  proved require dimensions.size == @dimensions.size
-  claim every i, name in @dimensions { result.get(name) == dimensions[i] }
+fn new_row(shared_fields: Record, dimensions: Record) -> Record {
   claim every name: Text {
-    @dimensions.has(name) or result.get(name) == shared_fields.get(name)
+    result.get(name) == (dimensions.get(name) else shared_fields.get(name))
   }
 
   var row = copy shared_fields
-  for i, name in @dimensions { row[name] = dimensions[i] }
+  for name, value in dimensions { row[name] = value }
   row
 }
 

@@ -179,13 +179,6 @@ spec fn values_before(parts: [Part], i: Int) -> Int {
   values_before(parts, i - 1) + if parts[i - 1] is :value(_, _) { 1 } else { 0 }
 }
 
-// A point is a value for each dimension, of the right shape.
-spec fn is_point(parts: [Part], point: [Text]) -> Bool {
-  point.size == values_before(parts, parts.size) and every i, part in parts {
-    if part is :value(_, shape) { has_shape(point.get(values_before(parts, i)) else "", shape) }
-  }
-}
-
 // The texts that a reading gives to the :field parts among the first `count`.
 spec fn field_texts_of(parts: [Part], texts: [Text], count: Int) -> [Text] {
   if not (0 < count <= parts.size) { return [] }
@@ -218,20 +211,14 @@ spec fn Layout.adds(self, name: Str) -> Bool { @dimensions.has(name) or @record_
 spec fn Layout.splits(self, name: Str) -> Bool {
   opaque
 
-  not @lists(name) and any texts: List<Text> { reads_only_as(@forms[0].wide.parts, name, texts) }
+  not @lists(name) and any form in 0..@forms.size {
+    any texts: List<Text> { @has_only_reading(name, form, texts) }
+  }
 }
 
 // Whether going long may leave a field of this name in the rows because it has two readings.
 spec fn Layout.is_left_whole(self, name: Str) -> Bool {
   @value_field != name and @has_two_readings(name)
-}
-
-// Only a long name that has exactly one reading is a measure.
-spec fn Layout.is_measure_of(self, name: Str, texts: [Text]) -> Bool {
-  not @lists(name)
-    and not @adds(name)
-    and not @is_left_whole(name)
-    and reads_only_as(@forms[0].long.parts, name, texts)
 }
 
 spec fn Form.has_measure(self, name: Str) -> Bool {
@@ -250,14 +237,38 @@ spec fn Layout.is_measure(self, name: Str) -> Bool {
     and any form in @forms { form.has_measure(name) }
 }
 
-// Whether `field` is the wide name for this measure at this point.
-spec fn Layout.spells(self, point: [Text], measure: Str, field: Str) -> Bool {
+spec fn has_values_from(row: Record, parts: [Part], texts: [Text]) -> Bool {
+  every i, part in parts {
+    if part is :value(name, _) { row.get(name) == text_at(parts, texts, i) }
+  }
+}
+
+// Whether the row has each dimension of this reading, with the reading's value, and no others.
+spec fn Layout.has_dimensions_from(self, row: Record, form: Form, texts: [Text]) -> Bool {
   opaque
 
-  any texts: List<Text> {
-    @is_measure_of(measure, texts)
-      and field.bytes == spelled(@forms[0].wide.parts, point, texts, @forms[0].wide.parts.size)
+  has_values_from(row, form.wide.parts, texts) and every name in @dimensions {
+    if row.has(name) { form.dimensions.has(name) }
   }
+}
+
+// Whether the measure says what this reading's :field parts do, and no other form would fit it
+// beside the reading's dimensions.
+spec fn Layout.comes_back_as(self, form: Int, texts: [Text], measure: Str) -> Bool {
+  opaque
+
+  own = @forms.get(form) else return false
+  @is_measure(measure)
+    and reads_only_as(
+      own.long.parts,
+      measure,
+      field_texts_of(own.wide.parts, texts, own.wide.parts.size),
+    )
+    and every row: Record {
+      every other in 0..@forms.size {
+        if @has_dimensions_from(row, own, texts) and @fits(other, row, measure) { other == form }
+      }
+    }
 }
 
 // Whether a long row has a way to say what this wide name does.
@@ -265,13 +276,10 @@ spec fn Layout.can_go_long(self, name: Str) -> Bool {
   opaque
 
   if not @splits(name) { return not @adds(name) and not @is_measure(name) }
-  every texts: List<Text> {
-    if reads_as(@forms[0].wide.parts, name, texts) {
-      any measure: Text {
-        @is_measure_of(
-          measure,
-          field_texts_of(@forms[0].wide.parts, texts, @forms[0].wide.parts.size),
-        )
+  every form in 0..@forms.size {
+    every texts: List<Text> {
+      if @has_reading(name, form, texts) {
+        any measure: Text { @comes_back_as(form, texts, measure) }
       }
     }
   }

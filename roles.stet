@@ -4,8 +4,9 @@ part of reshape
 // if that's because the name is ambiguous.
 type WideRole = whole(Ambiguity?) | measurement(Destination)
 
-// Where a wide field's value goes: in the row with these dimensions, under this name.
-type Destination { dimensions: List<Text>, name: Text }
+// Where a wide field's value goes: in the row with these dimensions, under this name. Values from
+// any forms share a row if their dimensions are at the same point.
+type Destination { dimensions: Record, point: Point, name: Text }
 
 // What a field's name means in a long row. A :listed field is a key or is in `keep`, and is copied
 // as a :whole one is.
@@ -20,7 +21,7 @@ type Point = List<Text?>
 
 fn Layout.is_listed(self, name: Str) -> Bool { @keys.has(name) or @keep.has(name) }
 
-// The round trip rests on this function, which refuses a name unless `long_role` will undo what
+// The round trip rests on this function, which refuses a name unless going wide will undo what
 // happens to it.
 fn Layout.wide_role(self, name: Str) -> WideRole fails Refusal {
   claim succeeds == @can_go_long(name)
@@ -28,8 +29,8 @@ fn Layout.wide_role(self, name: Str) -> WideRole fails Refusal {
 
   if @is_listed(name) { return :whole(none) }
 
-  ambiguity: Ambiguity? = match @forms[0].wide.parse(name) {
-    :one(texts) => return :measurement(@destination(name, texts))
+  ambiguity: Ambiguity? = match @parse(name) {
+    :one(form, texts) => return :measurement(@destination(name, form, texts))
     :ambiguous(ambiguity) => ambiguity
     :unmatched => none
   }
@@ -42,42 +43,43 @@ fn Layout.wide_role(self, name: Str) -> WideRole fails Refusal {
   }
 }
 
-fn Layout.destination(self, name: Str, texts: [Text]) -> Destination fails Refusal {
-  proved require reads_as(@forms[0].wide.parts, name, texts)
-  claim succeeds == any measure: Text {
-    @is_measure_of(measure, field_texts_of(@forms[0].wide.parts, texts, @forms[0].wide.parts.size))
-  }
+fn Layout.destination(self, name: Str, form: Int, texts: [Text]) -> Destination fails Refusal {
+  proved require @has_reading(name, form, texts)
+  claim succeeds == any measure: Text { @comes_back_as(form, texts, measure) }
 
   // The long name and the dimensions spell the wide name again.
-  claim if succeeds {
-    @is_measure(result.name)
-      and is_point(@forms[0].wide.parts, result.dimensions)
-      and @spells(result.dimensions, result.name, name)
-  }
+  claim if succeeds { @is_destination(name, result) }
 
-  var dimensions = List<Text>(), field_texts = List<Text>()
-  for i, part in @forms[0].wide.parts {
-    invariant is_dealt(@forms[0].wide.parts, texts, dimensions, field_texts, i)
-    invariant field_texts == field_texts_of(@forms[0].wide.parts, texts, i)
+  (dimensions, field_texts) = @forms[form].split(texts)
+  long_name = @forms[form].long.spell([], field_texts)
+  is_reversible = @long_role(long_name) is :measure(by_form)
+    and by_form[form] == field_texts
+    and @fitting_forms(dimensions, by_form) == [form]
+  if not is_reversible { fail :irreversible(name, long_name) }
+
+  Destination { point: @point(dimensions), dimensions, name: long_name }
+}
+
+// Splits a reading into its dimensions and the texts of its :field parts.
+fn Form.split(self, texts: [Text]) -> (Record, List<Text>) {
+  proved require texts.size == holes(@wide.parts, @wide.parts.size)
+  claim has_values_from(result.0, @wide.parts, texts)
+  claim every name, _ in result.0 { @dimensions.has(name) }
+  claim result.1 == field_texts_of(@wide.parts, texts, @wide.parts.size)
+
+  var dimensions = Record(), field_texts = List<Text>()
+  for i, part in @wide.parts {
+    invariant field_texts == field_texts_of(@wide.parts, texts, i)
 
     next = dimensions.size + field_texts.size
     match part {
       :literal(_) => {}
-      :value(_, _) => dimensions.push(texts[next])
+      :value(name, _) => dimensions[name] = texts[next]
       :field(_) => field_texts.push(texts[next])
     }
   }
 
-  proof spelling_undoes_reading(@forms[0].wide.parts, name, texts, dimensions, field_texts)
-  long_name = @forms[0].long.spell([], field_texts)
-  prove every measure: Text {
-    if @is_measure_of(measure, field_texts) { measure == long_name }
-  } by {
-    a_measure_is_spelled(@forms[0].long.parts, measure, field_texts)
-  }
-
-  if @long_role(long_name) != :measure([field_texts]) { fail :irreversible(name, long_name) }
-  Destination { dimensions, name: long_name }
+  (dimensions, field_texts)
 }
 
 fn Layout.long_role(self, name: Str) -> LongRole {

@@ -6,11 +6,6 @@ spec fn Layout.are_wide_roles(self, roles: Map<Text, WideRole>) -> Bool {
   every name, role in roles { @can_go_long(name) and @is_wide_role(name, role) }
 }
 
-proof fn Layout.spelling_is_unique(self, point: [Text], measure: Str, a: Str, b: Str) {
-  require @spells(point, measure, a), @spells(point, measure, b)
-  claim a == b
-}
-
 proof fn Layout.measures_are_apart(self, name: Str) {
   about @is_measure(name)
   claim if @is_measure(name) { not @adds(name) and not @lists(name) }
@@ -44,8 +39,8 @@ spec fn Layout.are_shared(self, index: Int, record: Record, fields: Record) -> B
     }
 }
 
-spec fn goes_to(roles: Map<Text, WideRole>, field: Str, point: [Text], name: Str) -> Bool {
-  roles.get(field) is some(:measurement(to)) and to.dimensions == point and to.name == name
+spec fn goes_to(roles: Map<Text, WideRole>, field: Str, point: [Text?], name: Str) -> Bool {
+  roles.get(field) is some(:measurement(to)) and to.point == point and to.name == name
 }
 
 // Whether the row has the shared fields, its point, and some of the record's measurements there.
@@ -54,12 +49,10 @@ spec fn Layout.is_row_at(
   record: Record,
   roles: Map<Text, WideRole>,
   shared_fields: Record,
-  point: [Text],
+  point: [Text?],
   row: Record,
 ) -> Bool {
-  is_point(@forms[0].wide.parts, point)
-    and point.size == @dimensions.size
-    and (every i, name in @dimensions { row.get(name) == point[i] })
+  @point_of(row) == point
     and (every name, value in shared_fields { row.get(name) == value })
     and @has_measure(row)
     and every name, value in row {
@@ -75,28 +68,28 @@ proof fn Layout.row_is_finished(
   record: Record,
   roles: Map<Text, WideRole>,
   shared_fields: Record,
-  point: [Text],
+  point: [Text?],
   row: Record,
 ) {
   require @are_wide_roles(roles), @are_shared(index, record, shared_fields)
   require @is_row_at(record, roles, shared_fields, point, row)
-  claim @is_row_of(index, record, row) and @forms[0].values_in(row) == point
+  claim @is_row_of(index, record, row) and @point_of(row) == point
   claim every name, _ in row {
     every field: Text {
       if @measures(row, name, field) { goes_to(roles, field, point, name) }
     }
   }
 
-  prove @forms[0].values_in(row) == point
+  prove @point_of(row) == point
   prove every name, _ in row {
     every field: Text {
       if @measures(row, name, field) { goes_to(roles, field, point, name) }
     }
   } by {
     prove every source, _ in record {
-      if goes_to(roles, source, point, name) and @spells(point, name, field) { field == source }
+      if goes_to(roles, source, point, name) and @is_wide_name(row, name, field) { field == source }
     } by {
-      @spelling_is_unique(point, name, field, source)
+      @a_wide_name_is_unique(row, name, field, source)
     }
   }
 }
@@ -107,7 +100,7 @@ proof fn Layout.rows_are_finished(
   record: Record,
   roles: Map<Text, WideRole>,
   shared_fields: Record,
-  by_point: Map<List<Text>, Record>,
+  by_point: Map<Point, Record>,
   rows: [Record],
 ) {
   require @are_wide_roles(roles), @are_shared(index, record, shared_fields)
@@ -120,13 +113,11 @@ proof fn Layout.rows_are_finished(
 
   entries = by_point.entry_list()
   prove every i, row in rows {
-    @is_row_of(index, record, row)
-      and @forms[0].values_in(row) == entries[i].key
-      and every name, _ in row {
-        every field: Text {
-          if @measures(row, name, field) { goes_to(roles, field, entries[i].key, name) }
-        }
+    @is_row_of(index, record, row) and @point_of(row) == entries[i].key and every name, _ in row {
+      every field: Text {
+        if @measures(row, name, field) { goes_to(roles, field, entries[i].key, name) }
       }
+    }
   } by {
     @row_is_finished(index, record, roles, shared_fields, entries[i].key, row)
   }
@@ -138,7 +129,7 @@ proof fn Layout.rows_are_finished(
       }
     }
   } by {
-    if roles[field] is :measurement(to) and by_point.position(to.dimensions) is some(at) {
+    if roles[field] is :measurement(to) and by_point.position(to.point) is some(at) {
       prove @is_only_place(rows, at, to.name, field)
     }
   }
@@ -146,11 +137,11 @@ proof fn Layout.rows_are_finished(
 
 spec fn is_placed(
   roles: Map<Text, WideRole>,
-  rows: Map<List<Text>, Record>,
+  rows: Map<Point, Record>,
   field: Str,
   value: Str,
 ) -> Bool {
   if roles.get(field) is some(:measurement(to)) {
-    rows.get(to.dimensions) is some(row) and row.get(to.name) == value
+    rows.get(to.point) is some(row) and row.get(to.name) == value
   }
 }

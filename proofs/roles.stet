@@ -5,11 +5,7 @@ part of reshape
 spec fn Layout.is_wide_role(self, name: Str, role: WideRole) -> Bool {
   match role {
     :measurement(to) => {
-      @splits(name)
-        and not @is_unclear_in_record(name)
-        and @is_measure(to.name)
-        and is_point(@forms[0].wide.parts, to.dimensions)
-        and @spells(to.dimensions, to.name, name)
+      @splits(name) and not @is_unclear_in_record(name) and @is_destination(name, to)
     }
     :whole(found) => {
       not @splits(name)
@@ -19,6 +15,13 @@ spec fn Layout.is_wide_role(self, name: Str, role: WideRole) -> Bool {
         and if found is some(ambiguity) { ambiguity.name == name and @is_real_as_wide(ambiguity) }
     }
   }
+}
+
+spec fn Layout.is_destination(self, field: Str, to: Destination) -> Bool {
+  @is_measure(to.name)
+    and to.point == @point_of(to.dimensions)
+    and (every name, _ in to.dimensions { @dimensions.has(name) })
+    and @is_wide_name_at(to.point, to.name, field)
 }
 
 spec fn Layout.is_long_role(self, name: Str, role: LongRole) -> Bool {
@@ -103,7 +106,7 @@ proof fn spelling_undoes_reading(
   field_texts: [Text],
 ) {
   require reads_as(parts, name, texts), is_dealt(parts, texts, point, field_texts, parts.size)
-  claim is_point(parts, point) and spelled(parts, point, field_texts, parts.size) == name.bytes
+  claim spelled(parts, point, field_texts, parts.size) == name.bytes
 
   // Each part says the same in both, so the whole names are equal.
   spelled_is_joined(parts, texts, point, field_texts, parts.size)

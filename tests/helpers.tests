@@ -49,3 +49,6 @@ pub fn records(lines: [Str]) -> List<Record> {
     (copy name, copy (value else panic("a field needs an =")))
   }))
 }
+
+// Lists each record's fields, since `==` on records ignores their order.
+pub fn in_order(all: [Record]) -> List<List<(Text, Text)>> { all.map(record => record.into_list()) }
