@@ -52,9 +52,11 @@ fn Layout.destination(self, name: Str, form: Int, texts: [Text]) -> Destination 
 
   (dimensions, field_texts) = @forms[form].split(texts)
   long_name = @forms[form].long.spell([], field_texts)
+
+  // The name's own form always fits, so a single form needn't be tried.
   is_reversible = @long_role(long_name) is :measure(by_form)
     and by_form[form] == field_texts
-    and @fitting_forms(dimensions, by_form) == [form]
+    and (@forms.size == 1 or @fitting_forms(dimensions, by_form) == [form])
   if not is_reversible { fail :irreversible(name, long_name) }
 
   Destination { point: @point(dimensions), dimensions, name: long_name }
