@@ -1,7 +1,7 @@
 // Compares the package with the plain version, on random layouts and records. Names are spelled
 // from a few characters, so that they often collide or can be read two ways.
 import random { Rng }
-import reshape { Part, Record, Reshaped, Shape }
+import reshape { Ambiguity, Part, Record, Reshaped, Shape }
 import ./plain { Expected, Plan }
 
 const values: List<Text> = ["", "x", "x", "y", " x ", "X", "07"]
@@ -21,10 +21,11 @@ fn random_shape(edit rng: Rng) -> Shape {
   pick(edit rng, shapes)
 }
 
-fn random_plan(edit rng: Rng) -> Plan {
-  var parts: List<Part> = [:value("k", random_shape(edit rng))]
-  if rng.below(2) == 0 { parts.push(:value("j", random_shape(edit rng))) }
-  for _ in 0..rng.below(4) { parts.push(:field(random_shape(edit rng))) }
+// A form with the dimension `first`, and perhaps with `second`.
+fn random_form(edit rng: Rng, first: Str, second: Str, field_count: Int) -> List<Part> {
+  var parts: List<Part> = [:value(first, random_shape(edit rng))]
+  if rng.below(2) == 0 { parts.push(:value(second, random_shape(edit rng))) }
+  for _ in 0..field_count { parts.push(:field(random_shape(edit rng))) }
   rng.shuffle(edit parts)
   for at in reverse 0..=parts.size {
     is_between = 0 < at < parts.size
@@ -33,8 +34,20 @@ fn random_plan(edit rng: Rng) -> Plan {
     }
   }
 
+  parts
+}
+
+fn random_plan(edit rng: Rng, form_count: Int) -> Plan {
+  field_count = rng.below(4)
+  var forms: List<List<Part>> = [random_form(edit rng, "k", "j", field_count)]
+  for _ in 1..form_count {
+    (first, second) = pick<(Text, Text)>(edit rng, [("k", "j"), ("j", "k"), ("k", "i")])
+    count = if field_count == 0 or rng.below(2) == 0 { field_count } else { 1 + rng.below(3) }
+    forms.push(random_form(edit rng, first, second, count))
+  }
+
   Plan {
-    parts,
+    forms,
     keys: some_of(edit rng, ["id", "id2", "1_1"]),
     keep: some_of(edit rng, ["a_1", "a_a_1"]),
     record_number: if rng.below(3) == 0 { "n" } else { none },
@@ -64,10 +77,14 @@ fn random_name(edit rng: Rng, parts: [Part]) -> Text {
   texts.join("")
 }
 
-// A record with some of the listed fields, and some whose names are spelled from these parts.
-fn random_record(edit rng: Rng, plan: Plan, parts: [Part]) -> Record {
+// A record with some of the listed fields, and some whose names are spelled in any of these forms.
+fn random_record(edit rng: Rng, plan: Plan, forms: [List<Part>]) -> Record {
   var names = (plan.keys + plan.keep).filter(_ => rng.below(5) > 0)
-  for _ in 0..rng.below(4) { names.push(random_name(edit rng, parts)) }
+  for _ in 0..rng.below(4) {
+    parts = pick(edit rng, forms)
+    names.push(random_name(edit rng, parts))
+  }
+
   if rng.below(15) == 0 {
     names.push(pick<Text>(edit rng, ["k", "n", "a", "?", "a_a_a_a"]))
   }
@@ -79,8 +96,9 @@ fn random_record(edit rng: Rng, plan: Plan, parts: [Part]) -> Record {
 }
 
 fn random_row(edit rng: Rng, plan: Plan) -> Record {
-  var row = random_record(edit rng, plan, plan.long_parts())
-  for (name, shape) in plan.dimensions() {
+  parts = pick(edit rng, plan.forms)
+  var row = random_record(edit rng, plan, [plan.long_parts(parts)])
+  for (name, shape) in plain.dimensions(parts) {
     if rng.below(30) > 0 { row[name] = random_text(edit rng, shape) }
   }
 
@@ -95,12 +113,17 @@ fn expect_same(plan: Plan, actual: Reshaped, expected: Expected) {
   expect actual.ambiguous.map(ambiguity => ambiguity.name).sorted()
     == expected.ambiguous.keys().sorted()
 
-  for ambiguity in actual.ambiguous {
-    all = plain.readings(plan.parts, ambiguity.name)
-      + plain.readings(plan.long_parts(), ambiguity.name)
-    expect ambiguity.first != ambiguity.second
-    expect all.has(ambiguity.first) and all.has(ambiguity.second)
-  }
+  for ambiguity in actual.ambiguous { expect_real(plan, ambiguity) }
+}
+
+fn expect_real(plan: Plan, ambiguity: Ambiguity) {
+  expect (ambiguity.forms is none) == (plan.forms.size == 1)
+  (a, b) = ambiguity.forms else (0, 0)
+  expect a < b or (a == b and ambiguity.first != ambiguity.second)
+
+  as_measure = plain.readings(plan.long_parts(plan.forms[a]), ambiguity.name)
+  all = plan.readings(ambiguity.name) + as_measure.map(texts => (a, copy texts))
+  expect all.has((a, ambiguity.first)) and all.has((b, ambiguity.second))
 }
 
 // How many runs met each kind of outcome, so that the inputs can't quietly become too tame.
@@ -119,11 +142,11 @@ fn Tally.add(edit self, input: [Record], expected: Expected) {
 
 fn Tally.least(self) -> Int { min(min(@refused, @reshaped), min(@ambiguous, @contested)) }
 
-fn compare_long(seed: Int, runs: Int) -> Tally {
+fn compare_long(seed: Int, runs: Int, form_count: Int) -> Tally {
   var rng = random.new(seed), tally = Tally {}
   for _ in 0..runs {
-    plan = random_plan(edit rng)
-    records = List.filled_by(rng.below(5), _ => random_record(edit rng, plan, plan.parts))
+    plan = random_plan(edit rng, form_count)
+    records = List.filled_by(rng.below(5), _ => random_record(edit rng, plan, plan.forms))
     expected = plan.to_long(records)
     tally.add(records, expected)
 
@@ -159,10 +182,10 @@ fn revealing(measure: Str, given: [Text]) -> Text? {
   }
 }
 
-fn compare_wide(seed: Int, runs: Int) -> Tally {
+fn compare_wide(seed: Int, runs: Int, form_count: Int) -> Tally {
   var rng = random.new(seed), tally = Tally {}
   for _ in 0..runs {
-    plan = random_plan(edit rng)
+    plan = random_plan(edit rng, form_count)
     rows = List.filled_by(rng.below(7), _ => random_row(edit rng, plan))
     expected = plan.to_wide(rows, (_, _) => none)
     tally.add(rows, expected)
@@ -181,23 +204,27 @@ fn compare_wide(seed: Int, runs: Int) -> Tally {
 }
 
 test "going long agrees with the plain version, and comes back" {
-  expect compare_long(1, 2_000).least() >= 100
+  expect compare_long(1, 2_000, form_count: each(1..=3)).least() >= 100
 }
 
 test "going wide agrees with the plain version, with and without a combiner" {
-  expect compare_wide(1, 2_000).least() >= 100
+  expect compare_wide(1, 2_000, form_count: each(1..=3)).least() >= 100
 }
 
 test "both directions agree with the plain version from any seed" (seed: Int) {
-  _ = compare_long(seed, 5)
-  _ = compare_wide(seed, 5)
+  for form_count in 1..=3 {
+    _ = compare_long(seed, 5, form_count)
+    _ = compare_wide(seed, 5, form_count)
+  }
 }
 
 test "a stray field goes long once it's listed in keep, as its refusal advises" {
+  form_count = each(1, 2)
   var rng = random.new(1), advised = 0
   for _ in 0..500 {
-    plan = random_plan(edit rng)
-    for name in [random_name(edit rng, plan.long_parts()), plan.value_field, "k", "n", "?"] {
+    plan = random_plan(edit rng, form_count)
+    parts = pick(edit rng, plan.forms)
+    for name in [random_name(edit rng, plan.long_parts(parts)), plan.value_field, "k", "n", "?"] {
       record: Record = Map.of_pairs([(name, "x")])
       _ = plan.layout().to_long([record]) catch refusal {
         :stray_field(stray) = refusal else continue
@@ -212,10 +239,12 @@ test "a stray field goes long once it's listed in keep, as its refusal advises" 
 }
 
 test "a field that isn't a measure goes wide once it's listed in keep, as its refusal advises" {
+  form_count = each(1, 2)
   var rng = random.new(1), advised = 0
   for _ in 0..500 {
-    plan = random_plan(edit rng)
-    for name in [random_name(edit rng, plan.parts), plan.value_field, "j", "n", "?"] {
+    plan = random_plan(edit rng, form_count)
+    parts = pick(edit rng, plan.forms)
+    for name in [random_name(edit rng, parts), plan.value_field, "j", "n", "?"] {
       row: Record = Map.of_pairs([("k", "1"), (name, "x")])
       _ = plan.layout().to_wide([row]) catch refusal {
         :not_a_measure(_, column) = refusal else continue

@@ -2,9 +2,9 @@
 // the real one, and remembers nothing: it tries every cut of a name, and searches for each cell.
 import reshape { Conflict, Contender, Layout, Part, Record, Refusal, Shape }
 
-// The arguments of `Layout.new`.
+// The arguments of `Layout.with_forms`.
 pub data Plan {
-  parts: List<Part>,
+  forms: List<List<Part>>,
   keys: List<Text>,
   keep: List<Text>,
   record_number: Text?,
@@ -13,7 +13,11 @@ pub data Plan {
 }
 
 pub fn Plan.layout(self) -> Layout {
-  Layout.new(@parts, @keys, @keep, @record_number, @value_field, @joiner)
+  if @forms is [parts] {
+    return Layout.new(parts, @keys, @keep, @record_number, @value_field, @joiner)
+  }
+
+  Layout.with_forms(@forms, @keys, @keep, @record_number, @value_field, @joiner)
 }
 
 // What a call should give. If there are any `refusals`, it should fail with one of those instead.
@@ -54,33 +58,71 @@ pub fn readings(parts: [Part], name: Str) -> List<List<Text>> {
   }
 }
 
-// The name and the shape of each dimension.
-pub fn Plan.dimensions(self) -> List<(Text, Shape)> {
-  @parts.filter_map(part => if part is :value(name, shape) { (name, shape) } else { none })
+// Every reading of a wide name, each with the index of its form.
+pub fn Plan.readings(self, name: Str) -> List<(Int, List<Text>)> {
+  var found = List<(Int, List<Text>)>()
+  for form, parts in @forms {
+    for texts in readings(parts, name) { found.push((form, texts)) }
+  }
+
+  found
 }
 
-pub fn Plan.long_parts(self) -> List<Part> {
-  fields = @parts.filter(part => part is :field(_))
+// The name and the shape of each dimension.
+pub fn dimensions(parts: [Part]) -> List<(Text, Shape)> {
+  parts.filter_map(part => if part is :value(name, shape) { (name, shape) } else { none })
+}
+
+pub fn Plan.long_parts(self, parts: [Part]) -> List<Part> {
+  fields = parts.filter(part => part is :field(_))
   if fields.is_empty() { return [:literal(@value_field)] }
   copy fields.flat_map(field => [Part.literal(@joiner), field])[1..]
 }
 
 fn Plan.is_listed(self, name: Str) -> Bool { (@keys + @keep).has(name) }
 
-fn Plan.is_added(self, name: Str) -> Bool {
-  @record_number == name or @dimensions().any(((dimension, _)) => dimension == name)
+fn Plan.is_dimension(self, name: Str) -> Bool {
+  @forms.any(parts => dimensions(parts).any(((dimension, _)) => dimension == name))
 }
 
-fn Plan.is_value_field(self, name: Str) -> Bool { @long_parts() == [Part.literal(name)] }
+pub fn Plan.dimensions_of(self, row: Record) -> Record {
+  row.filter((name, _) => @is_dimension(name))
+}
 
-fn Plan.is_ambiguous(self, name: Str) -> Bool { readings(@parts, name).size > 1 }
+fn Plan.is_added(self, name: Str) -> Bool { @record_number == name or @is_dimension(name) }
 
-// The texts of the :field parts, if this field of a long row is a measure.
-fn Plan.measure(self, name: Str) -> List<Text>? {
-  if @is_value_field(name) { return [] }
-  if @is_listed(name) or @is_added(name) or @is_ambiguous(name) { return none }
-  [only] = readings(@long_parts(), name) else return none
-  only
+fn Plan.is_value_field(self, name: Str) -> Bool { @long_parts(@forms[0]) == [Part.literal(name)] }
+
+fn Plan.is_ambiguous(self, name: Str) -> Bool { @readings(name).size > 1 }
+
+fn Plan.is_ambiguous_in_row(self, name: Str) -> Bool {
+  @is_ambiguous(name) or @forms.any(parts => readings(@long_parts(parts), name).size > 1)
+}
+
+fn Plan.is_measure(self, name: Str) -> Bool {
+  if @is_value_field(name) { return true }
+  if @is_listed(name) or @is_added(name) or @is_ambiguous_in_row(name) { return false }
+  @forms.any(parts => readings(@long_parts(parts), name).size == 1)
+}
+
+// The indexes of the forms that fit a measure with these dimensions.
+fn Plan.fitting(self, measure: Str, point: Record) -> List<Int> {
+  List.filled_by(@forms.size, form => form).filter(form => {
+    wanted = dimensions(@forms[form])
+    readings(@long_parts(@forms[form]), measure).size == 1
+      and wanted.map(((name, _)) => name).sorted() == point.keys().sorted()
+      and wanted.all(((name, shape)) => has_shape(point[name], shape))
+  })
+}
+
+// A reading's dimensions, and the texts of its :field parts.
+pub fn split(parts: [Part], texts: [Text]) -> (Record, List<Text>) {
+  var point = Record(), fields = List<Text>()
+  for i, hole in parts.filter(part => part is not :literal(_)) {
+    if hole is :value(dimension, _) { point[dimension] = texts[i] } else { fields.push(texts[i]) }
+  }
+
+  (point, fields)
 }
 
 fn Plan.keys_of(self, record: Record) -> Record {
@@ -88,7 +130,7 @@ fn Plan.keys_of(self, record: Record) -> Record {
 }
 
 // A value on its way to a cell of a wide record. A `source` is a measure and its dimensions.
-data Claim { keys: Record, field: Text, source: (Text, List<Text>)?, by: Contender }
+data Claim { keys: Record, field: Text, source: (Text, Record)?, by: Contender }
 
 // Gives each cell its value or its conflict.
 fn settle(
@@ -134,27 +176,27 @@ fn Plan.distinct_keys(self, records: [Record]) -> List<Record> {
 
 pub fn Plan.to_long(self, records: [Record]) -> Expected {
   var out = Expected {}, claims = List<Claim>()
-  holes = @parts.filter(part => part is not :literal(_))
   for index, record in records {
     var whole = Record(), splits = List<(Record, Text, Text)>()
     if @record_number is some(name) { whole[name] = "{index + 1}" }
 
     for name, value in record {
-      var source: (Text, List<Text>)? = none
-      if not @is_listed(name) and readings(@parts, name) is [texts] {
-        var point = Record(), fields = List<Text>()
-        for i, text in texts {
-          if holes[i] is :value(dimension, _) { point[dimension] = text } else { fields.push(text) }
+      var source: (Text, Record)? = none
+      if not @is_listed(name) and @readings(name) is [(form, texts)] {
+        (point, fields) = split(@forms[form], texts)
+        measure = if fields.is_empty() { copy @value_field } else { fields.join(@joiner) }
+        if not @is_measure(measure)
+            or readings(@long_parts(@forms[form]), measure) != [fields]
+            or @fitting(measure, point).size > 1 {
+          out.refusals.push(:irreversible(name, measure))
         }
 
-        measure = if fields.is_empty() { copy @value_field } else { fields.join(@joiner) }
-        if @measure(measure) != fields { out.refusals.push(:irreversible(name, measure)) }
         splits.push((point, measure, value))
-        source = (measure, point.values())
+        source = (measure, point)
       } else {
         if @is_added(name) or @is_value_field(name) {
           out.refusals.push(:name_taken(name))
-        } else if @measure(name) is not none {
+        } else if @is_measure(name) {
           out.refusals.push(:stray_field(name))
         }
 
@@ -194,22 +236,22 @@ pub fn Plan.to_wide(self, rows: [Record], combine: fn(Str, [Text]) -> Text?) -> 
     for name, value in row {
       if @is_added(name) { continue }
 
-      var field = copy name, source: (Text, List<Text>)? = none
-      if @measure(name) is some(texts) {
-        field = @wide_name(edit out, index, row, texts)
-        source = (name, @dimensions().filter_map(((dimension, _)) => row.get(dimension)))
+      var field = copy name, source: (Text, Record)? = none
+      if @is_measure(name) {
+        field = @wide_name(edit out, index, name, @dimensions_of(row)) else continue
+        source = (name, @dimensions_of(row))
         if @keys.has(field) { out.refusals.push(:overwrites_key(index, field)) }
         if @is_ambiguous(field) { out.ambiguous.add(field) }
       } else if not @is_listed(name) {
-        if @is_ambiguous(name) or readings(@long_parts(), name).size > 1 { out.ambiguous.add(name) }
+        if @is_ambiguous_in_row(name) { out.ambiguous.add(name) }
         if not out.ambiguous.has(name) { plain_columns.push(name) }
       }
 
       claims.push(Claim { keys: @keys_of(row), field, source, by: Contender { index, value } })
     }
 
-    if @dimensions().any(((dimension, _)) => row.has(dimension))
-        and row.all((name, _) => @measure(name) is none)
+    if not @dimensions_of(row).is_empty()
+        and row.all((name, _) => not @is_measure(name))
         and plain_columns.first() is some(first) {
       out.refusals.push(:not_a_measure(index, first))
     }
@@ -223,13 +265,33 @@ pub fn Plan.to_wide(self, rows: [Record], combine: fn(Str, [Text]) -> Text?) -> 
   out
 }
 
-fn Plan.wide_name(self, edit out: Expected, index: Int, row: Record, fields: [Text]) -> Text {
-  var name = "", left = fields.reversed()
-  for part in @parts {
+fn Plan.wide_name(self, edit out: Expected, index: Int, measure: Str, point: Record) -> Text? {
+  // A single form is spelled whether or not it fits, which finds the dimensions that are wrong.
+  if @forms is [parts] { return @spell(edit out, index, parts, measure, point) }
+
+  match @fitting(measure, point) {
+    [only] => return @spell(edit out, index, @forms[only], measure, point)
+    [] => out.refusals.push(:no_form_fits(index, measure, point.into_list()))
+    [a, b, ..] => out.refusals.push(:several_forms_fit(index, measure, a, b))
+  }
+
+  none
+}
+
+fn Plan.spell(
+  self,
+  edit out: Expected,
+  index: Int,
+  parts: [Part],
+  measure: Str,
+  point: Record,
+) -> Text {
+  var name = "", left = readings(@long_parts(parts), measure)[0].reversed()
+  for part in parts {
     match part {
       :literal(text) => name += text
       :field(_) => name += left.pop() else panic("a measure has a text for each :field part")
-      :value(dimension, shape) => if row.get(dimension) is some(text) {
+      :value(dimension, shape) => if point.get(dimension) is some(text) {
         if not has_shape(text, shape) { out.refusals.push(:misfit(index, dimension, text)) }
         name += text
       } else {
