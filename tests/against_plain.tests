@@ -1,7 +1,8 @@
 // Compares the package with the plain version, on random layouts and records. Names are spelled
 // from a few characters, so that they often collide or can be read two ways.
 import random { Rng }
-import reshape { Ambiguity, Part, Record, Reshaped, Shape }
+import reshape { Ambiguity, Conflict, Part, Record, Refusal, Reshaped, Shape }
+import ./helpers { in_order }
 import ./plain { Expected, Plan }
 
 const values: List<Text> = ["", "x", "x", "y", " x ", "X", "07"]
@@ -216,6 +217,60 @@ test "both directions agree with the plain version from any seed" (seed: Int) {
     _ = compare_long(seed, 5, form_count)
     _ = compare_wide(seed, 5, form_count)
   }
+}
+
+// All that a call gives, apart from the readings of its ambiguous names.
+data Outcome { records: List<List<(Text, Text)>>, ambiguous: List<Text>, conflicts: List<Conflict> }
+
+// Returns none if the call is refused.
+fn outcome_of(call: fn() -> Reshaped fails Refusal) -> Outcome? {
+  reshaped = call() catch _ { return none }
+  Outcome {
+    records: in_order(reshaped.records),
+    ambiguous: reshaped.ambiguous.map(ambiguity => ambiguity.name),
+    conflicts: reshaped.conflicts,
+  }
+}
+
+fn outcomes(plan: Plan, records: [Record], rows: [Record]) -> List<Outcome?> {
+  layout = plan.layout()
+  [
+    outcome_of(() => layout.to_long(records)),
+    outcome_of(() => layout.to_wide(rows)),
+    outcome_of(() => layout.to_wide_combining(rows, revealing)),
+  ]
+}
+
+test "the order of the forms never changes the records, the reports or whether a call is refused" {
+  var rng = random.new(1)
+  for _ in 0..500 {
+    plan = random_plan(edit rng, 3)
+    records = List.filled_by(rng.below(4), _ => random_record(edit rng, plan, plan.forms))
+    rows = List.filled_by(rng.below(5), _ => random_row(edit rng, plan))
+    expected = outcomes(plan, records, rows)
+    for order in [[0, 2, 1], [1, 0, 2], [1, 2, 0], [2, 0, 1], [2, 1, 0]] {
+      reordered = Plan { ..plan, forms: order.map(form => plan.forms[form]) }
+      expect outcomes(reordered, records, rows) == expected
+    }
+  }
+}
+
+test "a measurement's wide name has just the dimensions that its row had" {
+  var rng = random.new(1), checked = 0
+  for _ in 0..1_000 {
+    plan = random_plan(edit rng, 3)
+    row = random_row(edit rng, plan)
+    wide = plan.layout().to_wide([row]) catch Refusal(_) { continue }
+    for name, _ in wide.records[0] {
+      if row.has(name) { continue }
+
+      points = plan.readings(name).map(((form, texts)) => plain.split(plan.forms[form], texts).0)
+      expect points.has(plan.dimensions_of(row))
+      checked += 1
+    }
+  }
+
+  expect checked >= 300
 }
 
 test "a stray field goes long once it's listed in keep, as its refusal advises" {
