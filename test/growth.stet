@@ -1,6 +1,6 @@
 // Checks that time doesn't grow much faster than it should. Each case is run once on a large input,
 // and on enough small ones to take as long, so the machine's speed doesn't matter.
-import reshape { Layout, Record, Shape }
+import reshape { Layout, Part, Record, Shape }
 import reshape/combine
 
 const scale = 16
@@ -71,6 +71,13 @@ fn kept_fields(size: Int) -> Bool {
   comes_back(by_year(keep: record.keys()), [record])
 }
 
+// Each form has a dimension of its own, and each name is tried in every form.
+fn many_forms(size: Int) -> Bool {
+  forms: List<List<Part>> =
+    List.filled_by(size, n => [:literal("x"), :value("d{n}", :one_of(["{n}"]))])
+  comes_back(Layout.with_forms(forms, keys: ["store"]), [record_of("x", size)])
+}
+
 fn long_choices(size: Int) -> Bool {
   questions = List.filled_by(50, n => "q".repeat(size) + "{n}?")
   layout = Layout.new([:field(:one_of(questions)), :value("who", :text)], keys: [])
@@ -116,6 +123,7 @@ fn main() -> u8 {
     grows_gently("many fields to split", 64_000, 1, split_fields),
     grows_gently("many ambiguous fields", 64_000, 1, ambiguous_fields),
     grows_gently("many kept fields", 64_000, 1, kept_fields),
+    grows_gently("many forms", 800, 2, many_forms),
     grows_gently("long choices", 4_000, 2, long_choices),
   ]
 

@@ -1,5 +1,5 @@
-// Takes large inputs of several forms long and then wide again, and says how long each way took.
-import reshape { Layout, Record, Shape }
+// Takes large inputs of several kinds long and then wide again, and says how long each way took.
+import reshape { Layout, Part, Record, Shape }
 import reshape/combine
 
 type Mismatch { case: Text }
@@ -8,18 +8,11 @@ Mismatch is Shown {
   fn text(self) -> Text { "wrong records for {@case}" }
 }
 
-fn sales_layout(region: Shape) -> Layout {
-  Layout.new(
-    [
-      :field(:text),
-      :literal("_"),
-      :value("year", :digits),
-      :literal("_"),
-      :value("region", region),
-    ],
-    keys: ["store"],
-  )
-}
+const yearly: List<Part> = [:field(:text), :literal("_"), :value("year", :digits)]
+
+fn regional(region: Shape) -> List<Part> { yearly + [:literal("_"), :value("region", region)] }
+
+fn sales_layout(region: Shape) -> Layout { Layout.new(regional(region), keys: ["store"]) }
 
 fn sales(store_count: Int, regions: [Text]) -> List<Record> {
   List.filled_by(store_count, store => {
@@ -36,6 +29,14 @@ fn sales(store_count: Int, regions: [Text]) -> List<Record> {
   })
 }
 
+fn with_staff(take records: List<Record>) -> List<Record> {
+  for edit record in records {
+    for year in 2015..2025 { record["staff_{year}"] = "4" }
+  }
+
+  records
+}
+
 fn round_trip(case: Str, layout: Layout, original: [Record]) {
   start = Clock.monotonic()
   long = layout.to_long(original)
@@ -47,7 +48,11 @@ fn round_trip(case: Str, layout: Layout, original: [Record]) {
 
 fn main() {
   layout = sales_layout(:text)
-  round_trip("a million cells", layout, sales(10_000, ["north", "south", "east", "west", "center"]))
+  regions: List<Text> = ["north", "south", "east", "west", "center"]
+  round_trip("a million cells", layout, sales(10_000, regions))
+
+  mixed = Layout.with_forms([regional(:text), yearly], keys: ["store"])
+  round_trip("a million cells in two forms", mixed, with_staff(sales(9_000, regions)))
 
   counties = List.filled_by(5_000, n => "county{n}")
   round_trip("100,000 names", sales_layout(:one_of(counties)), sales(1, counties))
