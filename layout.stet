@@ -183,6 +183,32 @@ pub fn Layout.with_forms(
   first = forms.first() else fail :no_forms
   var accepted = List<Form>(), dimensions = Set<Text>()
   for index, parts in forms {
+    invariant accepted.size == index and every i, made in accepted {
+      made.is_made_from(forms[i], value_field, joiner)
+        and has_field_part(forms[i]) == has_field_part(first)
+    }
+
+    invariant every made in accepted {
+      every name in made.dimensions { dimensions.has(name) }
+    }
+
+    invariant every name in dimensions {
+      any made in accepted { made.dimensions.has(name) }
+    }
+
+    invariant every name in dimensions {
+      not keys.has(name) and not keep.has(name) and record_number != name
+    }
+
+    invariant if index > 0 and record_number is some(name) {
+      not keys.has(name) and not keep.has(name)
+    }
+
+    invariant has_field_part(first) or not dimensions.has(value_field)
+    invariant if index > 0 and not has_field_part(first) {
+      not keys.has(value_field) and not keep.has(value_field) and record_number != value_field
+    }
+
     form = Form.new(parts, keys, keep, record_number, value_field, joiner) catch error {
       fail :bad_form(index, error)
     }
@@ -231,6 +257,7 @@ fn Form.new(
 
   var dimensions = List<Text>(), long_parts = List<Part>()
   for index, part in parts {
+    invariant dimensions == dimension_names(parts[..index])
     invariant every long_part in long_parts { long_part is not :value(_, _) }
     invariant long_parts.is_empty() == parts[..index].filter(done => done is :field(_)).is_empty()
     invariant is_joined(
@@ -326,6 +353,8 @@ fn Layout.parse(self, name: Str) -> FormReading {
 
   var found: FormReading = :unmatched
   for index, form in @forms {
+    invariant @is_found_among(name, found, index)
+
     texts = match form.wide.parse(name) {
       :unmatched => continue
       :one(only) => only

@@ -52,14 +52,42 @@ fn Layout.destination(self, name: Str, form: Int, texts: [Text]) -> Destination 
 
   (dimensions, field_texts) = @forms[form].split(texts)
   long_name = @forms[form].long.spell([], field_texts)
+  proof @only_the_long_name_comes_back(name, form, texts, dimensions, long_name)
+  if not @is_reversible(form, dimensions, field_texts, long_name) {
+    fail :irreversible(name, long_name)
+  }
 
-  // The name's own form always fits, so a single form needn't be tried.
-  is_reversible = @long_role(long_name) is :measure(by_form)
-    and by_form[form] == field_texts
-    and (@forms.size == 1 or @fitting_forms(dimensions, by_form) == [form])
-  if not is_reversible { fail :irreversible(name, long_name) }
-
+  proof @a_reading_is_spelled_again(name, form, texts, dimensions, long_name)
   Destination { point: @point(dimensions), dimensions, name: long_name }
+}
+
+// Whether going wide would read the long name as these texts, and spell it in this form.
+fn Layout.is_reversible(
+  self,
+  form: Int,
+  dimensions: Record,
+  field_texts: [Text],
+  long_name: Str,
+) -> Bool {
+  proved require 0 <= form < @forms.size and @has_dimensions_of(@forms[form], dimensions)
+  claim result
+    == (@is_measure(long_name)
+      and reads_only_as(@forms[form].long.parts, long_name, field_texts)
+      and @is_only_fit(form, dimensions, long_name))
+
+  :measure(by_form) = @long_role(long_name) else return false
+  prove @forms[form].gives(long_name, by_form[form])
+  if by_form[form] != field_texts { return false }
+
+  // A name's own form always fits, so a single form needn't be tried.
+  if @forms.size == 1 { return true }
+
+  fitting = @fitting_forms(dimensions, by_form)
+  prove every other in fitting { @fits(other, dimensions, long_name) } by {
+    prove fitting.has(other) and @forms[other].gives(long_name, by_form[other])
+  }
+
+  fitting.all(other => other == form)
 }
 
 // Splits a reading into its dimensions and the texts of its :field parts.
@@ -69,8 +97,20 @@ fn Form.split(self, texts: [Text]) -> (Record, List<Text>) {
   claim every name, _ in result.0 { @dimensions.has(name) }
   claim result.1 == field_texts_of(@wide.parts, texts, @wide.parts.size)
 
+  proof @parts_name_the_dimensions()
   var dimensions = Record(), field_texts = List<Text>()
   for i, part in @wide.parts {
+    invariant dimensions.size + field_texts.size == holes(@wide.parts, i)
+    invariant every j in 0..i {
+      if @wide.parts[j] is :value(done, _) {
+        dimensions.get(done) == text_at(@wide.parts, texts, j)
+      }
+    }
+
+    invariant every done, _ in dimensions {
+      any j in 0..i { @wide.parts[j] is :value(named, _) and named == done }
+    }
+
     invariant field_texts == field_texts_of(@wide.parts, texts, i)
 
     next = dimensions.size + field_texts.size

@@ -315,6 +315,7 @@ fn Names.measurement_number(
 
   :measure(by_form) = @fields.value_at(field) else panic("the field is a measure")
   name = layout.wide_name(index, row, @fields.key_at(field), by_form)
+  proof layout.a_point_decides_the_name(row, @fields.key_at(field), name)
   if layout.keys.has(name) { fail :overwrites_key(index, name) }
   if layout.parse(name) is :ambiguous(ambiguity) { @ambiguous[name] = ambiguity }
   @measurements.position_or_insert((point, field), name)

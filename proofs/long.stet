@@ -11,19 +11,6 @@ proof fn Layout.measures_are_apart(self, name: Str) {
   claim if @is_measure(name) { not @adds(name) and not @lists(name) }
 }
 
-proof fn dimensions_are_counted(parts: [Part], count: Int) {
-  require 0 <= count <= parts.size
-  decreases count
-  claim dimension_names(parts[..count]).size == values_before(parts, count)
-  claim every i in 0..count {
-    if parts[i] is :value(name, _) {
-      dimension_names(parts[..count]).get(values_before(parts, i)) == name
-    }
-  }
-
-  if count > 0 { dimensions_are_counted(parts, count - 1) }
-}
-
 // Whether these are the fields that each of the record's rows starts from.
 spec fn Layout.are_shared(self, index: Int, record: Record, fields: Record) -> Bool {
   (if @record_number is some(name) {

@@ -2,6 +2,19 @@ part of reshape
 
 // What a name's role says about it, and why spelling a name undoes reading it.
 
+// Whether `found` has the only reading that the first `count` forms give, or says there's none.
+spec fn Layout.is_found_among(self, name: Str, found: FormReading, count: Int) -> Bool {
+  found is not :ambiguous(_)
+    and (if found is :one(form, texts) { form < count and @has_reading(name, form, texts) })
+    and every form in 0..count {
+      every texts: List<Text> {
+        if @has_reading(name, form, texts) {
+          found is :one(at, only) and at == form and only == texts
+        }
+      }
+    }
+}
+
 spec fn Layout.is_wide_role(self, name: Str, role: WideRole) -> Bool {
   match role {
     :measurement(to) => {
@@ -60,23 +73,70 @@ proof fn empty_literals_name_nothing(parts: [Part]) {
   if parts.size > 0 { empty_literals_name_nothing(parts[..parts.size - 1]) }
 }
 
-// Whether `point` and `field_texts` have what a reading gives to the first `count` parts.
-spec fn is_dealt(
-  parts: [Part],
-  texts: [Text],
-  point: [Text],
-  field_texts: [Text],
-  count: Int,
-) -> Bool {
-  point.size == values_before(parts, count)
-    and point.size + field_texts.size == holes(parts, count)
-    and every i in 0..min(count, parts.size) {
-      text_from(parts, point, field_texts, i) == text_at(parts, texts, i)
-        and (parts[i] is not :value(_, _) or values_before(parts, i) < point.size)
-        and (parts[i] is not :field(_)
-          or holes(parts, i) - values_before(parts, i) < field_texts.size)
-        and values_before(parts, i) <= holes(parts, i)
+proof fn dimensions_are_counted(parts: [Part], count: Int) {
+  require 0 <= count <= parts.size
+  decreases count
+  claim dimension_names(parts[..count]).size == values_before(parts, count)
+  claim every i in 0..count {
+    if parts[i] is :value(name, _) {
+      dimension_names(parts[..count]).get(values_before(parts, i)) == name
     }
+  }
+
+  if count > 0 { dimensions_are_counted(parts, count - 1) }
+}
+
+proof fn each_dimension_has_a_part(parts: [Part]) {
+  decreases parts.size
+  claim every name in dimension_names(parts) {
+    any part in parts { part is :value(named, _) and named == name }
+  }
+
+  if parts.size > 0 { each_dimension_has_a_part(parts[..parts.size - 1]) }
+}
+
+proof fn values_add_up(parts: [Part], i: Int, j: Int) {
+  require 0 <= i < j <= parts.size, parts[i] is :value(_, _)
+  decreases j
+  claim values_before(parts, i) < values_before(parts, j)
+
+  if i + 1 < j { values_add_up(parts, i, j - 1) }
+}
+
+proof fn Form.parts_name_the_dimensions(self) {
+  claim every i, part in @wide.parts {
+    if part is :value(name, _) { @dimensions.get(values_before(@wide.parts, i)) == name }
+  }
+
+  claim every name in @dimensions {
+    any part in @wide.parts { part is :value(named, _) and named == name }
+  }
+
+  claim every j, part in @wide.parts {
+    every i in 0..j {
+      if @wide.parts[i] is :value(a, _) and part is :value(b, _) { a != b }
+    }
+  } by {
+    values_add_up(@wide.parts, i, j)
+  }
+
+  dimensions_are_counted(@wide.parts, @wide.parts.size)
+  each_dimension_has_a_part(@wide.parts)
+}
+
+proof fn field_texts_are_counted(parts: [Part], texts: [Text], count: Int) {
+  require 0 <= count <= parts.size
+  decreases count
+  claim field_texts_of(parts, texts, count).size
+    == holes(parts, count) - values_before(parts, count)
+  claim every i in 0..count {
+    if parts[i] is :field(_) {
+      field_texts_of(parts, texts, count).get(holes(parts, i) - values_before(parts, i))
+        == text_at(parts, texts, i)
+    }
+  }
+
+  if count > 0 { field_texts_are_counted(parts, texts, count - 1) }
 }
 
 proof fn spelled_is_joined(
@@ -98,18 +158,17 @@ proof fn spelled_is_joined(
   }
 }
 
-proof fn spelling_undoes_reading(
-  parts: [Part],
-  name: Str,
-  texts: [Text],
-  point: [Text],
-  field_texts: [Text],
-) {
-  require reads_as(parts, name, texts), is_dealt(parts, texts, point, field_texts, parts.size)
-  claim spelled(parts, point, field_texts, parts.size) == name.bytes
+proof fn Form.spelling_undoes_reading(self, name: Str, texts: [Text], row: Record) {
+  require reads_as(@wide.parts, name, texts), has_values_from(row, @wide.parts, texts)
+
+  spec field_texts = field_texts_of(@wide.parts, texts, @wide.parts.size)
+  claim spelled(@wide.parts, @values_in(row), field_texts, @wide.parts.size) == name.bytes
+
+  dimensions_are_counted(@wide.parts, @wide.parts.size)
+  field_texts_are_counted(@wide.parts, texts, @wide.parts.size)
 
   // Each part says the same in both, so the whole names are equal.
-  spelled_is_joined(parts, texts, point, field_texts, parts.size)
+  spelled_is_joined(@wide.parts, texts, @values_in(row), field_texts, @wide.parts.size)
 }
 
 proof fn a_measure_is_spelled(parts: [Part], name: Str, texts: [Text]) {
