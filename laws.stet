@@ -48,3 +48,29 @@ pub proof fn going_wide_loses_no_value(layout: Layout, rows: [Record]) {
 
   if layout.to_wide(rows) returns wide { layout.values_land(rows, wide) }
 }
+
+// A measurement has the same dimensions in its row as in its wide name, with the same values. The
+// claims of both directions tie each measurement to its wide name by `measures`.
+pub proof fn a_measurement_keeps_its_dimensions(
+  layout: Layout,
+  row: Record,
+  measure: Str,
+  field: Str,
+) {
+  require layout.measures(row, measure, field)
+  claim any form in layout.forms {
+    any texts: List<Text> {
+      reads_as(form.wide.parts, field, texts) and layout.has_dimensions_from(row, form, texts)
+    }
+  }
+
+  prove every form in layout.forms {
+    if layout.has_dimensions_of(form, row) and form.spells(row, measure, field) {
+      any texts: List<Text> {
+        reads_as(form.wide.parts, field, texts) and layout.has_dimensions_from(row, form, texts)
+      }
+    }
+  } by {
+    layout.a_spelled_name_reads_back(form, row, measure, field)
+  }
+}

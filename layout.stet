@@ -109,6 +109,7 @@ type Form {
 }
   claim @dimensions == dimension_names(@wide.parts)
   claim every part in @long.parts { part is not :value(_, _) }
+  claim field_parts(@long.parts) == field_parts(@wide.parts)
   claim every j in 0..@dimensions.size {
     every i in 0..j { @dimensions[i] != @dimensions[j] }
   }
@@ -258,6 +259,7 @@ fn Form.new(
   var dimensions = List<Text>(), long_parts = List<Part>()
   for index, part in parts {
     invariant dimensions == dimension_names(parts[..index])
+    invariant field_parts(long_parts) == field_parts(parts[..index])
     invariant every long_part in long_parts { long_part is not :value(_, _) }
     invariant long_parts.is_empty() == parts[..index].filter(done => done is :field(_)).is_empty()
     invariant is_joined(
@@ -306,6 +308,7 @@ fn Form.new(
   }
 
   proof empty_literals_name_nothing(parts)
+  proof empty_literals_name_nothing(long_parts)
   proof if has_value_field { a_literal_has_one_reading(long_parts, value_field) }
   Form { wide: NameFormat.new(parts), long: NameFormat.new(long_parts), dimensions }
 }

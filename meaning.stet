@@ -151,6 +151,8 @@ spec fn dimension_names(parts: [Part]) -> [Text] {
   dimension_names(parts[..parts.size - 1]) + if part is :value(name, _) { [name] } else { [] }
 }
 
+spec fn field_parts(parts: [Part]) -> [Part] { parts.filter(part => part is :field(_)) }
+
 // Whether the parts are these fields, in order, with the joiner between every two and nothing else.
 spec fn is_joined(parts: [Part], fields: [Part], joiner: Str) -> Bool {
   if joiner == "" or fields.is_empty() { return parts == fields }
@@ -166,7 +168,7 @@ spec fn Form.is_made_from(self, parts: [Part], value_field: Str, joiner: Str) ->
 
   @wide.parts == parts.filter(part => part != :literal(""))
     and if parts.any(part => part is :field(_)) {
-      is_joined(@long.parts, parts.filter(part => part is :field(_)), joiner)
+      is_joined(@long.parts, field_parts(parts), joiner)
     } else {
       reads_only_as(@long.parts, value_field, [])
     }

@@ -69,6 +69,7 @@ spec fn Form.gives(self, measure: Str, found: List<Text>?) -> Bool {
 proof fn empty_literals_name_nothing(parts: [Part]) {
   decreases parts.size
   claim dimension_names(parts.filter(part => part != :literal(""))) == dimension_names(parts)
+  claim field_parts(parts.filter(part => part != :literal(""))) == field_parts(parts)
 
   if parts.size > 0 { empty_literals_name_nothing(parts[..parts.size - 1]) }
 }

@@ -1,0 +1,117 @@
+part of reshape
+
+// Why a name that a form has spelled can be read in that form, as the dimensions that it was given.
+
+// The reading that gives each of the first `count` parts the text that it was spelled with.
+spec fn merged(parts: [Part], values: [Text], field_texts: [Text], count: Int) -> [Text] {
+  claim result.size == holes(parts, count)
+
+  if not (0 < count <= parts.size) { return [] }
+  before = merged(parts, values, field_texts, count - 1)
+  if parts[count - 1] is :literal(_) { return before }
+  before + [text_from(parts, values, field_texts, count - 1)]
+}
+
+proof fn merging_keeps_each_text(parts: [Part], values: [Text], field_texts: [Text], count: Int) {
+  require 0 <= count <= parts.size
+  decreases count
+  claim every i in 0..count {
+    if parts[i] is not :literal(_) {
+      merged(parts, values, field_texts, count).get(holes(parts, i))
+        == text_from(parts, values, field_texts, i)
+    }
+  }
+
+  if count > 0 {
+    merging_keeps_each_text(parts, values, field_texts, count - 1)
+  }
+}
+
+proof fn field_parts_are_counted(parts: [Part], count: Int) {
+  require 0 <= count <= parts.size
+  decreases count
+  claim field_parts(parts[..count]).size == holes(parts, count) - values_before(parts, count)
+  claim every i in 0..count {
+    if parts[i] is :field(_) {
+      field_parts(parts[..count]).get(holes(parts, i) - values_before(parts, i)) == parts[i]
+    }
+  }
+
+  claim every n, field in field_parts(parts[..count]) {
+    any i in 0..count {
+      parts[i] == field and holes(parts, i) - values_before(parts, i) == n
+    }
+  }
+
+  if count > 0 { field_parts_are_counted(parts, count - 1) }
+}
+
+proof fn a_measure_fits_its_fields(parts: [Part], measure: Str, texts: [Text]) {
+  require reads_as(parts, measure, texts), every part in parts { part is not :value(_, _) }
+  claim every n, field in field_parts(parts) { fits_part(texts.get(n) else "", field) }
+
+  field_parts_are_counted(parts, parts.size)
+  prove every i in 0..parts.size { values_before(parts, i) == 0 }
+}
+
+proof fn Form.each_text_fits(self, row: Record, measure: Str, field_texts: [Text], i: Int) {
+  require reads_as(@long.parts, measure, field_texts), 0 <= i < @wide.parts.size
+  require has_shapes(@wide.parts, row), every name in @dimensions { row.has(name) }
+
+  spec text = text_from(@wide.parts, @values_in(row), field_texts, i)
+  claim if @wide.parts[i] is :value(name, _) { row.get(name) == text }
+  claim fits_part(text, @wide.parts[i])
+
+  dimensions_are_counted(@wide.parts, @wide.parts.size)
+  field_parts_are_counted(@wide.parts, @wide.parts.size)
+  a_measure_fits_its_fields(@long.parts, measure, field_texts)
+}
+
+proof fn Form.reading_undoes_spelling(
+  self,
+  row: Record,
+  measure: Str,
+  field_texts: [Text],
+  field: Str,
+) {
+  require reads_as(@long.parts, measure, field_texts)
+  require has_shapes(@wide.parts, row), every name in @dimensions { row.has(name) }
+  require field.bytes == spelled(@wide.parts, @values_in(row), field_texts, @wide.parts.size)
+  claim any texts: List<Text> {
+    reads_as(@wide.parts, field, texts) and has_values_from(row, @wide.parts, texts)
+  }
+
+  parts = @wide.parts
+  values = @values_in(row)
+  texts = merged(parts, values, field_texts, parts.size)
+  merging_keeps_each_text(parts, values, field_texts, parts.size)
+  prove every i, part in parts {
+    text_at(parts, texts, i) == text_from(parts, values, field_texts, i)
+      and fits_part(text_at(parts, texts, i), part)
+      and if part is :value(name, _) { row.get(name) == text_at(parts, texts, i) }
+  } by {
+    @each_text_fits(row, measure, field_texts, i)
+  }
+
+  spelled_is_joined(parts, texts, values, field_texts, parts.size)
+  prove reads_as(parts, field, texts) and has_values_from(row, parts, texts)
+}
+
+proof fn Layout.a_spelled_name_reads_back(self, form: Form, row: Record, measure: Str, field: Str) {
+  require @has_dimensions_of(form, row), form.spells(row, measure, field)
+  claim any texts: List<Text> {
+    reads_as(form.wide.parts, field, texts) and @has_dimensions_from(row, form, texts)
+  }
+
+  prove every field_texts: List<Text> {
+    if reads_as(form.long.parts, measure, field_texts)
+        and field.bytes
+          == spelled(form.wide.parts, form.values_in(row), field_texts, form.wide.parts.size) {
+      any texts: List<Text> {
+        reads_as(form.wide.parts, field, texts) and has_values_from(row, form.wide.parts, texts)
+      }
+    }
+  } by {
+    form.reading_undoes_spelling(row, measure, field_texts, field)
+  }
+}
