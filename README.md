@@ -64,6 +64,56 @@ A field that doesn't match the parts is copied without being listed, as a plain 
 name could be a measure's. With `:field(:text)` nearly any name could, so list such fields in `keep`,
 or name your measures with `:field(:one_of([…]))`.
 
+## Several forms of name
+If a table mixes forms of name, give `Layout.with_forms` a list of parts for each. Its other arguments
+are those of `Layout.new`, and serve all the forms.
+
+```stet
+import local/reshape { Layout, Part, Record }
+
+fn main() {
+  year: List<Part> = [:literal("_"), :value("year", :digits)]
+  region: List<Part> = [:literal("_"), :value("region", :text)]
+  layout = Layout.with_forms(
+    [
+      [Part.field(:one_of(["sales", "returns"]))] + year + region,  // form 0
+      [Part.field(:one_of(["sales", "staff"]))] + year,             // form 1
+    ],
+    keys: ["store"],
+  )
+
+  store: Record = Map.of_pairs([
+    ("store", "A"),
+    ("sales_2023_north", "10"),
+    ("staff_2023", "4"),
+    ("sales_2023_south", "20"),
+    ("sales_2023", "30"),
+  ])
+
+  // store=A year=2023 region=north sales=10
+  // store=A year=2023 staff=4 sales=30
+  // store=A year=2023 region=south sales=20
+  long = layout.to_long([store])
+  Console.print("{layout.to_wide(long.records).records == [store]}")  // true
+}
+```
+
+- **The layout.** Each form must be one that `Layout.new` would accept, and either all have a `:field`
+  part or none has. Otherwise a `FormsError` gives a form's index, from 0. Dimensions with the same
+  name are one dimension, though its shape may differ between forms.
+- **Reading.** A name that two forms match is ambiguous, even if its parts are the same in both. An
+  `Ambiguity` has its readings' `forms`, and prints ` in form N` after each. For a name with one
+  reading, `layout.form_of(name)` gives the form.
+- **Going long,** a value's row has just the dimensions of its name's form. A record's values share a
+  row exactly when they have the same dimensions with the same values.
+- **Going wide,** a field is a dimension or a measure if it's one in any form. A form *fits* a
+  measurement if it has that measure, its dimensions are exactly the row's, counting empty ones, and
+  each value has its shape there. The one form that fits spells the name. Otherwise the call fails with
+  `:no_form_fits` or `:several_forms_fit`, and going long refuses a name as `:irreversible` if two forms
+  would fit it on the way back.
+
+The order of the forms only affects their indexes, and which two readings a report shows.
+
 ## Results
 Each direction returns the new `records` and two reports. Look at both before you rely on the records.
 
@@ -93,21 +143,23 @@ and its first plain column. Correct the name, or list it in `keep`. If all else 
 report: `year=2024 region=north Sales=10 returns=2` gives `Sales=10 returns_2024_north=2`.
 
 A million cells take about half a second each way, in memory. Reading a name takes time that is at
-worst quadratic in its length, for each part, and for each different length of word in a `:one_of`.
-The reading is remembered for the rest of the call.
+worst quadratic in its length, for each part of each form, and for each different length of word in a
+`:one_of`. The reading is remembered for the rest of the call. A cell's time also grows with the number
+of dimensions in all the forms together.
 
 ## What's proved
-These hold for every layout and every input. The claims are on the calls themselves and in laws.stet,
-and meaning.stet defines their terms.
+These hold for every layout, with any number of forms, and every input. The claims are on the calls
+themselves and in laws.stet, and meaning.stet defines their terms.
 
 - **The round trip.** If `to_long` accepts some records, `to_wide` doesn't refuse their rows. It gives
   back the same records in the same order, with no conflicts, if the layout has a record number or no
   two records have the same keys. So absent cells stay absent, and empty ones stay empty. If keys do
   repeat, each value comes back under its name and keys, or is in a conflict for that name.
-- **No guessing.** `read_name` gives one reading only if there's no other, gives none only if there's
-  none, and otherwise gives two that are real and different. Neither direction splits a name that has
-  two readings. Both report it with two real readings, unless it's a field that the layout itself
-  names. Going wide also reports each ambiguous name that it builds.
+- **No guessing.** `read_name` gives one reading only if no form has another, gives none only if
+  there's none, and otherwise gives two that are real and differ in their parts or their form, the
+  lower form first. `form_of` gives a form exactly when it has the name's only reading. Neither
+  direction splits a name that has two readings. Both report it with two real readings, unless it's a
+  field that the layout itself names. Going wide also reports each ambiguous name that it builds.
 - **Going long** gives each record at least one row. A field that's split is in exactly one place,
   whose measure and dimensions spell its name again, and any other is in each of the record's rows.
   No value is changed, and nothing is added but the dimensions and the record number. A row only has
@@ -123,26 +175,32 @@ and meaning.stet defines their terms.
   none only if they differ or there are none.
 - **Dimensions.** Going wide, with or without a combiner, spells a row's dimensions into the name of a
   measurement, unless all else in that row is a key, in `keep`, the record number, or reported as
-  ambiguous.
-- **Refusals.** Going long fails exactly when a name has no form in a long row that leads back to it.
-  Going wide fails exactly when a row has a measure whose dimension is absent or has the wrong shape,
-  or that would be named as a key, or when a row has a dimension and a plain column but no measure.
+  ambiguous. In both directions, a measurement's wide name has a reading with exactly its row's
+  dimensions and their values, and is spelled by the only form that fits it.
+- **Refusals.** Going long fails exactly when a long row has no way to say a name that leads back to
+  it, as when a second form would fit. Going wide fails exactly when a row has a measure that no form
+  fits, that several fit, or that would be named as a key, or when a row has a dimension and a plain
+  column but no measure. A single form fits unless a dimension is absent or has the wrong shape.
 
 The proofs stop here:
 - They're about calls that return. That a call never panics, and how long it takes, aren't proved.
 - They take a combiner to have no effects, and to give the same answer to the same question.
   proved.stet stands in for any such combiner with a table of answers.
-- `Layout.new` is proved to keep your parts, `keys`, `keep` and `record_number`, and to give none of
-  the dimensions or the record number a second job. If no part is a `:field`, it's proved to make
-  `value_field` a measure, and otherwise to make a measure's name from the `:field` parts, in order,
-  with `joiner` between every two. Which layouts it accepts is only tested.
+- `Layout.new` and `Layout.with_forms` are proved to keep your parts, `keys`, `keep` and
+  `record_number`, and to give none of the dimensions or the record number a second job. If no part is
+  a `:field`, they're proved to make `value_field` a measure, and otherwise to make a measure's name
+  from the `:field` parts, in order, with `joiner` between every two. Which layouts they accept, and
+  their errors, are only tested.
 
 ## What's checked at run time
 Going long checks on every call that each field name that it writes will be read back with the same
-meaning, and refuses the name otherwise. The proof of the round trip rests on that check.
+meaning, and that no second form would fit it, and refuses the name otherwise. The proof of the round
+trip rests on that check.
 
 ## What's only tested
-- The conflicts that `to_long` reports.
+- That the order of the forms changes neither the records, nor which names and cells are reported, nor
+  whether a call is refused. The tests try every order of three random forms.
+- That going long puts values with the same dimensions in one row, and the conflicts that it reports.
 - That a conflict's `keys` has no other fields, the order of the reports, and that each thing is
   reported only once.
 - When the combiner is asked, and that it gets the right measure and just that cell's values, in order.
@@ -153,5 +211,6 @@ meaning, and refuses the name otherwise. The proof of the round trip rests on th
   whole-number arithmetic.
 
 Besides the examples, both directions are compared with the slow, plain version in tests/plain.tests,
-on random layouts and records with awkward names, several keys and repeated keys. test/large.stet
-takes a million cells each way, and test/growth.stet checks how time grows with the size of the input.
+on random layouts of one to three forms, and records with awkward names, several keys and repeated keys.
+test/large.stet takes a million cells each way, in one form and in two, and test/growth.stet checks how
+time grows with the size of the input and the number of forms.
