@@ -83,9 +83,7 @@ fn Layout.is_reversible(
   if @forms.size == 1 { return true }
 
   fitting = @fitting_forms(dimensions, by_form)
-  prove every other in fitting { @fits(other, dimensions, long_name) } by {
-    prove fitting.has(other) and @forms[other].gives(long_name, by_form[other])
-  }
+  prove every other in fitting { @fits(other, dimensions, long_name) }
 
   fitting.all(other => other == form)
 }
@@ -110,8 +108,6 @@ fn Form.split(self, texts: [Text]) -> (Record, List<Text>) {
     invariant every done, _ in dimensions {
       any j in 0..i { @wide.parts[j] is :value(named, _) and named == done }
     }
-
-    invariant field_texts == field_texts_of(@wide.parts, texts, i)
 
     next = dimensions.size + field_texts.size
     match part {

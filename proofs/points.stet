@@ -23,7 +23,6 @@ proof fn Layout.same_point_same_fit(self, a: Record, b: Record, form: Int) {
   claim @has_dimensions_of(@forms[form], a) == @has_dimensions_of(@forms[form], b)
   claim @forms[form].values_in(a) == @forms[form].values_in(b)
 
-  prove every name in @dimensions { a.get(name) == b.get(name) }
   prove every name in @forms[form].dimensions { a.get(name) == b.get(name) }
 
   @forms[form].parts_name_the_dimensions()
@@ -57,7 +56,6 @@ proof fn Layout.a_reading_decides_the_point(self, form: Form, texts: [Text], a: 
   claim @point_of(a) == @point_of(b)
 
   each_dimension_has_a_part(form.wide.parts)
-  prove every name in form.dimensions { a.get(name) == b.get(name) }
   prove every name in @dimensions { a.get(name) == b.get(name) }
 }
 

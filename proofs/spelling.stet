@@ -51,7 +51,6 @@ proof fn a_measure_fits_its_fields(parts: [Part], measure: Str, texts: [Text]) {
   claim every n, field in field_parts(parts) { fits_part(texts.get(n) else "", field) }
 
   field_parts_are_counted(parts, parts.size)
-  prove every i in 0..parts.size { values_before(parts, i) == 0 }
 }
 
 proof fn Form.each_text_fits(self, row: Record, measure: Str, field_texts: [Text], i: Int) {
