@@ -112,7 +112,7 @@ fn main() {
   `:no_form_fits` or `:several_forms_fit`, and going long refuses a name as `:irreversible` if two forms
   would fit it on the way back.
 
-The order of the forms only affects their indexes, and which two readings a report shows.
+The order of the forms only affects their indexes, and which of them a report or an error names.
 
 ## Results
 Each direction returns the new `records` and two reports. Look at both before you rely on the records.
@@ -132,7 +132,8 @@ returns none, as `sum` does for `n/a`, the conflict is reported.
 
 Where there's no safe result, a call fails with a `Refusal` that names the field. Going long refuses a
 name that wouldn't survive the way back, such as a wide field called `year`. Going wide refuses a
-measurement whose dimension is absent or has the wrong shape, or that would overwrite a key.
+measurement that would overwrite a key, or that doesn't have exactly one form that fits. With a single
+form, that refusal names the dimension that's absent or has the wrong shape.
 
 Going wide also refuses a row that has a dimension and a plain column, even empty ones, but no measure,
 such as the misspelled `year=2024 region=north Sales=10`. That's `:not_a_measure`, with the row's index
