@@ -19,6 +19,10 @@ Each holds however many forms of name the layout has.
 8. The order in which I list the forms never changes the records, which names and cells are reported,
    or whether a call is refused.
 9. A measurement has the same dimensions in its row as in its wide name. It never gains or loses one.
+   A dimension that holds the total label is one that the row doesn't have.
+10. Going wide gives the same answer whether a row has the total label in a dimension or leaves that
+    dimension out.
+11. A layout has no total label unless I give one, and without one no text stands for a total.
 
 ## Other rules
 - Records with the same keys are one record unless they're numbered. If they have no cell in common,
@@ -26,7 +30,7 @@ Each holds however many forms of name the layout has.
 - An ambiguous field is copied whole to each of its record's rows.
 - A contested cell is absent, and the report has every value.
 - Records and rows are in the order that they first appear. A round trip may reorder a record's fields.
-- A record with nothing to split becomes one row without dimensions, so that it isn't lost.
+- A record with nothing to split becomes one row without dimensions or labels, so that it isn't lost.
 - An absent key and an empty key identify different records. With no keys, all rows are one record.
 - An unsplit field has to be equal in all of a record's rows that have it, or it's a conflict. A
   combiner never gets it, since a sum would count it once for each row.
@@ -45,6 +49,13 @@ Each holds however many forms of name the layout has.
   if none fits, or if more than one does, and then the lowest two are named. Going long refuses a name
   whose measurement two forms would fit.
 - Two measurements are the same if their measure, dimensions and dimensions' values are.
+- A layout with an empty total label is rejected, whatever else is wrong with it.
+- Going long, a row with a measure gets the total label in each dimension that it lacks. Those follow
+  the row's own dimensions, sorted by name, so that the order of the forms doesn't show (rule 8).
+- Going long refuses to split a name that has the total label as a dimension's value, such as
+  `sales_2023_all`, since it would lose that dimension on the way back (rules 1, 6 and 9). The label
+  doesn't change how a name reads, so an ambiguous name stays ambiguous.
+- The total label is compared exactly, and is ordinary text anywhere but in a dimension.
 - A field that's named in `keys` or `keep` is never read, so it's never reported as ambiguous. Going
   wide still reports an ambiguous name that it builds for a measurement, even if `keep` lists it.
 - If going wide could refuse several rows, it names the first such row of the first record with one.
