@@ -40,6 +40,7 @@ pub type LayoutError =
   | no_value_part
   | empty_shape(Int)  // The index of a part whose shape asks for no text, or allows none.
   | repeated_name(Text)
+  | empty_label
 
 LayoutError is Shown {
   fn text(self) -> Text {
@@ -47,6 +48,7 @@ LayoutError is Shown {
       :no_value_part => "at least one part of the name has to become a value"
       :empty_shape(index) => "the part at index {index} has to match at least one character"
       :repeated_name(name) => "the layout gives the field {name} two jobs"
+      :empty_label => "the total label can't be empty"
     }
   }
 }
@@ -58,6 +60,7 @@ pub type FormsError =
   | bad_form(Int, LayoutError)
   // The index of a form that has a :field part while form 0 has none, or the other way around.
   | mixed_forms(Int)
+  | empty_label
 
 FormsError is Shown {
   fn text(self) -> Text {
@@ -67,6 +70,7 @@ FormsError is Shown {
       :mixed_forms(index) => {
         "only one of forms 0 and {index} has a :field part: give one to every form, or to none"
       }
+      :empty_label => "{LayoutError.empty_label}"
     }
   }
 }
@@ -81,6 +85,8 @@ pub type Layout {
   record_number: Text?,
   // The only measure, if no part is a :field.
   value_field: Text?,
+  // What a long row may hold in place of a dimension that it doesn't have.
+  total_label: Text?,
 } where forms.size > 0
   claim every form in @forms {
     every name in form.dimensions { @dimensions.has(name) }
@@ -121,6 +127,8 @@ type Form {
 //   going wide uses as one more key and then drops. It's for records that `keys` can't tell apart.
 // - `value_field` names the long field for measurements if no part is a :field.
 // - `joiner` goes between the :field parts in a long field's name, if there are several.
+// - `total_label` is a word such as "all" that stands, in a long row, for a dimension that its
+//   measurements don't have. Going long writes it, and going wide takes that dimension as absent.
 pub fn Layout.new(
   parts: [Part],
   keys: [Text],
@@ -128,6 +136,7 @@ pub fn Layout.new(
   record_number: Str? = none,
   value_field: Str = "value",
   joiner: Str = "_",
+  total_label: Str? = none,
 ) -> Layout fails LayoutError {
   claim if succeeds {
     result.forms.size == 1
@@ -137,6 +146,7 @@ pub fn Layout.new(
   claim if succeeds {
     result.keys == keys
       and result.record_number == record_number
+      and result.total_label == total_label
       and every name: Text { result.keep.has(name) == keep.has(name) }
   }
 
@@ -147,7 +157,16 @@ pub fn Layout.new(
   spec fields = parts.filter(part => part is :field(_))
   claim if succeeds and fields.size > 0 { is_joined(result.forms[0].long.parts, fields, joiner) }
 
-  Layout.with_forms([parts], keys, keep, record_number, value_field, joiner) catch error {
+  Layout.with_forms(
+    [parts],
+    keys,
+    keep,
+    record_number,
+    value_field,
+    joiner,
+    total_label,
+  ) catch error {
+    if error is :empty_label { fail :empty_label }
     :bad_form(_, cause) = error else panic("a single form can only be at fault by itself")
     fail cause
   }
@@ -162,6 +181,7 @@ pub fn Layout.with_forms(
   record_number: Str? = none,
   value_field: Str = "value",
   joiner: Str = "_",
+  total_label: Str? = none,
 ) -> Layout fails FormsError {
   claim if succeeds {
     result.forms.size == forms.size
@@ -171,6 +191,7 @@ pub fn Layout.with_forms(
   claim if succeeds {
     result.keys == keys
       and result.record_number == record_number
+      and result.total_label == total_label
       and every name: Text { result.keep.has(name) == keep.has(name) }
   }
 
@@ -180,6 +201,9 @@ pub fn Layout.with_forms(
       parts.any(part => part is :field(_)) or result.is_measure(value_field)
     }
   }
+
+  // An empty dimension is one that the row has, so it can't also stand for one that it lacks.
+  if total_label == "" { fail :empty_label }
 
   first = forms.first() else fail :no_forms
   var accepted = List<Form>(), dimensions = Set<Text>()
@@ -226,6 +250,7 @@ pub fn Layout.with_forms(
     keep: Set.of(keep),
     record_number,
     value_field: if has_field_part(first) { none } else { value_field },
+    total_label,
   }
 }
 

@@ -34,10 +34,12 @@ test "a layout's error says what to mend" {
   expect "{LayoutError.no_value_part}" == "at least one part of the name has to become a value"
   expect "{LayoutError.empty_shape(2)}" == "the part at index 2 has to match at least one character"
   expect "{LayoutError.repeated_name("year")}" == "the layout gives the field year two jobs"
+  expect "{LayoutError.empty_label}" == "the total label can't be empty"
 }
 
 test "an error in a list of forms says which is at fault" {
   expect "{FormsError.no_forms}" == "a layout needs at least one form"
+  expect "{FormsError.empty_label}" == "the total label can't be empty"
   expect "{FormsError.bad_form(2, :repeated_name("store"))}"
     == "in form 2, the layout gives the field store two jobs"
   expect "{FormsError.mixed_forms(2)}"
