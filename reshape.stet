@@ -59,6 +59,8 @@ pub type Refusal =
   | stray_field(Text)
   // A wide field's name, and the long name that wouldn't lead back to it.
   | irreversible(Text, Text)
+  // A wide field's name, and the first dimension whose value there is the total label.
+  | label_in_name(Text, Text)
   // With one form, the index of a row that has a measure, and a dimension that it lacks.
   | missing_dimension(Int, Text)
   // With one form, a row's index, a dimension, and its value, which doesn't have that part's shape.
@@ -82,6 +84,10 @@ Refusal is Shown {
       }
       :irreversible(name, long_name) => {
         "{name} would become {long_name}, which has another meaning in a long row"
+      }
+      :label_in_name(name, dimension) => {
+        "{name} has the total label as its {dimension}, and would pass for a total: "
+          + "choose another label or list it in the layout's keep"
       }
       :missing_dimension(index, name) => "the row at index {index} has no {name}"
       :misfit(index, name, value) => {

@@ -57,6 +57,11 @@ fn Layout.destination(self, name: Str, form: Int, texts: [Text]) -> Destination 
     fail :irreversible(name, long_name)
   }
 
+  // Going wide would take such a dimension as absent.
+  for dimension, value in dimensions {
+    if @total_label == value { fail :label_in_name(name, dimension) }
+  }
+
   proof @a_reading_is_spelled_again(name, form, texts, dimensions, long_name)
   Destination { point: @point(dimensions), dimensions, name: long_name }
 }

@@ -7,6 +7,9 @@ test "a refusal names the field, and the row if there is one" {
     == "boss can't be split, and would pass for a measurement: list it in the layout's keep"
   expect "{Refusal.irreversible("store_1_n", "store")}"
     == "store_1_n would become store, which has another meaning in a long row"
+  expect "{Refusal.label_in_name("sales_2023_all", "region")}"
+    == "sales_2023_all has the total label as its region, and would pass for a total: "
+      + "choose another label or list it in the layout's keep"
   expect "{Refusal.missing_dimension(3, "year")}" == "the row at index 3 has no year"
   expect "{Refusal.misfit(3, "year", "n/a")}"
     == `the row at index 3 has the year "n/a", which doesn't fit that part's shape`
