@@ -51,15 +51,16 @@ fn Layout.destination(self, name: Str, form: Int, texts: [Text]) -> Destination 
   claim if succeeds { @is_destination(name, result) }
 
   (dimensions, field_texts) = @forms[form].split(texts)
+
+  // Going wide would take a dimension that holds the label as absent.
+  for dimension, value in dimensions {
+    if @total_label == value { fail :label_in_name(name, dimension) }
+  }
+
   long_name = @forms[form].long.spell([], field_texts)
   proof @only_the_long_name_comes_back(name, form, texts, dimensions, long_name)
   if not @is_reversible(form, dimensions, field_texts, long_name) {
     fail :irreversible(name, long_name)
-  }
-
-  // Going wide would take such a dimension as absent.
-  for dimension, value in dimensions {
-    if @total_label == value { fail :label_in_name(name, dimension) }
   }
 
   proof @a_reading_is_spelled_again(name, form, texts, dimensions, long_name)
@@ -150,10 +151,22 @@ fn Layout.long_role(self, name: Str) -> LongRole {
   if by_form.all(texts => texts is none) { :whole(none) } else { :measure(by_form) }
 }
 
+// Returns the row's value for a dimension. One that holds the total label counts as absent.
+fn Layout.dimension_in(self, row: Record, name: Str) -> Str? {
+  from row
+
+  value = try row.get(name)
+  if @total_label == value { none } else { value }
+}
+
+fn Layout.is_present(self, row: Record, dimension: Str) -> Bool {
+  @dimension_in(row, dimension) is not none
+}
+
 fn Layout.point(self, row: Record) -> Point {
   claim result == @point_of(row)
 
-  @dimensions.map(name => row.get(name))
+  @dimensions.map(name => @dimension_in(row, name))
 }
 
 // Returns the index of each form that fits a measure in this row, from the lowest.
@@ -175,7 +188,7 @@ fn Layout.fitting_forms(self, row: Record, measure: TextsByForm) -> List<Int> {
 fn Layout.dimensions_fit(self, form: Form, row: Record) -> Bool {
   claim result == @has_dimensions_of(form, row)
 
-  form.dimensions.all(name => row.has(name))
-    and @dimensions.all(name => form.dimensions.has(name) or not row.has(name))
+  form.dimensions.all(name => @is_present(row, name))
+    and @dimensions.all(name => form.dimensions.has(name) or not @is_present(row, name))
     and form.wide.first_misfit(row) is none
 }

@@ -1,7 +1,8 @@
 part of reshape
 
 // Gathers the rows that have the same keys into one record, in the order that they first appear.
-// A cell that several rows compete for is left absent, and is reported.
+// A cell that several rows compete for is left absent, and is reported. A dimension that holds the
+// total label counts as absent.
 pub fn Layout.to_wide(self, rows: [Record]) -> Reshaped fails Refusal {
   claim succeeds == every row in rows { @can_go_wide(row) }
   claim if succeeds { @reports_names(rows, result.ambiguous) }
@@ -218,7 +219,7 @@ fn Layout.place(
   // A plain column may be a misspelled measure, whose value would lose the row's dimensions.
   if known_point is none
       and first_plain is some(column)
-      and @dimensions.any(name => row.has(name)) {
+      and @dimensions.any(name => @is_present(row, name)) {
     fail :not_a_measure(index, column)
   }
 }
@@ -244,14 +245,15 @@ fn Layout.wide_name(self, index: Int, row: Record, measure: Str, by_form: TextsB
 fn Layout.no_fit_refusal(self, index: Int, row: Record, measure: Str) -> Refusal {
   // If there's only one form that the row could be meant for, it's clear which dimension is wrong.
   if @forms is [form] {
-    if form.dimensions.first_where(dimension => not row.has(dimension)) is some(name) {
+    if form.dimensions.first_where(dimension => not @is_present(row, dimension)) is some(name) {
       return :missing_dimension(index, name)
     }
 
     if form.wide.first_misfit(row) is some(name) { return :misfit(index, name, row[name]) }
   }
 
-  :no_form_fits(index, measure, row.filter((name, _) => @dimensions.has(name)).into_list())
+  dimensions = row.filter((name, _) => @dimensions.has(name) and @is_present(row, name))
+  :no_form_fits(index, measure, dimensions.into_list())
 }
 
 // What has been learned about the names so far, so that each is read and spelled only once. An

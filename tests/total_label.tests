@@ -1,5 +1,6 @@
 // Marking a total's row with a label.
-import reshape { Layout, Part }
+import reshape { Conflict, Contender, Layout, Part }
+import reshape/combine
 import ./helpers { mixed_forms, mixed_layout, records, sales_parts }
 
 fn labeled(forms: [List<Part>] = mixed_forms(), keep: [Text] = []) -> Layout {
@@ -47,4 +48,60 @@ test "the label doesn't settle an ambiguous name by ruling out one of its readin
     labeled([sales_parts(:one_of(["net", "net_sales"]), year: :without("_"))]).to_long(original)
   expect long.records == original
   expect long.ambiguous.map(ambiguity => ambiguity.name) == ["net_sales_2023_all"]
+}
+
+test "a labeled total competes and combines with one that leaves the dimension out" {
+  rows = records([
+    "store=A year=2023 region=all sales=30",
+    "store=A year=2023 region=All sales=10",
+    "store=A year=2023 sales=5",
+  ])
+
+  wide = labeled().to_wide(rows)
+  contenders = [Contender { index: 0, value: "30" }, Contender { index: 2, value: "5" }]
+  keys = records(["store=A"])[0]
+  expect wide.records == records(["store=A sales_2023_All=10"])
+  expect wide.conflicts == [Conflict { keys, field: "sales_2023", contenders }]
+
+  summed = labeled().to_wide_combining(rows, combine.sum)
+  expect summed.records == records(["store=A sales_2023=35 sales_2023_All=10"])
+  expect summed.ambiguous.is_empty() and summed.conflicts.is_empty()
+}
+
+fn refusal_message(layout: Layout, line: Str) -> Text? {
+  _ = layout.to_wide(records([line])) catch refusal { return "{refusal}" }
+  none
+}
+
+test "a refusal for want of a form leaves a labeled dimension out" {
+  expect refusal_message(labeled(), "store=A year=2023 region=all returns=2")
+    == `the row at index 0 has returns with year="2023", which no form fits`
+  expect refusal_message(labeled(), "store=A year=all region=all sales=2")
+    == "the row at index 0 has sales with no dimensions, which no form fits"
+}
+
+test "an empty dimension is still one that the row has" {
+  expect refusal_message(labeled(), "store=A year=2023 region= staff=4")
+    == `the row at index 0 has staff with year="2023", region="", which no form fits`
+}
+
+test "a layout has no label unless it's given one" {
+  expect refusal_message(mixed_layout(), "store=A year=2023 region=all staff=4")
+    == `the row at index 0 has staff with year="2023", region="all", which no form fits`
+}
+
+test "with one form, a labeled dimension is missing, whether or not the label has its shape" {
+  layout = labeled([mixed_forms()[0]])
+  expect refusal_message(layout, "store=A year=2023 region=all sales=30")
+    == "the row at index 0 has no region"
+  expect refusal_message(layout, "store=A year=all region=north sales=30")
+    == "the row at index 0 has no year"
+}
+
+test "a plain column needs no measure beside it if every dimension is labeled" {
+  expect labeled().to_wide(records(["store=A year=all region=all city=Oslo"])).records
+    == records(["store=A city=Oslo"])
+
+  rows = records(["store=A year=2023 region=all city=Oslo"])
+  expect labeled().to_wide(rows) fails :not_a_measure(0, "city")
 }
