@@ -78,7 +78,8 @@ FormsError is Shown {
 // Describes a set of records both wide and long, so one layout serves for both directions.
 pub type Layout {
   forms: List<Form>,
-  // Each field that's a dimension in any form.
+  // Each field that's a dimension in any form. They're sorted, so that the order of the forms
+  // doesn't show in the order of a row's labels.
   dimensions: List<Text>,
   keys: List<Text>,
   keep: Set<Text>,
@@ -245,7 +246,7 @@ pub fn Layout.with_forms(
 
   Layout {
     forms: accepted,
-    dimensions: dimensions.into_list(),
+    dimensions: dimensions.into_list().sorted(),
     keys,
     keep: Set.of(keep),
     record_number,

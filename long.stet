@@ -1,9 +1,9 @@
 part of reshape
 
 // Gives each record a row for each combination of :value parts in its field names, in the order
-// that they first appear. A value's row has just the dimensions of its name's form. A field that
-// isn't split is copied to each of those rows. A record with nothing to split becomes one row, with
-// no dimensions.
+// that they first appear. A value's row has just the dimensions of its name's form, and the total
+// label, if there is one, in the others. A field that isn't split is copied to each of those rows.
+// A record with nothing to split becomes one row, with no dimensions or labels.
 //
 // Every value is in the rows. The conflicts are those that going wide will meet, because several
 // records have the same keys.

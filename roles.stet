@@ -5,7 +5,7 @@ part of reshape
 type WideRole = whole(Ambiguity?) | measurement(Destination)
 
 // Where a wide field's value goes: in the row with these dimensions, under this name. Values from
-// any forms share a row if their dimensions are at the same point.
+// any forms share a row if their dimensions are at the same point. `dimensions` has any labels too.
 type Destination { dimensions: Record, point: Point, name: Text }
 
 // What a field's name means in a long row. A :listed field is a key or is in `keep`, and is copied
@@ -64,7 +64,17 @@ fn Layout.destination(self, name: Str, form: Int, texts: [Text]) -> Destination 
   }
 
   proof @a_reading_is_spelled_again(name, form, texts, dimensions, long_name)
-  Destination { point: @point(dimensions), dimensions, name: long_name }
+  Destination { point: @point(dimensions), dimensions: @with_labels(dimensions), name: long_name }
+}
+
+// Puts the total label, if there is one, in each of the layout's dimensions that these lack.
+fn Layout.with_labels(self, take dimensions: Record) -> Record {
+  label = @total_label else return dimensions
+  for name in @dimensions {
+    if not dimensions.has(name) { dimensions[name] = label }
+  }
+
+  dimensions
 }
 
 // Whether going wide would read the long name as these texts, and spell it in this form.

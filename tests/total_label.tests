@@ -1,7 +1,9 @@
 // Marking a total's row with a label.
 import reshape { Conflict, Contender, Layout, Part }
 import reshape/combine
-import ./helpers { mixed_forms, mixed_layout, records, sales_parts }
+import ./helpers { in_order, mixed_forms, mixed_layout, records, sales_parts }
+
+const area_parts: List<Part> = [:field(:one_of(["area"])), :literal("."), :value("region", :text)]
 
 fn labeled(forms: [List<Part>] = mixed_forms(), keep: [Text] = []) -> Layout {
   Layout.with_forms(forms, keys: ["store"], keep: keep, total_label: "all")
@@ -104,4 +106,53 @@ test "a plain column needs no measure beside it if every dimension is labeled" {
 
   rows = records(["store=A year=2023 region=all city=Oslo"])
   expect labeled().to_wide(rows) fails :not_a_measure(0, "city")
+}
+
+test "a total's row gets the label, even if its value is empty" {
+  expect_round_trip(
+    labeled(),
+    ["store=A sales_2023_north=10 staff_2023=4 sales_2023=30 staff_2024="],
+    [
+      "store=A year=2023 region=north sales=10",
+      "store=A year=2023 region=all staff=4 sales=30",
+      "store=A year=2024 region=all staff=",
+    ],
+  )
+}
+
+test "the label serves every dimension, whatever its shape" {
+  expect_round_trip(
+    labeled(mixed_forms() + [area_parts]),
+    ["store=A area.north=120 staff_2023=4"],
+    ["store=A year=all region=north area=120", "store=A year=2023 region=all staff=4"],
+  )
+}
+
+test "the label is ordinary text outside a dimension, and a row with no measure gets none" {
+  expect_round_trip(
+    labeled(keep: each<List<Text>>([], ["manager"])),
+    ["store=all manager=all staff_2023=all", "store=B manager=Kim"],
+    ["store=all manager=all year=2023 region=all staff=all", "store=B manager=Kim"],
+  )
+}
+
+test "a key or a record number that holds the label isn't an absent one" {
+  layout = Layout.with_forms(mixed_forms(), keys: ["store"], record_number: "n", total_label: "1")
+  rows = records(["year=2023 staff=4", "n=1 year=2023 staff=5", "store=1 year=2023 staff=6"])
+  expect layout.to_wide(rows).records
+    == records(["staff_2023=4", "staff_2023=5", "store=1 staff_2023=6"])
+}
+
+test "a measure may be named as the label" {
+  expect_round_trip(
+    labeled([sales_parts()]),
+    ["all_2023_north=1"],
+    ["year=2023 region=north all=1"],
+  )
+}
+
+test "labels follow a row's own dimensions, sorted by name" {
+  by_till: List<Part> = [:field(:one_of(["cash"])), :value("till", :digits)]
+  long = labeled(mixed_forms() + [by_till]).to_long(records(["store=A cash7=5"]))
+  expect in_order(long.records) == in_order(records(["store=A till=7 region=all year=all cash=5"]))
 }
