@@ -7,6 +7,9 @@ import ./plain { Expected, Plan }
 
 const values: List<Text> = ["", "x", "x", "y", " x ", "X", "07"]
 
+// The first is often a part of a name or a record number, and the second a value or a key.
+const labels: List<Text> = ["1", "x"]
+
 fn pick<T: Copy + Owned>(edit rng: Rng, items: [T]) -> T { items[rng.below(items.size)] }
 
 fn some_of(edit rng: Rng, names: [Text]) -> List<Text> { names.filter(_ => rng.below(2) == 0) }
@@ -38,7 +41,7 @@ fn random_form(edit rng: Rng, first: Str, second: Str, field_count: Int) -> List
   parts
 }
 
-fn random_plan(edit rng: Rng, form_count: Int) -> Plan {
+fn random_plan(edit rng: Rng, form_count: Int, total_label: Str? = none) -> Plan {
   field_count = rng.below(4)
   var forms: List<List<Part>> = [random_form(edit rng, "k", "j", field_count)]
   for _ in 1..form_count {
@@ -54,6 +57,7 @@ fn random_plan(edit rng: Rng, form_count: Int) -> Plan {
     record_number: if rng.below(3) == 0 { "n" } else { none },
     value_field: pick<Text>(edit rng, ["v", "v", "a_a", ""]),
     joiner: pick<Text>(edit rng, ["_", "_", ".", ""]),
+    total_label,
   }
 }
 
@@ -103,6 +107,12 @@ fn random_row(edit rng: Rng, plan: Plan) -> Record {
     if rng.below(30) > 0 { row[name] = random_text(edit rng, shape) }
   }
 
+  if plan.total_label is some(label) {
+    for name in plan.dimension_names() {
+      if rng.below(if row.has(name) { 60 } else { 2 }) == 0 { row[name] = label }
+    }
+  }
+
   if plan.record_number is some(name) and rng.below(5) > 0 { row[name] = "{rng.below(2)}" }
   row
 }
@@ -143,10 +153,10 @@ fn Tally.add(edit self, input: [Record], expected: Expected) {
 
 fn Tally.least(self) -> Int { min(min(@refused, @reshaped), min(@ambiguous, @contested)) }
 
-fn compare_long(seed: Int, runs: Int, form_count: Int) -> Tally {
+fn compare_long(seed: Int, runs: Int, form_count: Int, label: Str? = none) -> Tally {
   var rng = random.new(seed), tally = Tally {}
   for _ in 0..runs {
-    plan = random_plan(edit rng, form_count)
+    plan = random_plan(edit rng, form_count, label)
     records = List.filled_by(rng.below(5), _ => random_record(edit rng, plan, plan.forms))
     expected = plan.to_long(records)
     tally.add(records, expected)
@@ -183,10 +193,10 @@ fn revealing(measure: Str, given: [Text]) -> Text? {
   }
 }
 
-fn compare_wide(seed: Int, runs: Int, form_count: Int) -> Tally {
+fn compare_wide(seed: Int, runs: Int, form_count: Int, label: Str? = none) -> Tally {
   var rng = random.new(seed), tally = Tally {}
   for _ in 0..runs {
-    plan = random_plan(edit rng, form_count)
+    plan = random_plan(edit rng, form_count, label)
     rows = List.filled_by(rng.below(7), _ => random_row(edit rng, plan))
     expected = plan.to_wide(rows, (_, _) => none)
     tally.add(rows, expected)
@@ -219,6 +229,41 @@ test "both directions agree with the plain version from any seed" (seed: Int) {
   }
 }
 
+test "going long with a label agrees with the plain version, and comes back" {
+  expect compare_long(1, 2_000, form_count: each(1..=3), label: each(labels)).least() >= 50
+}
+
+test "going wide with a label agrees with the plain version" {
+  expect compare_wide(1, 2_000, form_count: each(1..=3), label: each(labels)).least() >= 50
+}
+
+// All that a call gives, in order, or its refusal's message.
+fn answer_of(call: fn() -> Reshaped fails Refusal) -> Text {
+  reshaped = call() catch refusal { return "{refusal}" }
+  "{in_order(reshaped.records)} {reshaped.ambiguous} {reshaped.conflicts}"
+}
+
+test "going wide gives the same answer whether a dimension is labeled or left out" {
+  (form_count, label) = (each(1..=3), each(labels))
+  var rng = random.new(1), labeled = 0
+  for _ in 0..500 {
+    plan = random_plan(edit rng, form_count, label)
+    rows = List.filled_by(rng.below(7), _ => random_row(edit rng, plan))
+    bare_rows = rows.map(row => plan.without_labels(row))
+    if bare_rows != rows { labeled += 1 }
+
+    // Once the labels are gone, it doesn't matter whether the layout has one.
+    layout = plan.layout()
+    for other in [plan.layout(), (Plan { ..plan, total_label: none }).layout()] {
+      expect answer_of(() => layout.to_wide(rows)) == answer_of(() => other.to_wide(bare_rows))
+      expect answer_of(() => layout.to_wide_combining(rows, revealing))
+        == answer_of(() => other.to_wide_combining(bare_rows, revealing))
+    }
+  }
+
+  expect labeled >= 50
+}
+
 // All that a call gives, apart from the readings of its ambiguous names.
 data Outcome { records: List<List<(Text, Text)>>, ambiguous: List<Text>, conflicts: List<Conflict> }
 
@@ -242,9 +287,10 @@ fn outcomes(plan: Plan, records: [Record], rows: [Record]) -> List<Outcome?> {
 }
 
 test "the order of the forms never changes the records, the reports or whether a call is refused" {
+  label = each<Str?>(none, "x")
   var rng = random.new(1)
   for _ in 0..500 {
-    plan = random_plan(edit rng, 3)
+    plan = random_plan(edit rng, 3, label)
     records = List.filled_by(rng.below(4), _ => random_record(edit rng, plan, plan.forms))
     rows = List.filled_by(rng.below(5), _ => random_row(edit rng, plan))
     expected = outcomes(plan, records, rows)

@@ -10,14 +10,15 @@ pub data Plan {
   record_number: Text?,
   value_field: Text,
   joiner: Text,
+  total_label: Text?,
 }
 
 pub fn Plan.layout(self) -> Layout {
   if @forms is [parts] {
-    return Layout.new(parts, @keys, @keep, @record_number, @value_field, @joiner)
+    return Layout.new(parts, @keys, @keep, @record_number, @value_field, @joiner, @total_label)
   }
 
-  Layout.with_forms(@forms, @keys, @keep, @record_number, @value_field, @joiner)
+  Layout.with_forms(@forms, @keys, @keep, @record_number, @value_field, @joiner, @total_label)
 }
 
 // What a call should give. If there are any `refusals`, it should fail with one of those instead.
@@ -81,12 +82,18 @@ pub fn Plan.long_parts(self, parts: [Part]) -> List<Part> {
 
 fn Plan.is_listed(self, name: Str) -> Bool { (@keys + @keep).has(name) }
 
-fn Plan.is_dimension(self, name: Str) -> Bool {
-  @forms.any(parts => dimensions(parts).any(((dimension, _)) => dimension == name))
+pub fn Plan.dimension_names(self) -> List<Text> {
+  @forms.flat_map(parts => dimensions(parts).map(((name, _)) => name))
+}
+
+fn Plan.is_dimension(self, name: Str) -> Bool { @dimension_names().has(name) }
+
+pub fn Plan.without_labels(self, row: Record) -> Record {
+  row.filter((name, value) => not (@is_dimension(name) and @total_label == value))
 }
 
 pub fn Plan.dimensions_of(self, row: Record) -> Record {
-  row.filter((name, _) => @is_dimension(name))
+  @without_labels(row).filter((name, _) => @is_dimension(name))
 }
 
 fn Plan.is_added(self, name: Str) -> Bool { @record_number == name or @is_dimension(name) }
@@ -191,6 +198,10 @@ pub fn Plan.to_long(self, records: [Record]) -> Expected {
           out.refusals.push(:irreversible(name, measure))
         }
 
+        for dimension, text in point {
+          if @total_label == text { out.refusals.push(:label_in_name(name, dimension)) }
+        }
+
         splits.push((point, measure, value))
         source = (measure, point)
       } else {
@@ -213,6 +224,10 @@ pub fn Plan.to_long(self, records: [Record]) -> Expected {
     if points.is_empty() { out.records.push(whole) }
     for point in points {
       var row = copy whole
+      if @total_label is some(label) {
+        for name in @dimension_names() { row[name] = label }
+      }
+
       for name, text in point { row[name] = text }
       for (at, measure, value) in splits {
         if at == point { row[measure] = value }
