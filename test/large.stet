@@ -54,6 +54,9 @@ fn main() {
   mixed = Layout.with_forms([regional(:text), yearly], keys: ["store"])
   round_trip("a million cells in two forms", mixed, with_staff(sales(9_000, regions)))
 
+  labeled = Layout.with_forms([regional(:text), yearly], keys: ["store"], total_label: "all")
+  round_trip("a million cells with a label", labeled, with_staff(sales(9_000, regions)))
+
   counties = List.filled_by(5_000, n => "county{n}")
   round_trip("100,000 names", sales_layout(:one_of(counties)), sales(1, counties))
 
