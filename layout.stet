@@ -244,9 +244,17 @@ pub fn Layout.with_forms(
     accepted.push(form)
   }
 
+  sorted_dimensions = dimensions.keys().sorted()
+  prove every name: Text { sorted_dimensions.has(name) == dimensions.has(name) }
+  prove if not has_field_part(first) {
+    every made in accepted {
+      made.has_measure(value_field) and not is_ambiguous(made.long.parts, value_field)
+    }
+  }
+
   Layout {
     forms: accepted,
-    dimensions: dimensions.into_list().sorted(),
+    dimensions: sorted_dimensions,
     keys,
     keep: Set.of(keep),
     record_number,

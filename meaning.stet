@@ -245,22 +245,37 @@ spec fn has_values_from(row: Record, parts: [Part], texts: [Text]) -> Bool {
   }
 }
 
+// A row has a dimension if it holds anything there but the total label, even an empty text.
+spec fn Layout.row_has(self, row: Record, dimension: Str) -> Bool {
+  row.has(dimension) and row.get(dimension) != @total_label
+}
+
+// Whether this reading has the total label as a dimension's value.
+spec fn Layout.has_label_in(self, form: Form, texts: [Text]) -> Bool {
+  any i, part in form.wide.parts {
+    part is :value(_, _) and @total_label == text_at(form.wide.parts, texts, i)
+  }
+}
+
 // Whether the row has each dimension of this reading, with the reading's value, and no others.
 spec fn Layout.has_dimensions_from(self, row: Record, form: Form, texts: [Text]) -> Bool {
   opaque
 
-  has_values_from(row, form.wide.parts, texts) and every name in @dimensions {
-    if row.has(name) { form.dimensions.has(name) }
-  }
+  has_values_from(row, form.wide.parts, texts)
+    and (every name in form.dimensions { @row_has(row, name) })
+    and every name in @dimensions {
+      if @row_has(row, name) { form.dimensions.has(name) }
+    }
 }
 
 // Whether the measure says what this reading's :field parts do, and no other form would fit it
-// beside the reading's dimensions.
+// beside the reading's dimensions, none of which may be the total label.
 spec fn Layout.comes_back_as(self, form: Int, texts: [Text], measure: Str) -> Bool {
   opaque
 
   own = @forms.get(form) else return false
   @is_measure(measure)
+    and not @has_label_in(own, texts)
     and reads_only_as(
       own.long.parts,
       measure,
@@ -312,7 +327,13 @@ spec fn Form.values_in(self, row: Record) -> [Text] {
 }
 
 spec fn Layout.has_dimension(self, row: Record) -> Bool {
-  any name in @dimensions { row.has(name) }
+  any name in @dimensions { @row_has(row, name) }
+}
+
+// Whether the total label is in each dimension that the row doesn't have. With no label, those are
+// absent.
+spec fn Layout.is_labeled(self, row: Record) -> Bool {
+  every name in @dimensions { @row_has(row, name) or row.get(name) == @total_label }
 }
 
 spec fn Layout.has_measure(self, row: Record) -> Bool {
@@ -330,9 +351,9 @@ spec fn Layout.lacks_its_measure(self, row: Record) -> Bool {
 spec fn Layout.has_dimensions_of(self, form: Form, row: Record) -> Bool {
   opaque
 
-  (every name in form.dimensions { row.has(name) })
+  (every name in form.dimensions { @row_has(row, name) })
     and (every name in @dimensions {
-      if row.has(name) { form.dimensions.has(name) }
+      if @row_has(row, name) { form.dimensions.has(name) }
     })
     and has_shapes(form.wide.parts, row)
 }
@@ -388,7 +409,7 @@ spec fn Layout.measures(self, row: Record, name: Str, field: Str) -> Bool {
 }
 
 // A row has its record's number and all of its unsplit fields, and says nothing that the record
-// doesn't. It only has dimensions if it has a measure.
+// doesn't. It's labeled if it has a measure, and otherwise has neither dimensions nor labels.
 spec fn Layout.is_row_of(self, index: Int, record: Record, row: Record) -> Bool {
   opaque
 
@@ -398,7 +419,11 @@ spec fn Layout.is_row_of(self, index: Int, record: Record, row: Record) -> Bool 
     and (every field, value in record {
       if not @splits(field) { row.get(field) == value }
     })
-    and (if @has_dimension(row) { @has_measure(row) })
+    and (if @has_measure(row) {
+      @is_labeled(row)
+    } else {
+      every name in @dimensions { not row.has(name) }
+    })
     and every name, value in row {
       if @is_measure(name) {
         any field, held in record {

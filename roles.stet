@@ -69,6 +69,9 @@ fn Layout.destination(self, name: Str, form: Int, texts: [Text]) -> Destination 
 
 // Puts the total label, if there is one, in each of the layout's dimensions that these lack.
 fn Layout.with_labels(self, take dimensions: Record) -> Record {
+  claim @is_labeled(result) and @point_of(result) == @point_of(old dimensions)
+  claim every name, _ in result { @dimensions.has(name) or (old dimensions).has(name) }
+
   label = @total_label else return dimensions
   for name in @dimensions {
     if not dimensions.has(name) { dimensions[name] = label }
@@ -170,6 +173,8 @@ fn Layout.dimension_in(self, row: Record, name: Str) -> Str? {
 }
 
 fn Layout.is_present(self, row: Record, dimension: Str) -> Bool {
+  claim result == @row_has(row, dimension)
+
   @dimension_in(row, dimension) is not none
 }
 

@@ -40,6 +40,7 @@ spec fn Layout.is_row_at(
   row: Record,
 ) -> Bool {
   @point_of(row) == point
+    and @is_labeled(row)
     and (every name, value in shared_fields { row.get(name) == value })
     and @has_measure(row)
     and every name, value in row {

@@ -2,7 +2,14 @@ part of reshape
 
 // A measurement's wide name depends only on its measure and its row's point.
 
-spec fn Layout.point_of(self, row: Record) -> [Text?] { identity_of(row, @dimensions) }
+spec fn Layout.point_of(self, row: Record) -> [Text?] {
+  claim result.size == @dimensions.size
+  claim every i, name in @dimensions {
+    result[i] == if @row_has(row, name) { row.get(name) } else { none }
+  }
+
+  @dimensions.map(name => if @row_has(row, name) { row.get(name) } else { none })
+}
 
 // Whether `field` is the measure's wide name in any row that's at this point.
 spec fn Layout.is_wide_name_at(self, point: [Text?], measure: Str, field: Str) -> Bool {
@@ -21,9 +28,13 @@ proof fn Layout.a_wide_name_is_unique(self, row: Record, measure: Str, a: Str, b
 proof fn Layout.same_point_same_fit(self, a: Record, b: Record, form: Int) {
   require @point_of(a) == @point_of(b), 0 <= form < @forms.size
   claim @has_dimensions_of(@forms[form], a) == @has_dimensions_of(@forms[form], b)
-  claim @forms[form].values_in(a) == @forms[form].values_in(b)
+  claim if @total_label is none or @has_dimensions_of(@forms[form], a) {
+    @forms[form].values_in(a) == @forms[form].values_in(b)
+  }
 
-  prove every name in @forms[form].dimensions { a.get(name) == b.get(name) }
+  prove every name in @dimensions {
+    @row_has(a, name) == @row_has(b, name) and if @row_has(a, name) { a.get(name) == b.get(name) }
+  }
 
   @forms[form].parts_name_the_dimensions()
 }
@@ -34,7 +45,9 @@ proof fn Layout.same_point_same_name(self, a: Record, b: Record, measure: Str, f
 
   prove every i, form in @forms {
     @has_dimensions_of(form, a) == @has_dimensions_of(form, b)
-      and if form.spells(a, measure, field) { form.spells(b, measure, field) }
+      and if @has_dimensions_of(form, a) and form.spells(a, measure, field) {
+        form.spells(b, measure, field)
+      }
   } by {
     @same_point_same_fit(a, b, i)
   }
@@ -56,7 +69,6 @@ proof fn Layout.a_reading_decides_the_point(self, form: Form, texts: [Text], a: 
   claim @point_of(a) == @point_of(b)
 
   each_dimension_has_a_part(form.wide.parts)
-  prove every name in @dimensions { a.get(name) == b.get(name) }
 }
 
 proof fn Layout.a_form_fits_its_reading(self, name: Str, form: Form, texts: [Text], row: Record) {
@@ -97,6 +109,7 @@ proof fn Layout.only_the_long_name_comes_back(
       })
 
   @a_form_fits_its_reading(name, own, texts, row)
+  prove not @has_label_in(own, texts) by { own.parts_name_the_dimensions() }
   prove every alike: Record {
     every other in 0..@forms.size {
       if @has_dimensions_from(alike, own, texts) {

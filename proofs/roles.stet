@@ -33,6 +33,7 @@ spec fn Layout.is_wide_role(self, name: Str, role: WideRole) -> Bool {
 spec fn Layout.is_destination(self, field: Str, to: Destination) -> Bool {
   @is_measure(to.name)
     and to.point == @point_of(to.dimensions)
+    and @is_labeled(to.dimensions)
     and (every name, _ in to.dimensions { @dimensions.has(name) })
     and @is_wide_name_at(to.point, to.name, field)
 }
