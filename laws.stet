@@ -74,3 +74,21 @@ pub proof fn a_measurement_keeps_its_dimensions(
     layout.a_spelled_name_reads_back(form, row, measure, field)
   }
 }
+
+// Whether a dimension holds the total label or is left out changes neither the records that going
+// wide makes, nor whether it's refused.
+pub proof fn a_label_counts_as_absent(layout: Layout, a: [Record], b: [Record]) {
+  require layout.differ_only_in_labels(a, b)
+  claim if layout.to_wide(a) returns _ {
+    if layout.to_wide(b) fails _ { false }
+  }
+
+  claim if layout.to_wide(a) returns from_a and layout.to_wide(b) returns from_b {
+    from_a.records == from_b.records
+  }
+
+  layout.alike_rows_arrive_alike(a, b)
+  if layout.to_wide(a) returns from_a and layout.to_wide(b) returns from_b {
+    layout.wide_forms_agree(a, b, from_a, from_b)
+  }
+}

@@ -709,3 +709,18 @@ spec fn Layout.have_cells(self, rows: [Record]) -> Bool {
     }
   }
 }
+
+// Whether the rows have the same fields and values, except that a dimension may hold the total
+// label in one and be left out of the other.
+spec fn Layout.are_alike(self, a: Record, b: Record) -> Bool {
+  opaque
+
+  every name: Text {
+    a.get(name) == b.get(name)
+      or (@dimensions.has(name) and not @row_has(a, name) and not @row_has(b, name))
+  }
+}
+
+spec fn Layout.differ_only_in_labels(self, a: [Record], b: [Record]) -> Bool {
+  a.size == b.size and every i in 0..a.size { @are_alike(a[i], b[i]) }
+}

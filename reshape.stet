@@ -8,7 +8,7 @@ pub module
 part layout, roles, groups, long, wide
 part meaning, laws
 part proofs/names, proofs/roles, proofs/long, proofs/groups, proofs/wide, proofs/cells
-part proofs/points, proofs/spelling, proofs/round_trip, proofs/losses
+part proofs/points, proofs/spelling, proofs/round_trip, proofs/losses, proofs/labels
 
 import unicode
 import ./src/cell { Entry, Origin }
