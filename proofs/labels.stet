@@ -17,6 +17,7 @@ proof fn Layout.alike_rows_land_alike(self, a: Record, b: Record) {
   claim @land_alike(a, b)
   claim @can_go_wide(a) == @can_go_wide(b)
 
+  // The rows are at the same point, and agree on all else.
   prove @point_of(a) == @point_of(b)
   prove every name: Text { @adds(name) or a.get(name) == b.get(name) }
   prove every name: Text {
@@ -25,7 +26,6 @@ proof fn Layout.alike_rows_land_alike(self, a: Record, b: Record) {
     }
   } by {
     @same_point_same_name(a, b, name, field)
-    @same_point_same_name(b, a, name, field)
   }
 
   prove every i, form in @forms { @has_dimensions_of(form, a) == @has_dimensions_of(form, b) } by {
@@ -48,6 +48,7 @@ proof fn Layout.alike_rows_arrive_alike(self, a: [Record], b: [Record]) {
     @alike_rows_land_alike(a[i], b[i])
   }
 
+  // It's enough to compare the rows a pair at a time.
   prove every i in 0..a.size { @land_alike(a[i], b[i]) } by { @alike_rows_land_alike(a[i], b[i]) }
 }
 
@@ -97,8 +98,6 @@ proof fn Layout.same_keys_same_firsts(self, a: [Record], b: [Record], of_a: [Int
   claim every first in of_a { of_b.has(first) } by {
     prove every other in of_b {
       if @have_same_keys(b[other], b[first]) { other == first }
-    } by {
-      prove @have_same_keys(a[first], a[other])
     }
   }
 }
@@ -116,8 +115,6 @@ proof fn Layout.same_arrivals_same_records(
   require @is_wide_form(a, of_a.at, from_a, never_combine)
   require @is_wide_form(b, of_b.at, from_b, never_combine)
   claim have_same_cells(from_a.records, from_b.records)
-
-  prove @arrive_alike(b, a)
 
   @same_keys_same_firsts(a, b, of_a.at, of_b.at)
   @same_keys_same_firsts(b, a, of_b.at, of_a.at)

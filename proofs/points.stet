@@ -71,13 +71,6 @@ proof fn Layout.a_reading_decides_the_point(self, form: Form, texts: [Text], a: 
   each_dimension_has_a_part(form.wide.parts)
 }
 
-proof fn Layout.a_form_fits_its_reading(self, name: Str, form: Form, texts: [Text], row: Record) {
-  require reads_as(form.wide.parts, name, texts), @has_dimensions_from(row, form, texts)
-  claim @has_dimensions_of(form, row)
-
-  each_dimension_has_a_part(form.wide.parts)
-}
-
 // To learn whether a reading can come back, it's enough to try one measure in one row.
 proof fn Layout.only_the_long_name_comes_back(
   self,
@@ -108,7 +101,6 @@ proof fn Layout.only_the_long_name_comes_back(
         if @fits(other, row, long_name) { other == form }
       })
 
-  @a_form_fits_its_reading(name, own, texts, row)
   prove not @has_label_in(own, texts) by { own.parts_name_the_dimensions() }
   prove every alike: Record {
     every other in 0..@forms.size {
