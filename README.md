@@ -59,6 +59,7 @@ and always matches at least one character. Parts needn't have a literal between 
 | `record_number` | A field to number the records in, if their keys may repeat. Going wide drops it |
 | `value_field` | The measure's name if no part is a `:field`. The default is `value` |
 | `joiner` | What goes between several `:field` parts in a measure's name. The default is `_` |
+| `total_label` | A word that marks a dimension that a row doesn't have. There's none by default |
 
 A field that doesn't match the parts is copied without being listed, as a plain column, unless its
 name could be a measure's. With `:field(:text)` nearly any name could, so list such fields in `keep`,
@@ -114,6 +115,40 @@ fn main() {
 
 The order of the forms only affects their indexes, and which of them a report or an error names.
 
+## Marking totals with a label
+The total `sales_2023` has no region, so its row has none either. To mark that row with a word such as
+`all`, or to read a table that does, give either kind of layout a `total_label`. It serves all the
+dimensions, whatever their shapes. An empty one is rejected with `:empty_label`.
+
+```stet
+import local/reshape { Layout, Part, Record }
+
+fn main() {
+  yearly: List<Part> = [:field(:one_of(["sales"])), :literal("_"), :value("year", :digits)]
+  region: List<Part> = [:literal("_"), :value("region", :text)]
+  layout = Layout.with_forms([yearly + region, yearly], keys: ["store"], total_label: "all")
+
+  store: Record = Map.of_pairs([("store", "A"), ("sales_2023_north", "10"), ("sales_2023", "30")])
+
+  // store=A year=2023 region=north sales=10
+  // store=A year=2023 region=all sales=30
+  long = layout.to_long([store])
+  Console.print(long.records[1]["region"])  // all
+  Console.print("{layout.to_wide(long.records).records == [store]}")  // true
+}
+```
+
+- **Going long,** each row that has a measure gets the label in every dimension that it lacks. A record
+  with nothing to split gets none.
+- **Going wide,** a dimension that holds the label counts as absent, in choosing a form, in conflicts
+  and combining, and in refusals. A row may still leave it out, and an empty dimension is still one
+  that the row has.
+- The label is compared exactly, so `All` isn't `all`. Anywhere but in a dimension, it's ordinary text.
+
+**Going long refuses to split a name that has the label as a dimension,** such as `sales_2023_all`,
+since its row would pass for the total `sales_2023`. That's `:label_in_name`, with the name and the
+dimension. Choose another label, or list the field in `keep`.
+
 ## Results
 Each direction returns the new `records` and two reports. Look at both before you rely on the records.
 
@@ -149,7 +184,8 @@ worst quadratic in its length, for each part of each form, and for each differen
 of dimensions in all the forms together.
 
 ## What's proved
-These hold for every layout, with any number of forms, and every input. The claims are on the calls
+These hold for every layout, with any number of forms, with or without a total label, and every input.
+A dimension that holds the label is one that the row doesn't have. The claims are on the calls
 themselves and in laws.stet, and meaning.stet defines their terms.
 
 - **The round trip.** If `to_long` accepts some records, `to_wide` doesn't refuse their rows. It gives
@@ -163,8 +199,8 @@ themselves and in laws.stet, and meaning.stet defines their terms.
   field that the layout itself names. Going wide also reports each ambiguous name that it builds.
 - **Going long** gives each record at least one row. A field that's split is in exactly one place,
   whose measure and dimensions spell its name again, and any other is in each of the record's rows.
-  No value is changed, and nothing is added but the dimensions and the record number. A row only has
-  dimensions if it has a measure.
+  No value is changed, and nothing is added but dimensions, labels and the record number. A row only has
+  dimensions or labels if it has a measure.
 - **Going wide** makes one record for each set of keys, in the order that they first appear, with no
   field that no row gave it. A value that has its cell to itself is in that cell, unchanged. If values
   compete, even equal ones, `to_wide` leaves the cell absent and reports each of them with its row's
@@ -178,16 +214,20 @@ themselves and in laws.stet, and meaning.stet defines their terms.
   measurement, unless all else in that row is a key, in `keep`, the record number, or reported as
   ambiguous. In both directions, a measurement's wide name has a reading with exactly its row's
   dimensions and their values, and is spelled by the only form that fits it.
+- **The total label.** Going long, a row with a measure has the label in each dimension that it would
+  otherwise lack. Whether a dimension holds the label or is left out changes neither the records that
+  `to_wide` makes, nor whether it's refused.
 - **Refusals.** Going long fails exactly when a long row has no way to say a name that leads back to
-  it, as when a second form would fit. Going wide fails exactly when a row has a measure that no form
-  fits, that several fit, or that would be named as a key, or when a row has a dimension and a plain
-  column but no measure. A single form fits unless a dimension is absent or has the wrong shape.
+  it, as when a second form would fit, or a dimension's value is the label. Going wide fails exactly
+  when a row has a measure that no form fits, that several fit, or that would be named as a key, or
+  when a row has a dimension and a plain column but no measure. A single form fits unless a dimension
+  is absent or has the wrong shape.
 
 The proofs stop here:
 - They're about calls that return. That a call never panics, and how long it takes, aren't proved.
 - They take a combiner to have no effects, and to give the same answer to the same question.
   proved.stet stands in for any such combiner with a table of answers.
-- `Layout.new` and `Layout.with_forms` are proved to keep your parts, `keys`, `keep` and
+- `Layout.new` and `Layout.with_forms` are proved to keep your parts, `keys`, `keep`, `total_label` and
   `record_number`, and to give none of the dimensions or the record number a second job. If no part is
   a `:field`, they're proved to make `value_field` a measure, and otherwise to make a measure's name
   from the `:field` parts, in order, with `joiner` between every two. Which layouts they accept, and
@@ -195,12 +235,14 @@ The proofs stop here:
 
 ## What's checked at run time
 Going long checks on every call that each field name that it writes will be read back with the same
-meaning, and that no second form would fit it, and refuses the name otherwise. The proof of the round
-trip rests on that check.
+meaning, that no second form would fit it, and that none of its dimensions is the total label, and
+refuses the name otherwise. The proof of the round trip rests on that check.
 
 ## What's only tested
 - That the order of the forms changes neither the records, nor which names and cells are reported, nor
   whether a call is refused. The tests try every order of three random forms.
+- That labeled and left-out dimensions also give the same reports, messages, combined values and order
+  of fields.
 - That going long puts values with the same dimensions in one row, and the conflicts that it reports.
 - That a conflict's `keys` has no other fields, the order of the reports, and that each thing is
   reported only once.
@@ -212,6 +254,7 @@ trip rests on that check.
   whole-number arithmetic.
 
 Besides the examples, both directions are compared with the slow, plain version in tests/plain.tests,
-on random layouts of one to three forms, and records with awkward names, several keys and repeated keys.
-test/large.stet takes a million cells each way, in one form and in two, and test/growth.stet checks how
-time grows with the size of the input and the number of forms.
+on random layouts of one to three forms, with and without a label, and records with awkward names,
+several keys and repeated keys. test/large.stet takes a million cells each way, in one form, in two and
+with a label, and test/growth.stet checks how time grows with the size of the input and the number of
+forms.

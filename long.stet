@@ -13,7 +13,7 @@ pub fn Layout.to_long(self, records: [Record]) -> Reshaped fails Refusal {
     every name, _ in record { @can_go_long(name) }
   }
 
-  // The rows have every value, unchanged, and add only the dimensions and the record number.
+  // The rows have every value, unchanged, and add only dimensions, labels and the record number.
   claim if succeeds {
     any starts: Marks { @is_long_form(records, result.records, starts.at) }
   }
