@@ -188,50 +188,57 @@ These hold for every layout, with any number of forms, with or without a total l
 A dimension that holds the label is one that the row doesn't have. The claims are on the calls
 themselves and in laws.stet, and meaning.stet defines their terms.
 
-- **The round trip.** If `to_long` accepts some records, `to_wide` doesn't refuse their rows. It gives
-  back the same records in the same order, with no conflicts, if the layout has a record number or no
-  two records have the same keys. So absent cells stay absent, and empty ones stay empty. If keys do
-  repeat, each value comes back under its name and keys, or is in a conflict for that name.
-- **No guessing.** `read_name` gives one reading only if no form has another, gives none only if
-  there's none, and otherwise gives two that are real and differ in their parts or their form, the
-  lower form first. `form_of` gives a form exactly when it has the name's only reading. Neither
-  direction splits a name that has two readings. Both report it with two real readings, unless it's a
-  field that the layout itself names. Going wide also reports each ambiguous name that it builds.
+- **The round trip.** If `to_long` accepts some records, `to_wide` accepts their rows.
+  - If the layout has a record number, or no two records have the same keys, you get the same records
+    back in the same order, with no conflicts. Absent cells stay absent, and empty ones stay empty.
+    A record's fields may come back in another order.
+  - Otherwise, records with the same keys come back as one. Each value is there under its name, or is
+    in a conflict for that name.
+- **No guessing.** Neither direction splits a name that has two readings. Both report it with two real
+  readings, unless the layout itself names that field, as in `keys` or `keep`. Going wide also reports
+  each ambiguous name that it builds.
+- **Reading a name.** `read_name` is right about whether a name has no reading, one or several, in all
+  the forms together. Of several, it gives two that differ in their parts or their form, the lower form
+  first. `form_of` gives the reading's form exactly when there's just one reading.
 - **Going long** gives each record at least one row. A field that's split is in exactly one place,
-  whose measure and dimensions spell its name again, and any other is in each of the record's rows.
-  No value is changed, and nothing is added but dimensions, labels and the record number. A row only has
+  whose measure and dimensions spell its name again. Any other field is in each of the record's rows.
+  No value is changed, and no field is added but dimensions and the record number. A row only has
   dimensions or labels if it has a measure.
-- **Going wide** makes one record for each set of keys, in the order that they first appear, with no
-  field that no row gave it. A value that has its cell to itself is in that cell, unchanged. If values
-  compete, even equal ones, `to_wide` leaves the cell absent and reports each of them with its row's
-  index. Equal copies of an unsplit field don't compete. Each conflict has the keys and the field of a
-  cell that's really contested, and lists no value from elsewhere.
-- **With a combiner,** a contested cell is either reported in that way, or has only measurements, and
-  holds an answer that the combiner gives for a list with that value in it.
-- **`combine.agreed`** gives a value only if all the values that it's given are that one, and gives
-  none only if they differ or there are none.
-- **Dimensions.** Going wide, with or without a combiner, spells a row's dimensions into the name of a
-  measurement, unless all else in that row is a key, in `keep`, the record number, or reported as
-  ambiguous. In both directions, a measurement's wide name has a reading with exactly its row's
-  dimensions and their values, and is spelled by the only form that fits it.
+- **Going wide** makes one record for each set of keys, in the order that they first appear, and each
+  of its fields comes from one of its rows. A value that has its cell to itself is there, unchanged.
+- **Conflicts.** If values compete for a cell, even equal ones, `to_wide` leaves it absent and reports
+  each of them with its row's index. Equal copies of an unsplit field don't compete. Each conflict has
+  the keys and the field of a cell that's really contested, and lists no value from elsewhere.
+- **With a combiner,** a contested cell is either reported in that way, or holds one of the combiner's
+  answers. An unsplit field is never combined. That the combiner is given exactly that cell's values,
+  and so that a sum is right, is only tested.
+- **`combine.agreed`** gives the value if it's given one or more that are all the same, and otherwise
+  gives none.
+- **Dimensions.** In both directions, a measurement's wide name holds exactly its row's dimensions and
+  their values, and is spelled by the only form that fits it. Going wide drops a row's dimensions only
+  if all else in that row is a key, in `keep`, the record number, or reported as ambiguous.
 - **The total label.** Going long, a row with a measure has the label in each dimension that it would
   otherwise lack. Whether a dimension holds the label or is left out changes neither the records that
   `to_wide` makes, nor whether it's refused.
-- **Refusals.** Going long fails exactly when a long row has no way to say a name that leads back to
-  it, as when a second form would fit, or a dimension's value is the label. Going wide fails exactly
-  when a row has a measure that no form fits, that several fit, or that would be named as a key, or
-  when a row has a dimension and a plain column but no measure. A single form fits unless a dimension
-  is absent or has the wrong shape.
+- **Going long is refused** exactly when a record has one of these:
+  - a field that isn't split, and has the name of a dimension, a measure or the record number;
+  - a field whose name wouldn't come back if it were split, because its measure would be read as
+    something else, a second form would fit it, or a dimension's value is the label.
+- **Going wide is refused** exactly when a row has one of these:
+  - a measure that no form fits, that several fit, or whose wide name is a key's;
+  - a dimension and a plain column, but no measure.
 
 The proofs stop here:
 - They're about calls that return. That a call never panics, and how long it takes, aren't proved.
+- They take names as you spelled them, so a misspelled measure or dimension may be copied as a plain
+  column, with no report. With a form for totals, `year=2023 Region=north sales=10` goes wide as
+  `Region=north` and the total `sales_2023=10`.
 - They take a combiner to have no effects, and to give the same answer to the same question.
   proved.stet stands in for any such combiner with a table of answers.
-- `Layout.new` and `Layout.with_forms` are proved to keep your parts, `keys`, `keep`, `total_label` and
-  `record_number`, and to give none of the dimensions or the record number a second job. If no part is
-  a `:field`, they're proved to make `value_field` a measure, and otherwise to make a measure's name
-  from the `:field` parts, in order, with `joiner` between every two. Which layouts they accept, and
-  their errors, are only tested.
+- Which layouts `Layout.new` and `Layout.with_forms` accept, and their errors, are only tested. One
+  that's accepted is proved to have the parts, `keys`, `keep`, `total_label` and `record_number` that you
+  gave, and to use no dimension's or record number's name for a second job. Its measures are proved to
+  be named by the `:field` parts, in order, with `joiner` between them, or else by `value_field`.
 
 ## What's checked at run time
 Going long checks on every call that each field name that it writes will be read back with the same
@@ -243,7 +250,8 @@ refuses the name otherwise. The proof of the round trip rests on that check.
   whether a call is refused. The tests try every order of three random forms.
 - That labeled and left-out dimensions also give the same reports, messages, combined values and order
   of fields.
-- That going long puts values with the same dimensions in one row, and the conflicts that it reports.
+- That going long puts values with the same dimensions in one row and makes no spare rows, and the
+  conflicts that it reports.
 - That a conflict's `keys` has no other fields, the order of the reports, and that each thing is
   reported only once.
 - When the combiner is asked, and that it gets the right measure and just that cell's values, in order.
