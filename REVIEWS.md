@@ -53,3 +53,66 @@ key `store`, the label `all`, and the two forms in README.md's "Several forms of
    `store=A sales_2024=1`, taken long apart and wide together, come back as one record.
 6. **A conflict's message doesn't quote its keys or escape its values.** The store `A, till=1` prints as
    `(store=A, till=1)`, like two keys. The report's data is right.
+
+## 2027-01-08, at 02c9137
+A second review of the same code, looking where the first didn't. One more bug about time, and six more
+gaps. I found no answer that breaks a written rule, and no panic.
+
+### What I tried
+I called the package from separate projects. Times are from `stet build`.
+- 5,000 tables of known totals, split into shuffled rows with and without labels, and put together by
+  `combine.sum`, `combine.first` and `combine.last`. All were right.
+- 30,000 random layouts with repeated keys, up to three `:field` parts and odd joiners, taken long, wide
+  and long again. In all 20,640 that weren't refused, going long reported the same conflicts and
+  ambiguous names as the way back.
+- A caller's `stet test`, `stet release` and `stet prove deps`, 16 tasks sharing a layout, and a
+  combiner that calls the package.
+- Each direction on its own output, empty names for every job, NULs, newlines and combining accents,
+  the extremes of `:exact_digits`, and a key or a form listed twice.
+- Times for 1,000 keys, 80 `:field` parts, 100,000 choices, choices of many lengths, 500,000 sums,
+  many ambiguous names, and many names that are each long.
+
+### Bug: a table of long names takes a minute each way, in the simplest layout
+**Input.** A table of counts whose columns are named by DNA sequences, as microbiome studies have. The
+layout is `Layout.new([:value("sequence", :text)], keys: ["sample"])`. One record has `sample=A` and
+50,000 fields that hold `1`, each named by 1,500 random letters from `ACGT`.
+
+**Right answer.** 50,000 rows, and the record back, in a second or so, since a name with one part has
+nowhere to be cut. The table turned on its side, with `sequence` as the key and the form
+`[:value("sample", :text)]`, gives the same rows in 0.07 s, and takes them back in 0.06 s.
+
+**What it did.** The answers were right, but `to_long` took 59 s and `to_wide` 61 s. Names of 250 letters
+took 2 s each way, and of 750 letters 14 s. 10,000 names of 4,500 letters took 99 s each way.
+`:without("_")` is no faster. This is within README.md's worst-case bound, and fewer users will meet it
+than the survey's bug above. But it needs just one form and no `:one_of`, so check it separately.
+
+### Gaps for the owner to decide
+These follow the written rules too, and are numbered on from those above. Unless it says otherwise, each
+has README.md's first layout.
+
+7. **A key that no row has merges every record, with no report.** Take
+   `store=1 year=2023 region=north sales=10` and `store=2 year=2023 region=north sales=5` wide by
+   `combine.sum`, with `keys: ["Store"]`. They give the one record
+   `store_2023_north=3 sales_2023_north=15`. So does the right key, if the table's header has an unseen
+   byte-order mark before `store`. Plain `to_wide` merges them silently too, if their years differ.
+   README.md warns of misspelled measures and dimensions, but not keys. Should such a key be refused?
+8. **Ambiguous names can fill memory before they're reported,** since each is copied to every row. Take
+   the form `[:field(:text), :literal("_"), :value("day", :text)]`, and three stations with
+   `temp_2015-01-01` and `wind_speed_2015-01-01` for 3,650 days. Those 22,000 cells become 40 million, in
+   7 GB, and each further station adds 13 million. With `:without("_")` for the day, it takes 21 MB.
+   Should there be a way to refuse ambiguous names, and make no rows?
+9. **A labeled table with blank cells is refused.** A CSV file has every column in every row. With the
+   ticket's layout, `store=A year=2023 region=north sales=10 staff=` refuses the whole call, since no
+   form fits `staff` with a region. Dropping the blanks first also drops the cells that are really
+   empty. Should an empty measure that no form fits count as absent?
+10. **A combiner isn't asked about a cell with one value,** so one that counts gives a mix of counts and
+    amounts. For sales of 10 and 5 in the north and 70 in the south, `(_, values) => "{values.size}"`
+    gives `sales_2023_north=2 sales_2023_south=70`. Should README.md warn of that?
+11. **A blank in a kept field contests its value, and no combiner can settle it.** With `manager` in
+    `keep`, one of a store's rows has `manager=Kim` and the next `manager=`, as merged cells in a
+    spreadsheet do. The record has no manager, though the conflict is reported. Should a user be able
+    to say how kept fields combine?
+12. **A refusal doesn't say when `joiner` is the cure.** With a `:field(:text)` on each side of a
+    four-digit year, `net_sales_2023_usd` has one reading, but is refused because it `would become
+    net_sales_usd, which has another meaning in a long row`. With `joiner: "."` it goes long and back.
+    Should the message say so?
