@@ -1,4 +1,4 @@
-import reshape { Layout, Part, Record, Shape }
+import reshape { Layout, Part, Record, Refusal, Reshaped, Shape }
 
 // The parts of a name such as sales_2023_north.
 pub fn sales_parts(measure: Shape = :text, year: Shape = :digits) -> List<Part> {
@@ -52,3 +52,9 @@ pub fn records(lines: [Str]) -> List<Record> {
 
 // Lists each record's fields, since `==` on records ignores their order.
 pub fn in_order(all: [Record]) -> List<List<(Text, Text)>> { all.map(record => record.into_list()) }
+
+// The message that a call is refused with, or none if it isn't refused.
+pub fn refusal_message(call: fn() -> Reshaped fails Refusal) -> Text? {
+  _ = call() catch refusal { return "{refusal}" }
+  none
+}
