@@ -49,6 +49,18 @@ pub proof fn going_wide_loses_no_value(layout: Layout, rows: [Record]) {
   if layout.to_wide(rows) returns wide { layout.values_land(rows, wide) }
 }
 
+// Records never merge for want of a key that none of them has: each key is in some record that
+// going wide makes.
+pub proof fn going_wide_uses_every_key(layout: Layout, rows: [Record]) {
+  claim if layout.to_wide(rows) returns wide and wide.records.size > 0 {
+    every key in layout.keys {
+      any record in wide.records { record.has(key) }
+    }
+  }
+
+  if layout.to_wide(rows) returns wide { layout.values_land(rows, wide) }
+}
+
 // A measurement has the same dimensions in its row as in its wide name, with the same values. The
 // claims of both directions tie each measurement to its wide name by `measures`.
 pub proof fn a_measurement_keeps_its_dimensions(

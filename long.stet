@@ -8,10 +8,11 @@ part of reshape
 // Every value is in the rows. The conflicts are those that going wide will meet, because several
 // records have the same keys.
 pub fn Layout.to_long(self, records: [Record]) -> Reshaped fails Refusal {
-  // Only a name that a long row can't express is refused.
-  claim succeeds == every record in records {
-    every name, _ in record { @can_go_long(name) }
-  }
+  // Only a key that no record has, or a name that a long row can't express, is refused.
+  claim succeeds
+    == (not @misses_a_key(records) and every record in records {
+      every name, _ in record { @can_go_long(name) }
+    })
 
   // The rows have every value, unchanged, and add only dimensions, labels and the record number.
   claim if succeeds {

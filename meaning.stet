@@ -474,6 +474,20 @@ spec fn Layout.is_long_form(self, records: [Record], rows: [Record], starts: [In
 
 // ## Wide records
 
+// Whether there are records, and none of them has this field, even as an empty one.
+spec fn is_missing(records: [Record], name: Str) -> Bool {
+  records.size > 0 and every record in records { not record.has(name) }
+}
+
+spec fn Layout.misses_a_key(self, records: [Record]) -> Bool {
+  any key in @keys { is_missing(records, key) }
+}
+
+// Going wide, the record number counts as a key.
+spec fn Layout.misses_a_key_or_number(self, rows: [Record]) -> Bool {
+  @misses_a_key(rows) or (@record_number is some(name) and is_missing(rows, name))
+}
+
 spec fn Layout.have_same_keys(self, a: Record, b: Record) -> Bool {
   (every key in @keys { a.get(key) == b.get(key) })
     and if @record_number is some(name) { a.get(name) == b.get(name) }

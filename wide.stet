@@ -4,7 +4,7 @@ part of reshape
 // A cell that several rows compete for is left absent, and is reported. A dimension that holds the
 // total label counts as absent.
 pub fn Layout.to_wide(self, rows: [Record]) -> Reshaped fails Refusal {
-  claim succeeds == every row in rows { @can_go_wide(row) }
+  claim succeeds == (not @misses_a_key_or_number(rows) and every row in rows { @can_go_wide(row) })
   claim if succeeds { @reports_names(rows, result.ambiguous) }
   claim if succeeds { @keeps_dimensions(rows, result.ambiguous) }
   claim if succeeds {
@@ -29,7 +29,7 @@ fn never_combine(_measure: Str, _values: [Text]) -> Text? {
 // to have the conflict reported. reshape/combine has some to choose from.
 pub fn Layout.to_wide_combining(self, rows: [Record], combine: fn(Str, [Text]) -> Text?) -> Reshaped
     fails Refusal {
-  claim succeeds == every row in rows { @can_go_wide(row) }
+  claim succeeds == (not @misses_a_key_or_number(rows) and every row in rows { @can_go_wide(row) })
   claim if succeeds { @reports_names(rows, result.ambiguous) }
   claim if succeeds { @keeps_dimensions(rows, result.ambiguous) }
   claim if succeeds {
