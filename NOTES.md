@@ -23,6 +23,7 @@ Each holds however many forms of name the layout has.
 10. Going wide gives the same answer whether a row has the total label in a dimension or leaves that
     dimension out.
 11. A layout has no total label unless I give one, and without one no text stands for a total.
+12. Records never merge for want of a key that none of them has.
 
 ## Other rules
 - Records with the same keys are one record unless they're numbered. If they have no cell in common,

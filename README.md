@@ -165,6 +165,12 @@ To settle conflicts, pass `to_wide_combining` one of `combine.sum` (exact, for d
 `combine.first`, `combine.last` and `combine.agreed`, or your own `(measure, values) => …`. If it
 returns none, as `sum` does for `n/a`, the conflict is reported.
 
+**Both directions refuse a key that none of the records has,** such as `Store` for the column `store`,
+since records that it should tell apart would merge. That's `:missing_key`, and it comes before any other
+refusal. It names the first such key: going wide, any record number, and then the `keys` in order. An
+empty key counts as present, and an empty list is never refused. **A key that's misspelled in only some
+records isn't caught.** Those records lack the key, and merge if their other keys are the same.
+
 Where there's no safe result, a call fails with a `Refusal` that names the field. Going long refuses a
 name that wouldn't survive the way back, such as a wide field called `year`. Going wide refuses a
 measurement that would overwrite a key, or that doesn't have exactly one form that fits. With a single
@@ -220,11 +226,14 @@ themselves and in laws.stet, and meaning.stet defines their terms.
 - **The total label.** Going long, a row with a measure has the label in each dimension that it would
   otherwise lack. Whether a dimension holds the label or is left out changes neither the records that
   `to_wide` makes, nor whether it's refused.
-- **Going long is refused** exactly when a record has one of these:
+- **Keys.** If going wide makes any records, each of the `keys` is in at least one of them.
+- **Going long is refused** exactly when there are records and one of the `keys` is in none of them, or
+  when a record has one of these:
   - a field that isn't split, and has the name of a dimension, a measure or the record number;
   - a field whose name wouldn't come back if it were split, because its measure would be read as
     something else, a second form would fit it, or a dimension's value is the label.
-- **Going wide is refused** exactly when a row has one of these:
+- **Going wide is refused** exactly when there are rows and one of the `keys`, or the record number, is
+  in none of them, or when a row has one of these:
   - a measure that no form fits, that several fit, or whose wide name is a key's;
   - a dimension and a plain column, but no measure.
 

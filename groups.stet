@@ -45,6 +45,16 @@ fn Layout.identifying_fields(self) -> List<Text> {
   if @record_number is some(name) { [name] + @keys } else { @keys }
 }
 
+// A key that no record has is probably misspelled, and would merge the records that it should part.
+fn check_keys(keys: [Text], records: [Record]) fails Refusal {
+  claim fails == any key in keys { is_missing(records, key) }
+
+  if records.is_empty() { return }
+  for key in keys {
+    if not records.any(record => record.has(key)) { fail :missing_key(key) }
+  }
+}
+
 // The values that land in each cell of one wide record.
 type Cells { by_name: Map<Text, List<Entry>> = Map() }
 

@@ -8,7 +8,10 @@ pub proof fn long_rows_are_accepted(layout: Layout, records: [Record]) {
     if layout.to_wide(long.records) fails _ { false }
   }
 
-  if layout.to_long(records) returns long { layout.long_rows_go_wide(records, long.records) }
+  if layout.to_long(records) returns long {
+    layout.long_rows_go_wide(records, long.records)
+    layout.long_rows_have_the_keys(records, long.records)
+  }
 }
 
 // Going long and then wide gives back the same records, in the same order, with no conflicts. That
@@ -58,7 +61,7 @@ pub proof fn going_wide_uses_every_key(layout: Layout, rows: [Record]) {
     }
   }
 
-  if layout.to_wide(rows) returns wide { layout.values_land(rows, wide) }
+  if layout.to_wide(rows) returns wide { layout.keys_land(rows, wide) }
 }
 
 // A measurement has the same dimensions in its row as in its wide name, with the same values. The

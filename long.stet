@@ -34,6 +34,8 @@ pub fn Layout.to_long(self, records: [Record]) -> Reshaped fails Refusal {
     every found in result.ambiguous { @is_real_as_wide(found) }
   }
 
+  check_keys(@keys, records)
+
   var roles = Map<Text, WideRole>(), rows = List<Record>()
   spec var starts = Marks { at: [0] }
   for index, record in records {

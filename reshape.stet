@@ -53,6 +53,8 @@ Conflict is Shown {
 
 // Why records couldn't be reshaped without losing a value or changing its meaning.
 pub type Refusal =
+  // The first key that no record has. Going wide, the record number counts, and comes first.
+  | missing_key(Text)
   // A wide field has a name that the layout gives to a field of the long rows.
   | name_taken(Text)
   // A wide field can't be split, and in a long row it would pass for a measurement.
@@ -78,6 +80,7 @@ pub type Refusal =
 Refusal is Shown {
   fn text(self) -> Text {
     match self {
+      :missing_key(name) => "no record has the key {quote(name)}"
       :name_taken(name) => "the long rows need the name {name} for a field of their own"
       :stray_field(name) => {
         "{name} can't be split, and would pass for a measurement: list it in the layout's keep"

@@ -40,6 +40,8 @@ pub fn Layout.to_wide_combining(self, rows: [Record], combine: fn(Str, [Text]) -
     @have_cells(rows) and @are_real_conflicts(rows, result.conflicts)
   }
 
+  check_keys(@identifying_fields(), rows)
+
   var names = Names {}, records = List<Record>(), conflicts = List<Conflict>()
   groups = @group(rows)
   for done, indexes in groups {

@@ -86,6 +86,24 @@ proof fn Layout.values_land(self, rows: [Record], wide: Reshaped) {
   }
 }
 
+proof fn Layout.keys_land(self, rows: [Record], wide: Reshaped) {
+  require any firsts: Marks { @is_wide_form(rows, firsts.at, wide, never_combine) }
+  require not @misses_a_key(rows), every row in rows { @can_go_wide(row) }
+  claim every key in @keys { not is_missing(wide.records, key) }
+
+  prove every firsts: Marks {
+    if @is_wide_form(rows, firsts.at, wide, never_combine) {
+      every key in @keys { not is_missing(wide.records, key) }
+    }
+  } by {
+    prove every g, first in firsts.at {
+      every key in @keys { wide.records[g].get(key) == rows[first].get(key) }
+    } by {
+      @a_record_has_its_keys(rows, first, wide.records[g], wide.conflicts, key)
+    }
+  }
+}
+
 proof fn Layout.a_value_comes_back(
   self,
   records: [Record],

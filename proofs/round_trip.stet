@@ -69,6 +69,23 @@ proof fn Layout.long_rows_go_wide(self, records: [Record], rows: [Record]) {
   }
 }
 
+// A record's first row has its keys and its number.
+proof fn Layout.long_rows_have_the_keys(self, records: [Record], rows: [Record]) {
+  require @all_go_long(records), any starts: Marks { @is_long_form(records, rows, starts.at) }
+  require not @misses_a_key(records)
+  claim not @misses_a_key_or_number(rows)
+
+  prove every starts: Marks {
+    if @is_long_form(records, rows, starts.at) { not @misses_a_key_or_number(rows) }
+  } by {
+    prove every i, record in records { @leads_back(i, record, rows[starts.at[i]]) } by {
+      @a_row_leads_back(i, record, rows[starts.at[i]])
+    }
+
+    if records.size > 0 { prove @leads_back(0, records[0], rows[0]) }
+  }
+}
+
 spec fn Layout.is_apart(self, records: [Record], rows: [Record], starts: [Int]) -> Bool {
   @is_long_form(records, rows, starts) and @all_go_long(records) and @tells_apart(records)
 }

@@ -63,7 +63,8 @@ fn main() {
   long_names = ["7".repeat(5_000) + "x", "1_".repeat(2_500)]
   round_trip("names of 5,000 characters", layout, sales(1, long_names))
 
-  row: Record = Map.of_pairs([("year", "2023"), ("region", "north"), ("sales", "0.01")])
+  row: Record =
+    Map.of_pairs([("store", "A"), ("year", "2023"), ("region", "north"), ("sales", "0.01")])
   total = layout.to_wide_combining(List.filled(200_000, row), combine.sum)
   if total.records[0]["sales_2023_north"] != "2000.00" { fail Mismatch { case: "a crowded cell" } }
 }

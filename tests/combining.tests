@@ -34,15 +34,15 @@ test "the copies of a kept field are never added up" {
 }
 
 test "different measurements that spell one name are never combined" {
-  rows = records(["year=a region=b_c x=1", "year=a_b region=c x=2"])
+  rows = records(["store=A year=a region=b_c x=1", "store=A year=a_b region=c x=2"])
   wide = loose_layout().to_wide_combining(rows, combine.sum)
   expect wide.conflicts.map(conflict => conflict.field) == ["x_a_b_c"]
 }
 
 test "a combiner's empty value makes an empty cell, and not an absent one" {
-  rows = records(["year=1 region=n sales=", "year=1 region=n sales="])
+  rows = records(["store=A year=1 region=n sales=", "store=A year=1 region=n sales="])
   wide = sales_layout().to_wide_combining(rows, combine.sum)
-  expect wide.records == records(["sales_1_n="]) and wide.conflicts.is_empty()
+  expect wide.records == records(["store=A sales_1_n="]) and wide.conflicts.is_empty()
 }
 
 test "a combiner that keeps state is asked once about each contested cell, and no other" {

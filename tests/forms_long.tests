@@ -46,7 +46,10 @@ test "forms with the same dimensions share a row, whatever order they have them 
 
 test "the same value of different dimensions doesn't share a row" {
   layout = mixed_layout([[:field(:one_of(["sales"])), :literal("#"), :value("till", :digits)]])
-  expect_both_ways(layout, "sales_7=1 sales#7=2", ["year=7 sales=1", "till=7 sales=2"])
+  expect_both_ways(layout, "store=A sales_7=1 sales#7=2", [
+    "store=A year=7 sales=1",
+    "store=A till=7 sales=2",
+  ])
 }
 
 test "a name that two forms match is reported and copied" {
@@ -81,7 +84,10 @@ test "a name is refused if two forms would fit its measurement on the way back" 
 
 test "no field may pass for another form's dimension or measure" {
   layout = mixed_layout([quarterly_parts(), yearly_parts(:one_of(["region"]))])
-  expect layout.to_long(records(["quarter=q1 sales_2023=30"])) fails :name_taken("quarter")
-  expect layout.to_long(records(["staff=4"])) fails :stray_field("staff")
-  expect layout.to_long(records(["region_2023=north"])) fails :irreversible("region_2023", "region")
+  expect layout.to_long(records(["store=A quarter=q1 sales_2023=30"])) fails :name_taken("quarter")
+  expect layout.to_long(records(["store=A staff=4"])) fails :stray_field("staff")
+  expect layout.to_long(records(["store=A region_2023=north"])) fails :irreversible(
+    "region_2023",
+    "region",
+  )
 }

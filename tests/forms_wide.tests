@@ -40,7 +40,8 @@ test "a measurement that two forms fit is refused" {
 
 test "it's refused even if both forms would spell the same name" {
   layout = mixed_layout([yearly_parts(:one_of(["staff"]))])
-  expect refusal_of(layout, ["year=2023 sales=30 staff=4"]) == :several_forms_fit(0, "staff", 1, 2)
+  expect refusal_of(layout, ["store=A year=2023 sales=30 staff=4"])
+    == :several_forms_fit(0, "staff", 1, 2)
 }
 
 test "a list of one form gives the refusals of a single form" {
@@ -69,8 +70,9 @@ test "a total competes and combines with other totals, and not with a region's f
 
 test "the same value of different dimensions is a conflict, even with a combiner" {
   layout = mixed_layout([[:field(:one_of(["sales"])), :literal("_"), :value("till", :digits)]])
-  wide = layout.to_wide_combining(records(["year=7 sales=1", "till=7 sales=2"]), combine.sum)
-  expect wide.records == records([""])
+  rows = records(["store=A year=7 sales=1", "store=A till=7 sales=2"])
+  wide = layout.to_wide_combining(rows, combine.sum)
+  expect wide.records == records(["store=A"])
   expect wide.conflicts.map(conflict => conflict.field) == ["sales_7"]
   expect wide.ambiguous.map(ambiguity => ambiguity.name) == ["sales_7"]
 }

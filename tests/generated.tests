@@ -75,6 +75,11 @@ fn Store.record(self) -> Record {
 
 test "just the names with a spare underscore are reported, and those stay whole" (store: Store) {
   record = store.record()
+  if store.key is none {
+    expect loose_layout().to_long([record]) fails :missing_key("store")
+    return
+  }
+
   long = loose_layout().to_long([record])
   unclear = record.keys().filter(name => name.count("_") > 2)
   expect long.ambiguous.map(ambiguity => ambiguity.name) == unclear
@@ -88,6 +93,11 @@ test "just the names with a spare underscore are reported, and those stay whole"
 
 test "with repeated keys, each value comes back or is reported both ways" (stores: List<Store>) {
   original = stores.map(store => store.record())
+  if stores.size > 0 and stores.all(store => store.key is none) {
+    expect sales_layout().to_long(original) fails :missing_key("store")
+    return
+  }
+
   long = sales_layout().to_long(original)
   wide = sales_layout().to_wide(long.records)
   for index, record in original {
@@ -123,6 +133,10 @@ test "going wide agrees with searching the rows for each cell" (facts: List<(Cel
 
   var keys = List<Cell?>()
   for (key, _) in facts { keys.push_unique(key) }
+  if keys is [none] {
+    expect sales_layout().to_wide(rows) fails :missing_key("store")
+    return
+  }
 
   var plain = List<Record>(), joined = List<Record>(), contested = Set<List<Int>>()
   for key in keys {

@@ -77,24 +77,26 @@ test "a listed field isn't split, even if it could be" {
 }
 
 test "a field that would pass for a measure has to be listed" {
-  wide = records(["manager=Ann sales_2023_north=1"])
+  wide = records(["store=A manager=Ann sales_2023_north=1"])
   expect sales_layout().to_long(wide) fails :stray_field("manager")
 
   layout = each(
-    Layout.new(sales_parts(), keys: [], keep: ["manager"]),
-    Layout.new(sales_parts(measure: :one_of(["sales"])), keys: []),
+    Layout.new(sales_parts(), keys: ["store"], keep: ["manager"]),
+    Layout.new(sales_parts(measure: :one_of(["sales"])), keys: ["store"]),
   )
 
-  expect layout.to_long(wide).records == records(["manager=Ann year=2023 region=north sales=1"])
+  expect layout.to_long(wide).records
+    == records(["store=A manager=Ann year=2023 region=north sales=1"])
 }
 
 test "no field of a row is overwritten by another" {
-  expect sales_layout().to_long(records(["year=1999 sales_2023_north=1"])) fails :name_taken("year")
-  expect sales_layout().to_long(records(["store_2023_north=1"])) fails :irreversible(
+  layout = sales_layout()
+  expect layout.to_long(records(["store=A year=1999 sales_2023_north=1"])) fails :name_taken("year")
+  expect layout.to_long(records(["store=A store_2023_north=1"])) fails :irreversible(
     "store_2023_north",
     "store",
   )
-  expect sales_layout().to_long(records(["year_2023_north=1"])) fails :irreversible(
+  expect layout.to_long(records(["store=A year_2023_north=1"])) fails :irreversible(
     "year_2023_north",
     "year",
   )

@@ -181,7 +181,16 @@ fn Plan.distinct_keys(self, records: [Record]) -> List<Record> {
   all
 }
 
+// The refusal for the first of these keys that no record has, which comes before any other.
+fn missing_key(keys: [Text], records: [Record]) -> Expected? {
+  present = records.flat_map(record => record.keys())
+  key = try keys.first_where(name => records.size > 0 and not present.has(name))
+  Expected { refusals: [:missing_key(key)] }
+}
+
 pub fn Plan.to_long(self, records: [Record]) -> Expected {
+  if missing_key(@keys, records) is some(refused) { return refused }
+
   var out = Expected {}, claims = List<Claim>()
   for index, record in records {
     var whole = Record(), splits = List<(Record, Text, Text)>()
@@ -245,6 +254,9 @@ pub fn Plan.to_long(self, records: [Record]) -> Expected {
 }
 
 pub fn Plan.to_wide(self, rows: [Record], combine: fn(Str, [Text]) -> Text?) -> Expected {
+  keys_in_order = if @record_number is some(name) { [name] + @keys } else { @keys }
+  if missing_key(keys_in_order, rows) is some(refused) { return refused }
+
   var out = Expected {}, claims = List<Claim>()
   for index, row in rows {
     var plain_columns = List<Text>()

@@ -28,14 +28,15 @@ test "a record number keeps such records apart" {
 }
 
 test "a conflict among numbered rows names the number" {
-  wide = numbered_layout().to_wide(records(["n=7 year=1 region=a x=1", "n=7 year=1 region=a x=2"]))
+  rows = records(["n=7 year=1 region=a x=1", "n=7 year=1 region=a x=2", "n=8 store=A"])
+  wide = numbered_layout().to_wide(rows)
   expect wide.conflicts.map(conflict => conflict.keys) == records(["n=7"])
 }
 
 test "the record number needs a name of its own" {
   expect Layout.new(sales_parts(), keys: ["n"], record_number: "n") fails :repeated_name("n")
-  expect numbered_layout().to_long(records(["n=1"])) fails :name_taken("n")
-  expect numbered_layout().to_long(records(["n_1_a=1"])) fails :irreversible("n_1_a", "n")
+  expect numbered_layout().to_long(records(["store=A n=1"])) fails :name_taken("n")
+  expect numbered_layout().to_long(records(["store=A n_1_a=1"])) fails :irreversible("n_1_a", "n")
 }
 
 test "records that differ in any one key stay apart" {
@@ -84,5 +85,6 @@ test "records with the same keys and no cell in common come back as one, with no
 test "a conflict names the record number and then the keys, in the layout's order" {
   layout = Layout.new(sales_parts(), keys: ["chain", "till", "store"], record_number: "n")
   row = records(["store=A chain=X n=7 year=1 region=a x=1"])
-  expect layout.to_wide(row + row).conflicts[0].keys.keys() == ["n", "chain", "store"]
+  wide = layout.to_wide(row + row + records(["till=1"]))
+  expect wide.conflicts[0].keys.keys() == ["n", "chain", "store"]
 }

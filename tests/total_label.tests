@@ -39,9 +39,14 @@ test "a name with the label as a dimension is refused, since it would come back 
 }
 
 test "that name goes long if it's kept, or if its region isn't exactly the label" {
-  expect_round_trip(labeled(keep: ["sales_2023_all"]), ["sales_2023_all=1"], ["sales_2023_all=1"])
-  expect_round_trip(mixed_layout(), ["sales_2023_all=1"], ["year=2023 region=all sales=1"])
-  expect_round_trip(labeled(), ["sales_2023_All=1"], ["year=2023 region=All sales=1"])
+  line = "store=A sales_2023_all=1"
+  expect_round_trip(labeled(keep: ["sales_2023_all"]), [line], [line])
+  expect_round_trip(mixed_layout(), [line], ["store=A year=2023 region=all sales=1"])
+  expect_round_trip(
+    labeled(),
+    ["store=A sales_2023_All=1"],
+    ["store=A year=2023 region=All sales=1"],
+  )
 }
 
 test "the label doesn't settle an ambiguous name by ruling out one of its readings" {
@@ -146,8 +151,8 @@ test "a key or a record number that holds the label isn't an absent one" {
 test "a measure may be named as the label" {
   expect_round_trip(
     labeled([sales_parts()]),
-    ["all_2023_north=1"],
-    ["year=2023 region=north all=1"],
+    ["store=A all_2023_north=1"],
+    ["store=A year=2023 region=north all=1"],
   )
 }
 

@@ -51,18 +51,18 @@ test "the copies of a kept field have to agree" {
 }
 
 test "a new name that can be read two ways is written, and reported" {
-  wide = loose_layout().to_wide(records(["year=2023 region=north_east sales=1"]))
-  expect wide.records == records(["sales_2023_north_east=1"])
+  wide = loose_layout().to_wide(records(["store=A year=2023 region=north_east sales=1"]))
+  expect wide.records == records(["store=A sales_2023_north_east=1"])
   expect wide.ambiguous.map(ambiguity => ambiguity.name) == ["sales_2023_north_east"]
 }
 
 test "different measurements that spell one name compete for its cell" {
   wide = loose_layout().to_wide(records([
-    "year=2023 region=north_east sales=1",
-    "year=2023_north region=east sales=2",
+    "store=A year=2023 region=north_east sales=1",
+    "store=A year=2023_north region=east sales=2",
   ]))
 
-  expect wide.records == records([""])
+  expect wide.records == records(["store=A"])
   expect wide.ambiguous.size == 1
   expect wide.conflicts.map(conflict => conflict.field) == ["sales_2023_north_east"]
 }
@@ -75,10 +75,14 @@ test "a measurement competes with a kept field of its name" {
 
 test "a measurement with no place to go is refused" {
   layout = Layout.new(sales_parts(), keys: ["id_1_a"])
-  expect layout.to_wide(records(["", "year=1 sales=1"])) fails :missing_dimension(1, "region")
-  expect layout.to_wide(records(["year=n/a region=a sales=1"])) fails :misfit(0, "year", "n/a")
-  expect layout.to_wide(records(["year=1 region= sales=1"])) fails :misfit(0, "region", "")
-  expect layout.to_wide(records(["year=1 region=a id=1"])) fails :overwrites_key(0, "id_1_a")
+  keyed = records(["id_1_a=A"])
+  expect layout.to_wide(keyed + records(["year=1 sales=1"])) fails :missing_dimension(1, "region")
+  expect layout.to_wide(keyed + records(["year=n/a region=a x=1"])) fails :misfit(1, "year", "n/a")
+  expect layout.to_wide(keyed + records(["year=1 region= x=1"])) fails :misfit(1, "region", "")
+  expect layout.to_wide(keyed + records(["year=1 region=a id=1"])) fails :overwrites_key(
+    1,
+    "id_1_a",
+  )
 }
 
 test "going long and then wide restores the records" {
@@ -109,11 +113,12 @@ test "a long name that can be read two ways is reported, and isn't split" {
 
 test "an ambiguous wide name in the rows is reported once, and isn't a measure" {
   wide = loose_layout().to_wide(records([
-    "net_sales_2023_north=5 year=2023 region=north sales=1",
-    "net_sales_2023_north=5 year=2024 region=north sales=2",
+    "store=A net_sales_2023_north=5 year=2023 region=north sales=1",
+    "store=A net_sales_2023_north=5 year=2024 region=north sales=2",
   ]))
 
-  expect wide.records == records(["net_sales_2023_north=5 sales_2023_north=1 sales_2024_north=2"])
+  expect wide.records
+    == records(["store=A net_sales_2023_north=5 sales_2023_north=1 sales_2024_north=2"])
   expect wide.ambiguous.map(ambiguity => ambiguity.name) == ["net_sales_2023_north"]
 }
 
