@@ -103,6 +103,13 @@ pub type Layout {
     not @keys.has(name) and not @keep.has(name) and @record_number != name
   }
   claim if @record_number is some(name) { not @keys.has(name) and not @keep.has(name) }
+  claim every form in @forms {
+    every name: Text {
+      if form.names(name) {
+        not @keys.has(name) and not @keep.has(name) and @record_number != name
+      }
+    }
+  }
   claim if @value_field is some(name) {
     every form in @forms { reads_only_as(form.long.parts, name, []) }
   }

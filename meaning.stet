@@ -229,6 +229,20 @@ spec fn Form.has_measure(self, name: Str) -> Bool {
   any texts: List<Text> { reads_as(@long.parts, name, texts) }
 }
 
+// Whether there's a :field part, and each is a list of words.
+spec fn has_word_fields(parts: [Part]) -> Bool {
+  (any part in parts { part is :field(_) }) and every part in parts {
+    if part is :field(shape) { shape is :one_of(_) }
+  }
+}
+
+// A measure is named if a form spells it from lists of words, in one way or in several.
+spec fn Form.names(self, measure: Str) -> Bool {
+  opaque
+
+  has_word_fields(@wide.parts) and @has_measure(measure)
+}
+
 // A long name is only a measure if some form reads it as one, and none does in two ways.
 spec fn Layout.is_measure(self, name: Str) -> Bool {
   opaque

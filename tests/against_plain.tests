@@ -319,6 +319,38 @@ test "a measurement's wide name has just the dimensions that its row had" {
   expect checked >= 300
 }
 
+type Job = key | kept | record_number
+
+fn with_job(plan: Plan, name: Text, job: Job) -> Plan {
+  match job {
+    :key => Plan { ..plan, keys: plan.keys + [name] }
+    :kept => Plan { ..plan, keep: plan.keep + [name] }
+    :record_number => Plan { ..plan, record_number: name }
+  }
+}
+
+test "a measure can be given another job exactly when no form names it" {
+  job = each(Job.all)
+  var rng = random.new(1), rejected = 0, accepted = 0
+  for _ in 0..1_000 {
+    plan = random_plan(edit rng, 3)
+    parts = pick(edit rng, plan.forms)
+    name = random_name(edit rng, plan.long_parts(parts))
+    if (plan.dimension_names() + plan.keys + plan.keep + [plan.value_field]).has(name) { continue }
+
+    changed = with_job(plan, name, job)
+    if plan.forms.find_where(form => plan.names(form, name)) is some(first) {
+      expect changed.layout() fails :bad_form(first, :repeated_name(name))
+      rejected += 1
+    } else {
+      _ = changed.layout()
+      accepted += 1
+    }
+  }
+
+  expect min(rejected, accepted) >= 50
+}
+
 // Gives a record each of the layout's keys, so that it isn't refused for want of one.
 fn with_keys(plan: Plan, take record: Record) -> Record {
   for key in plan.keys { record[key] = "x" }

@@ -112,6 +112,14 @@ fn Plan.is_measure(self, name: Str) -> Bool {
   @forms.any(parts => readings(@long_parts(parts), name).size == 1)
 }
 
+// Whether this form spells the measure from :field parts that are all lists of words.
+pub fn Plan.names(self, parts: [Part], measure: Str) -> Bool {
+  fields = parts.filter(part => part is :field(_))
+  fields.size > 0
+    and fields.all(field => field is :field(:one_of(_)))
+    and readings(@long_parts(parts), measure).size > 0
+}
+
 // The indexes of the forms that fit a measure with these dimensions.
 fn Plan.fitting(self, measure: Str, point: Record) -> List<Int> {
   List.filled_by(@forms.size, form => form).filter(form => {
