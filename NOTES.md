@@ -24,6 +24,7 @@ Each holds however many forms of name the layout has.
     dimension out.
 11. A layout has no total label unless I give one, and without one no text stands for a total.
 12. Records never merge for want of a key that none of them has.
+13. A measure that the layout names is never also a key, in `keep` or the record number.
 
 ## Other rules
 - Records with the same keys are one record unless they're numbered. If they have no cell in common,
@@ -41,6 +42,9 @@ Each holds however many forms of name the layout has.
   the measure, however it would read as a wide name.
 - A layout has at least one form. Each must be acceptable alone, and either all have a `:field` part
   or none has. The error names the first form that's unacceptable, or that differs from form 0 in that.
+- A form names a measure even if its words spell it in two ways. If several named measures have another
+  job, the error has the first among the keys, then `keep`, and then the record number. Any other fault
+  of that form comes before these.
 - A name that two forms match is ambiguous, even if its parts are the same in both. Of more than two
   readings, the report has two from the lowest forms.
 - A field is a dimension if it's one in any form, even if another form would read it as a measure.

@@ -65,6 +65,11 @@ A field that doesn't match the parts is copied without being listed, as a plain 
 name could be a measure's. With `:field(:text)` nearly any name could, so list such fields in `keep`,
 or name your measures with `:field(:one_of([…]))`.
 
+A form *names* the measures that it spells if it has one or more `:field` parts, and each is a `:one_of`.
+A named measure can't also be a key, in `keep` or the record number, since its values would lose their
+dimensions going wide. That layout is rejected with `:repeated_name`. So if a plain column has a named
+measure's name, going long refuses it with `:stray_measure`, and you have to rename it.
+
 ## Several forms of name
 If a table mixes forms of name, give `Layout.with_forms` a list of parts for each. Its other arguments
 are those of `Layout.new`, and serve all the forms.
@@ -246,8 +251,9 @@ The proofs stop here:
   proved.stet stands in for any such combiner with a table of answers.
 - Which layouts `Layout.new` and `Layout.with_forms` accept, and their errors, are only tested. One
   that's accepted is proved to have the parts, `keys`, `keep`, `total_label` and `record_number` that you
-  gave, and to use no dimension's or record number's name for a second job. Its measures are proved to
-  be named by the `:field` parts, in order, with `joiner` between them, or else by `value_field`.
+  gave, and to use no dimension's or record number's name for a second job. None of its named measures
+  is a key, in `keep` or the record number. Its measures are proved to be spelled by the `:field` parts,
+  in order, with `joiner` between them, or else by `value_field`.
 
 ## What's checked at run time
 Going long checks on every call that each field name that it writes will be read back with the same

@@ -233,6 +233,7 @@ pub fn Layout.with_forms(
       not keys.has(name) and not keep.has(name) and record_number != name
     }
 
+    invariant every made in accepted { made.names_none_of(keys, keep, record_number) }
     invariant if index > 0 and record_number is some(name) {
       not keys.has(name) and not keep.has(name)
     }
@@ -289,6 +290,7 @@ fn Form.new(
     }
   }
 
+  claim if succeeds { result.names_none_of(keys, keep, record_number) }
   claim if succeeds and record_number is some(name) { not keys.has(name) and not keep.has(name) }
   claim if succeeds and not parts.any(part => part is :field(_)) {
     not keys.has(value_field)
@@ -351,7 +353,24 @@ fn Form.new(
   proof empty_literals_name_nothing(parts)
   proof empty_literals_name_nothing(long_parts)
   proof if has_value_field { a_literal_has_one_reading(long_parts, value_field) }
-  Form { wide: NameFormat.new(parts), long: NameFormat.new(long_parts), dimensions }
+  form = Form { wide: NameFormat.new(parts), long: NameFormat.new(long_parts), dimensions }
+
+  // Going wide would copy such a measure, or drop it, and its value would lose its dimensions.
+  for name in keys + keep {
+    if form.is_named(name) { fail :repeated_name(name) }
+  }
+
+  if record_number is some(name) and form.is_named(name) { fail :repeated_name(name) }
+  form
+}
+
+// Whether the form spells this measure from :field parts that are all lists of words.
+fn Form.is_named(self, measure: Str) -> Bool {
+  claim result == @names(measure)
+
+  has_field_part(@wide.parts)
+    and @wide.parts.all(part => part is not :field(_) or part is :field(:one_of(_)))
+    and @long.parse(measure) is not :unmatched
 }
 
 // Returns how a wide field's name reads in all the forms together, which is a quick way to try out

@@ -59,6 +59,8 @@ pub type Refusal =
   | name_taken(Text)
   // A wide field can't be split, and in a long row it would pass for a measurement.
   | stray_field(Text)
+  // The same, where the layout names that measure, so that `keep` can't list the field.
+  | stray_measure(Text)
   // A wide field's name, and the long name that wouldn't lead back to it.
   | irreversible(Text, Text)
   // A wide field's name, and the first dimension whose value there is the total label.
@@ -85,6 +87,7 @@ Refusal is Shown {
       :stray_field(name) => {
         "{name} can't be split, and would pass for a measurement: list it in the layout's keep"
       }
+      :stray_measure(name) => "{name} can't be split, and would pass for a measurement: rename it"
       :irreversible(name, long_name) => {
         "{name} would become {long_name}, which has another meaning in a long row"
       }

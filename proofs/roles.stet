@@ -67,6 +67,14 @@ spec fn Form.gives(self, measure: Str, found: List<Text>?) -> Bool {
     and if found is some(texts) { reads_only_as(@long.parts, measure, texts) }
 }
 
+spec fn Form.names_none_of(self, keys: [Text], keep: [Text], record_number: Str?) -> Bool {
+  every name: Text {
+    if @names(name) {
+      not keys.has(name) and not keep.has(name) and record_number != name
+    }
+  }
+}
+
 proof fn empty_literals_name_nothing(parts: [Part]) {
   decreases parts.size
   claim dimension_names(parts.filter(part => part != :literal(""))) == dimension_names(parts)

@@ -336,7 +336,10 @@ test "a measure can be given another job exactly when no form names it" {
     plan = random_plan(edit rng, 3)
     parts = pick(edit rng, plan.forms)
     name = random_name(edit rng, plan.long_parts(parts))
-    if (plan.dimension_names() + plan.keys + plan.keep + [plan.value_field]).has(name) { continue }
+
+    // tests/layout.tests covers the fields that the layout adds to a row.
+    is_added = (plan.dimension_names() + [plan.value_field]).has(name) or plan.record_number == name
+    if is_added or (plan.keys + plan.keep).has(name) { continue }
 
     changed = with_job(plan, name, job)
     if plan.forms.find_where(form => plan.names(form, name)) is some(first) {

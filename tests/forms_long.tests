@@ -85,7 +85,7 @@ test "a name is refused if two forms would fit its measurement on the way back" 
 test "no field may pass for another form's dimension or measure" {
   layout = mixed_layout([quarterly_parts(), yearly_parts(:one_of(["region"]))])
   expect layout.to_long(records(["store=A quarter=q1 sales_2023=30"])) fails :name_taken("quarter")
-  expect layout.to_long(records(["store=A staff=4"])) fails :stray_field("staff")
+  expect layout.to_long(records(["store=A staff=4"])) fails :stray_measure("staff")
   expect layout.to_long(records(["store=A region_2023=north"])) fails :irreversible(
     "region_2023",
     "region",

@@ -225,7 +225,8 @@ pub fn Plan.to_long(self, records: [Record]) -> Expected {
         if @is_added(name) or @is_value_field(name) {
           out.refusals.push(:name_taken(name))
         } else if @is_measure(name) {
-          out.refusals.push(:stray_field(name))
+          is_named = @forms.any(parts => @names(parts, name))
+          out.refusals.push(if is_named { :stray_measure(name) } else { :stray_field(name) })
         }
 
         if not @is_listed(name) and @is_ambiguous(name) { out.ambiguous.add(name) }
