@@ -1,4 +1,5 @@
 import reshape { Ambiguity, FormsError, Layout, LayoutError, Part, Refusal }
+import ./helpers { records, refusal_message, sales_layout }
 
 test "a refusal names the field, and the row if there is one" {
   expect "{Refusal.name_taken("year")}"
@@ -117,4 +118,27 @@ test "any readings can be read back from a message" (
 ) {
   expect_reads_back(Ambiguity { name, first, second })
   expect_reads_back(Ambiguity { name, first, second, forms })
+}
+
+test "conflicts in different records print differently" {
+  layout = Layout.new([:literal("sales_"), :value("year", :digits)], keys: ["store", "till"])
+  var rows = records([
+    "year=2023 value=1",
+    "year=2023 value=2",
+    `store=A till=1 year=2023 value=5"`,
+    `store=A till=1 year=2023 value=a\b`,
+  ])
+
+  for edit row in rows[..2] { row["store"] = "A, till=1" }
+  expect layout.to_wide(rows).conflicts.map(conflict => "{conflict}") == [
+    `sales_2023 of (store="A, till=1") could be "1" at index 0 or "2" at index 1`,
+    `sales_2023 of (store="A", till="1") could be "5\"" at index 2 or "a\\b" at index 3`,
+  ]
+}
+
+test "a quote is escaped in a value that doesn't fit its shape" {
+  layout = sales_layout()
+  rows = records([`store=A year=20"23 region=north sales=1`])
+  expect refusal_message(() => layout.to_wide(rows))
+    == `the row at index 0 has the year "20\"23", which doesn't fit that part's shape`
 }
