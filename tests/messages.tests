@@ -1,4 +1,4 @@
-import reshape { Ambiguity, FormsError, Layout, LayoutError, Part, Refusal }
+import reshape { Ambiguity, Conflict, Contender, FormsError, Layout, LayoutError, Part, Refusal }
 import ./helpers { records, refusal_message, sales_layout }
 
 test "a refusal names the field, and the row if there is one" {
@@ -58,26 +58,34 @@ test "an ambiguity shows where each part ends, even if the separator is a comma"
     == `Paris, Texas, US could be ("Paris", "Texas, US") or ("Paris, Texas", "US")`
 }
 
+// Reads a text in quotes, such as "a\"b", from the start of a message. Returns it and the rest.
+fn read_quoted(message: Str) -> (Text, Str)? {
+  var rest = try message.strip_prefix("\""), text = ""
+  while not rest.starts_with("\"") {
+    is_escaped = rest.starts_with("\\")
+    if is_escaped { rest = rest[1..] }
+    c = try rest.chars.first()
+    if is_escaped != (c is '"' | '\\') { return none }
+    text.push_char(c)
+    rest = rest[c.utf8_size()..]
+  }
+
+  (text, rest[1..])
+}
+
 // Reads a reading such as ("a", "b") from the start of a text. Returns its parts and the rest.
 fn read_reading(text: Str) -> (List<Text>, Str)? {
-  var rest = try text.strip_prefix("(\"")
+  var rest = try text.strip_prefix("(")
   var parts = List<Text>()
   loop {
-    var part = ""
-    while not rest.starts_with("\"") {
-      is_escaped = rest.starts_with("\\")
-      if is_escaped { rest = rest[1..] }
-      c = try rest.chars.first()
-      if is_escaped != (c is '"' | '\\') { return none }
-      part.push_char(c)
-      rest = rest[c.utf8_size()..]
-    }
-
+    (part, after_part) = try read_quoted(rest)
     parts.push(part)
-    if rest.strip_prefix("\")") is some(after) { return (parts, after) }
-    rest = try rest.strip_prefix(`", "`)
+    if after_part.strip_prefix(")") is some(after) { return (parts, after) }
+    rest = try after_part.strip_prefix(", ")
   }
 }
+
+const marks: List<Text> = ["", "a", "é", " ", ", ", "\"", "\\", "(", ")", " or ", "\n"]
 
 // If each reading can be read back from the message, no two can print alike.
 fn expect_reads_back(ambiguity: Ambiguity) {
@@ -96,7 +104,6 @@ fn expect_reads_back(ambiguity: Ambiguity) {
 }
 
 test "readings can be read back from a message, even if their parts have its punctuation" {
-  marks: List<Text> = ["", "a", "é", " ", ", ", "\"", "\\", "(", ")", " or ", "\n"]
   for a in marks {
     for b in marks {
       for c in marks {
@@ -141,4 +148,60 @@ test "a quote is escaped in a value that doesn't fit its shape" {
   rows = records([`store=A year=20"23 region=north sales=1`])
   expect refusal_message(() => layout.to_wide(rows))
     == `the row at index 0 has the year "20\"23", which doesn't fit that part's shape`
+}
+
+// The message has these texts in quotes, where the wording has a #, and is otherwise the wording.
+fn expect_quotes(message: Str, wording: Str, texts: [Text]) {
+  var rest = message
+  for i, words in wording.split('#').list() {
+    if i > 0 {
+      (text, after) = read_quoted(rest) else panic("can't read {message}")
+      expect text == texts[i - 1]
+      rest = after
+    }
+
+    expect rest.starts_with(words)
+    rest = rest[words.size..]
+  }
+
+  expect rest == ""
+}
+
+// If each text can be read back from a message, no two messages about different ones print alike.
+fn expect_all_read_back(a: Text, b: Text) {
+  conflict = Conflict {
+    keys: Map.of_pairs([("store", a), ("till", b)]),
+    field: "x",
+    contenders: [Contender { index: 0, value: b }, Contender { index: 1, value: a }],
+  }
+
+  expect_quotes("{conflict}", "x of (store=#, till=#) could be # at index 0 or # at index 1", [
+    a,
+    b,
+    b,
+    a,
+  ])
+
+  expect_quotes("{Refusal.missing_key(a)}", "no record has the key #", [a])
+  expect_quotes(
+    "{Refusal.misfit(0, "year", a)}",
+    "the row at index 0 has the year #, which doesn't fit that part's shape",
+    [a],
+  )
+
+  expect_quotes(
+    "{Refusal.no_form_fits(0, "x", [("year", a), ("region", b)])}",
+    "the row at index 0 has x with year=#, region=#, which no form fits",
+    [a, b],
+  )
+}
+
+test "keys and values can be read back from a message, even if they have its punctuation" {
+  for a in marks {
+    for b in marks { expect_all_read_back(a + b, b + a + b) }
+  }
+}
+
+test "any keys and values can be read back from a message" (a: Text, b: Text) {
+  expect_all_read_back(a, b)
 }
