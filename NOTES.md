@@ -15,7 +15,7 @@ Each holds however many forms of name the layout has.
    drops the record number. It drops a row's dimensions only if all else in that row is a key, in
    `keep`, the record number, or reported as ambiguous.
 6. Going wide never refuses rows that going long made.
-7. Two different readings never print alike.
+7. Two different readings never print alike, nor do a layout's conflicts in different records.
 8. The order in which I list the forms never changes the records, which names and cells are reported,
    or whether a call is refused.
 9. A measurement has the same dimensions in its row as in its wide name. It never gains or loses one.

@@ -160,11 +160,13 @@ Each direction returns the new `records` and two reports. Look at both before yo
 - **`ambiguous`** has each name that can be read two ways, with two of its readings. Going long copies
   such a field whole. To have it split, narrow a shape until one reading is left. Going wide also
   reports the ambiguous names that it builds. An ambiguity prints as
-  `Paris, Texas, US could be ("Paris", "Texas, US") or ("Paris, Texas", "US")`, with a backslash before
-  any double quote or backslash in a part.
+  `Paris, Texas, US could be ("Paris", "Texas, US") or ("Paris, Texas", "US")`.
 - **`conflicts`** has each cell that values compete for, with all those values and the indexes of
   their records. Going wide leaves that cell absent. Going long keeps every value, and reports the
-  conflicts that records with the same keys will cause on the way back.
+  conflicts that records with the same keys will cause on the way back. A conflict prints as
+  `sales_2023 of (store="A", till="1") could be "5" at index 2 or "7" at index 3`.
+
+Wherever a message quotes a text, each double quote or backslash in it has a backslash before it.
 
 To settle conflicts, pass `to_wide_combining` one of `combine.sum` (exact, for decimals),
 `combine.first`, `combine.last` and `combine.agreed`, or your own `(measure, values) => …`. If it
@@ -272,7 +274,7 @@ refuses the name otherwise. The proof of the round trip rests on that check.
 - When the combiner is asked, and that it gets the right measure and just that cell's values, in order.
 - Which `Refusal` a call fails with, the row and the field that it names, the wording of messages, and
   the order of a record's rows and fields.
-- That two different readings never print alike. The tests read them back from the message.
+- That different readings, keys and values never print alike. The tests read them back from the message.
 - `field_names`, `combine.first`, `combine.last` and `combine.sum`. Sums are tested against
   whole-number arithmetic.
 

@@ -31,7 +31,7 @@ Ambiguity is Shown {
   }
 }
 
-// A part may hold a comma or a quote, so it takes quotes and escapes to show where each one ends.
+// A text may hold a comma or a quote, so it takes quotes and escapes to show where each one ends.
 fn quote(text: Str) -> Text { `"` + text.replace(`\`, `\\`).replace(`"`, `\"`) + `"` }
 
 fn quote_each(texts: [Text]) -> Text { texts.map(text => quote(text)).join(", ") }

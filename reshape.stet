@@ -45,8 +45,8 @@ pub data Contender { index: Int, value: Text }
 
 Conflict is Shown {
   fn text(self) -> Text {
-    keys = @keys.map((key, value) => "{key}={value}").join(", ")
-    values = @contenders.map(contender => "\"{contender.value}\" at index {contender.index}")
+    keys = @keys.map((key, value) => "{key}={quote(value)}").join(", ")
+    values = @contenders.map(contender => "{quote(contender.value)} at index {contender.index}")
     "{@field} of ({keys}) could be {values.join(" or ")}"
   }
 }
@@ -97,7 +97,7 @@ Refusal is Shown {
       }
       :missing_dimension(index, name) => "the row at index {index} has no {name}"
       :misfit(index, name, value) => {
-        "the row at index {index} has the {name} \"{value}\", which doesn't fit that part's shape"
+        "the row at index {index} has the {name} {quote(value)}, which doesn't fit that part's shape"
       }
       :overwrites_key(index, name) => "the row at index {index} would overwrite the key {name}"
       :not_a_measure(index, name) => {

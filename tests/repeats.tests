@@ -17,7 +17,7 @@ test "going long keeps the rows of records with the same keys, and reports where
   long = sales_layout().to_long(twins())
   expect long.records.map(row => row["sales"]) == ["1", "5", "2", "3"]
   expect long.conflicts.map(conflict => "{conflict}")
-    == [`sales_2023_north of (store=A) could be "1" at index 0 or "3" at index 2`]
+    == [`sales_2023_north of (store="A") could be "1" at index 0 or "3" at index 2`]
 }
 
 test "a record number keeps such records apart" {
@@ -72,7 +72,7 @@ test "going long reports an unsplit field that differs between records with the 
   ]))
 
   expect long.conflicts.map(conflict => "{conflict}")
-    == [`boss of (store=A) could be "Ann" at index 0 or "" at index 1`]
+    == [`boss of (store="A") could be "Ann" at index 0 or "" at index 1`]
 }
 
 test "records with the same keys and no cell in common come back as one, with no report" {

@@ -47,7 +47,7 @@ test "the copies of a kept field have to agree" {
 
   expect wide.records == records(["store=A city=Oslo sales_2023_north=1 sales_2024_north=2"])
   expect wide.conflicts.map(conflict => "{conflict}")
-    == [`boss of (store=A) could be "Ann" at index 0 or "Bo" at index 1`]
+    == [`boss of (store="A") could be "Ann" at index 0 or "Bo" at index 1`]
 }
 
 test "a new name that can be read two ways is written, and reported" {
