@@ -103,6 +103,18 @@ fn adjacent_shapes(first: ShapeKind, second: ShapeKind, size: Int) -> Bool {
   layout.read_name("1".repeat(2 * size)) is not :unmatched
 }
 
+// The names grow while the shapes stay small. Each shape fits nearly anywhere in them.
+fn long_names(kinds: [ShapeKind], size: Int) -> Bool {
+  parts: List<Part> = List.filled_by(kinds.size, i => :value("d{i}", kinds[i].shape(2)))
+  var record = record_of("x", 0)
+  for n in 0..50 {
+    record["1".repeat(size) + "{n}"] = "1"
+    record["1".repeat(size) + "{n}_"] = "1"
+  }
+
+  comes_back(Layout.new(parts, keys: ["store"]), [record])
+}
+
 type LongSide = whole | fraction
 
 // Adds one long number to many short ones that cancel out, after this percentage of them.
@@ -131,6 +143,15 @@ fn main() -> u8 {
     for second in ShapeKind.all {
       case = "{first.name} and then {second.name}"
       results.push(grows_gently(case, 1_600, 2, size => adjacent_shapes(first, second, size)))
+    }
+  }
+
+  for first in ShapeKind.all {
+    alone = "long names of {first.name}"
+    results.push(grows_gently(alone, 8_000, 1, size => long_names([first], size)))
+    for second in ShapeKind.all {
+      case = "{alone} and then {second.name}"
+      results.push(grows_gently(case, 8_000, 1, size => long_names([first, second], size)))
     }
   }
 
