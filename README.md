@@ -191,10 +191,10 @@ and its first plain column. Correct the name, or list it in `keep`. If all else 
 **Beside a real measure, a misspelled one can't be told from a plain column,** so it's copied, with no
 report: `year=2024 region=north Sales=10 returns=2` gives `Sales=10 returns_2024_north=2`.
 
-A million cells take about half a second each way, in memory. Reading a name takes time that is at
-worst quadratic in its length, for each part of each form, and for each different length of word in a
-`:one_of`. The reading is remembered for the rest of the call. A cell's time also grows with the number
-of dimensions in all the forms together.
+A million cells take about half a second each way, in memory. Reading a name takes time in proportion
+to its length, for each part of each form. At worst, a literal, an `:exact_digits` or a `:one_of`
+multiplies that by the sum of the different lengths that it allows. The reading is remembered for the
+rest of the call. A cell's time also grows with the number of dimensions in all the forms together.
 
 ## What's proved
 These hold for every layout, with any number of forms, with or without a total label, and every input.

@@ -34,8 +34,8 @@ pub fn Piece.fits(self, chars: [Char]) -> Bool {
   chars.size > 0 and match self {
     :digits => chars.all(c => c is '0'..='9')
     :exact_digits(count) => chars.size == count and chars.all(c => c is '0'..='9')
-    :without(banned) => chars.all(c => not banned.has(c))
-    // Hashing every stretch of a name, whatever its size, would take cubic time.
+    :without(banned) => banned.all(c => not chars.has(c))
+    // Hashing every stretch of a name, whatever its size, would take quadratic time.
     :one_of(words) => words.sizes.has(chars.size) and words.set.has(chars)
   }
 }
@@ -98,9 +98,48 @@ fn finishing_row(piece: Piece, name: [Char], can_follow: [Bool]) -> List<Bool> {
   proved require can_follow.size == name.size + 1
   claim is_row(piece, name, can_follow, result)
 
-  var row = List<Bool>()
-  for start in 0..name.size + 1 {
-    row.push(shortest_end(piece, name, start, can_follow) is not none)
+  match piece {
+    :digits | :without(_) => row_of_any_size(piece, name, can_follow)
+    :exact_digits(count) => row_of_sizes(piece, [count], name, can_follow)
+    :one_of(words) => row_of_sizes(piece, words.sizes.keys(), name, can_follow)
+  }
+}
+
+// A piece of any size takes one character, and then either ends or goes on as it would from there.
+fn row_of_any_size(piece: Piece, name: [Char], can_follow: [Bool]) -> List<Bool> {
+  proved require can_follow.size == name.size + 1 and piece is :digits | :without(_)
+  claim is_row(piece, name, can_follow, result)
+
+  var row = List.filled(name.size + 1, false)
+  for start in reverse 0..name.size {
+    row[start] = (can_follow[start + 1] or row[start + 1]) and piece.fits(name[start..start + 1])
+  }
+
+  row
+}
+
+// Any other piece can only start one of its sizes before a place where the rest can be read.
+fn row_of_sizes(piece: Piece, sizes: [Int], name: [Char], can_follow: [Bool]) -> List<Bool> {
+  proved require can_follow.size == name.size + 1 and has_sizes(piece, name, sizes)
+  claim is_row(piece, name, can_follow, result)
+
+  var row = List.filled(name.size + 1, false)
+  for end in 0..name.size + 1 {
+    invariant every start in 0..name.size + 1 {
+      row[start] == any done in 0..end { is_step(piece, name, can_follow, start, done) }
+    }
+
+    if not can_follow[end] { continue }
+
+    spec before = row
+    for i, size in sizes {
+      invariant row.size == name.size + 1 and every start in 0..name.size + 1 {
+        row[start]
+          == (before[start] or (sizes[..i].has(end - start) and spans(piece, name, start, end)))
+      }
+
+      if 0 < size <= end and piece.fits(name[end - size..end]) { row[end - size] = true }
+    }
   }
 
   row
@@ -157,8 +196,8 @@ fn longest_end(piece: Piece, name: [Char], start: Int, can_follow: [Bool]) -> In
   none
 }
 
-// Returns a position that the piece can't extend beyond. Without it, reading would take time cubic
-// in the name's length.
+// Returns a position that the piece can't extend beyond. Without it, a walk would take time
+// quadratic in the name's length.
 fn Piece.reach(self, name: [Char], start: Int) -> Int {
   proved require 0 <= start <= name.size
   claim start <= result <= name.size
@@ -210,6 +249,15 @@ spec fn has_step(piece: Piece, name: [Char], can_follow: [Bool], start: Int) -> 
 spec fn is_row(piece: Piece, name: [Char], can_follow: [Bool], row: [Bool]) -> Bool {
   row.size == name.size + 1
     and every start in 0..row.size { row[start] == has_step(piece, name, can_follow, start) }
+}
+
+// Whether each place for the piece in this name has one of these sizes.
+spec fn has_sizes(piece: Piece, name: [Char], sizes: [Int]) -> Bool {
+  every start: Int {
+    every end: Int {
+      if spans(piece, name, start, end) { sizes.has(end - start) }
+    }
+  }
 }
 
 // Whether the table's rows are right from `first` on.
