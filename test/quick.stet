@@ -1,6 +1,6 @@
-// Checks that tables with long names go long and wide in a second or two.
+// Checks that tables with long names or many forms go long and wide in a second or two.
 import random
-import reshape { Layout, Record }
+import reshape { Layout, Part, Record }
 
 // Twice what a user is promised, since other scripts run beside this one.
 const time_limit = 4s
@@ -46,6 +46,46 @@ fn sequence_counts() -> Record {
   record
 }
 
+// A layout with a form for each of `count` numbers.
+fn layout_of(count: Int, form: fn(Int) -> List<Part>) -> Layout {
+  Layout.with_forms(List.filled_by(count, n => form(n)), keys: ["id"])
+}
+
+// A record with `per_form` fields for each of `count` forms.
+fn record_of(count: Int, per_form: Int, name: fn(Int, Int) -> Text) -> Record {
+  var record = Record()
+  record["id"] = "1"
+  for n in 0..count {
+    for i in 0..per_form { record[name(n, i)] = "1" }
+  }
+
+  record
+}
+
+const wording = "Thinking about your most recent visit to one of our stores in the last twelve "
+  + "months, how satisfied or dissatisfied were you with each of the following?"
+
+fn survey_is_quick() -> Bool {
+  layout = layout_of(300, n => {
+    [:field(:one_of(["Q{n}. {wording}"])), :literal(" - "), :value("item", :text)]
+  })
+
+  record = record_of(300, 10, (n, i) => "Q{n}. {wording} - item {i}")
+  is_quick("a form for each question", layout, record, 10, 302)
+}
+
+fn measures_are_quick() -> Bool {
+  rest: List<Part> = [
+    :literal("_"),
+    :value("year", :digits),
+    :literal("_"),
+    :value("region", :text),
+  ]
+  layout = layout_of(400, n => [Part.field(:one_of(["measure{n}"]))] + rest)
+  record = record_of(400, 40, (n, i) => "measure{n}_{2000 + i}_north_east")
+  is_quick("a form for each measure", layout, record, 40, 403)
+}
+
 fn main() -> u8 {
   counts = sequence_counts()
   any_text = Layout.new([:value("sequence", :text)], keys: ["sample"])
@@ -53,6 +93,8 @@ fn main() -> u8 {
   results: List<Bool> = [
     is_quick("sequences", any_text, counts, 50_000, 3),
     is_quick("sequences without _", no_gap, counts, 50_000, 3),
+    survey_is_quick(),
+    measures_are_quick(),
   ]
 
   if results.has(false) { 1 } else { 0 }
