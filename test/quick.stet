@@ -1,14 +1,19 @@
 // Checks that tables with long names or many forms go long and wide in a second or two.
 import random
-import reshape { Layout, Part, Record }
-
-// Twice what a user is promised, since other scripts run beside this one.
-const time_limit = 4s
+import reshape { Layout, Part, Record, Shape }
 
 data WrongAnswer { case: Text }
 
-// Whether the record becomes `row_count` rows of `field_count` fields, and comes back, in time.
-fn is_quick(case: Str, layout: Layout, record: Record, row_count: Int, field_count: Int) -> Bool {
+// Whether the record becomes `row_count` rows of `field_count` fields, and comes back, in time. The
+// usual limit is twice what a user is promised, since other scripts run beside this one.
+fn is_quick(
+  case: Str,
+  layout: Layout,
+  record: Record,
+  row_count: Int,
+  field_count: Int,
+  time_limit: Duration = 4s,
+) -> Bool {
   original: List<Record> = [record]
 
   // A busy machine may spoil one measurement.
@@ -71,7 +76,7 @@ fn survey_is_quick() -> Bool {
   })
 
   record = record_of(300, 10, (n, i) => "Q{n}. {wording} - item {i}")
-  is_quick("a form for each question", layout, record, 10, 302)
+  is_quick("a form for each question", layout, record, 10, 302, time_limit: 2s)
 }
 
 fn measures_are_quick() -> Bool {
@@ -83,19 +88,49 @@ fn measures_are_quick() -> Bool {
   ]
   layout = layout_of(400, n => [Part.field(:one_of(["measure{n}"]))] + rest)
   record = record_of(400, 40, (n, i) => "measure{n}_{2000 + i}_north_east")
-  is_quick("a form for each measure", layout, record, 40, 403)
+  is_quick("a form for each measure", layout, record, 40, 403, time_limit: 2s)
+}
+
+type Place = first | middle | last
+type Job = measure | dimension
+type Length = short | long
+
+// The forms differ only at the end of one word, which may be anywhere in a name and have any job.
+fn forms_are_quick(place: Place, job: Job, length: Length) -> Bool {
+  (stem, per_form) = if length is :short { ("measure", 40) } else { (wording, 10) }
+  layout = layout_of(400, n => {
+    word = Shape.one_of(["{stem}{n}."])
+    var parts: List<Part> = [:value("year", :digits), :value("region", :text)]
+    parts.insert(Int(place), if job is :measure { :field(word) } else { :value("word", word) })
+    [parts[0], :literal("_"), parts[1], :literal("_"), parts[2]]
+  })
+
+  record = record_of(400, per_form, (n, i) => {
+    var texts: List<Text> = ["{2000 + i}", "north_east"]
+    texts.insert(Int(place), "{stem}{n}.")
+    texts.join("_")
+  })
+
+  (row_count, field_count) = if job is :measure { (per_form, 403) } else { (400 * per_form, 5) }
+  is_quick("a {length.name} {job.name}, {place.name}", layout, record, row_count, field_count)
 }
 
 fn main() -> u8 {
   counts = sequence_counts()
   any_text = Layout.new([:value("sequence", :text)], keys: ["sample"])
   no_gap = Layout.new([:value("sequence", :without("_"))], keys: ["sample"])
-  results: List<Bool> = [
+  var results: List<Bool> = [
     is_quick("sequences", any_text, counts, 50_000, 3),
     is_quick("sequences without _", no_gap, counts, 50_000, 3),
     survey_is_quick(),
     measures_are_quick(),
   ]
+
+  for place in Place.all {
+    for job in Job.all {
+      for length in Length.all { results.push(forms_are_quick(place, job, length)) }
+    }
+  }
 
   if results.has(false) { 1 } else { 0 }
 }
