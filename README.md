@@ -193,8 +193,10 @@ report: `year=2024 region=north Sales=10 returns=2` gives `Sales=10 returns_2024
 
 A million cells take about half a second each way, in memory. Reading a name takes time in proportion
 to its length, for each part of each form. At worst, a literal, an `:exact_digits` or a `:one_of`
-multiplies that by the sum of the different lengths that it allows. The reading is remembered for the
-rest of the call. A cell's time also grows with the number of dimensions in all the forms together.
+multiplies that by the sum of the different lengths that it allows. A form is passed over quickly if
+the name lacks its literals or its words, and the reading is remembered for the rest of the call. So
+50,000 names of 1,500 letters, or 16,000 names in 400 forms, take about a second each way at most. A
+cell's time also grows with the number of dimensions in all the forms together.
 
 ## What's proved
 These hold for every layout, with any number of forms, with or without a total label, and every input.
@@ -281,5 +283,5 @@ refuses the name otherwise. The proof of the round trip rests on that check.
 Besides the examples, both directions are compared with the slow, plain version in tests/plain.tests,
 on random layouts of one to three forms, with and without a label, and records with awkward names,
 several keys and repeated keys. test/large.stet takes a million cells each way, in one form, in two and
-with a label, and test/growth.stet checks how time grows with the size of the input and the number of
-forms.
+with a label. test/growth.stet checks how time grows with the size of the input, the length of its names
+and the number of forms, and test/quick.stet times tables with long names or hundreds of forms.

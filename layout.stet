@@ -368,9 +368,10 @@ fn Form.new(
 fn Form.is_named(self, measure: Str) -> Bool {
   claim result == @names(measure)
 
+  proof decoded_is_chars_of(measure)
   has_field_part(@wide.parts)
     and @wide.parts.all(part => part is not :field(_) or part is :field(:one_of(_)))
-    and @long.parse(measure) is not :unmatched
+    and @long.parse(measure, measure.char_list()) is not :unmatched
 }
 
 // Returns how a wide field's name reads in all the forms together, which is a quick way to try out
@@ -414,11 +415,13 @@ fn Layout.parse(self, name: Str) -> FormReading {
 
   claim (result is :ambiguous(_)) == @has_two_readings(name)
 
+  chars = name.char_list()
+  proof chars_are_listed(name, chars)
   var found: FormReading = :unmatched
   for index, form in @forms {
     invariant @is_found_among(name, found, index)
 
-    texts = match form.wide.parse(name) {
+    texts = match form.wide.parse(name, chars) {
       :unmatched => continue
       :one(only) => only
       :ambiguous(both) if found is :unmatched => return :ambiguous(@in_form(index, both))
@@ -500,7 +503,9 @@ fn Part.piece(self) -> Piece {
   }
 }
 
-fn NameFormat.parse(self, name: Str) -> Reading {
+// `chars` are the name's characters, which the caller lists once for all the forms.
+fn NameFormat.parse(self, name: Str, chars: [Char]) -> Reading {
+  proved require chars == chars_of(name)
   claim is_right_reading(result, @parts, name)
   claim (result is :ambiguous(_)) == is_ambiguous(@parts, name)
 
@@ -508,12 +513,14 @@ fn NameFormat.parse(self, name: Str) -> Reading {
     every texts: List<Text> { not reads_only_as(@parts, name, texts) }
   }
 
-  chars = name.char_list()
-  proof chars_are_listed(name, chars)
   match pattern.read_name(@pieces, chars) {
     :unmatched => {
       prove every texts: List<Text> { not reads_as(@parts, name, texts) } by {
-        if reads_as(@parts, name, texts) { a_reading_makes_cuts(@parts, @pieces, name, texts) }
+        if reads_as(@parts, name, texts) {
+          a_reading_makes_cuts(@parts, @pieces, name, texts)
+          spec cuts = pattern.AnyCuts { at: cuts_of(@parts, texts) }
+          prove not pattern.is_reading(@pieces, chars, cuts.at)
+        }
       }
 
       :unmatched

@@ -153,9 +153,11 @@ fn Layout.long_role(self, name: Str) -> LongRole {
   // Going long leaves an ambiguous name in the rows, where it mustn't be taken for a measure.
   if @parse(name) is :ambiguous(ambiguity) { return :whole(ambiguity) }
 
+  chars = name.char_list()
+  proof chars_are_listed(name, chars)
   var by_form = TextsByForm()
   for index, form in @forms {
-    match form.long.parse(name) {
+    match form.long.parse(name, chars) {
       :one(texts) => by_form.push(texts)
       :ambiguous(ambiguity) => return :whole(@in_form(index, ambiguity))
       :unmatched => by_form.push(none)

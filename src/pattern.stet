@@ -3,23 +3,54 @@
 // What one piece of a name may be. No piece is empty.
 pub type Piece = digits | exact_digits(Int) | without(List<Char>) | one_of(Words)
 
-pub type Words { pub readonly set: Set<List<Char>>, sizes: Set<Int>, longest: Size }
-  claim every word in @set { @sizes.has(word.size) and word.size <= @longest }
+pub type Words { pub readonly set: Set<List<Char>>, sizes: Set<Int>, shortest: Size, longest: Size }
+  claim every word in @set { @sizes.has(word.size) and @shortest <= word.size <= @longest }
 
 pub fn Words.new(texts: [Text]) -> Words {
   claim every chars: List<Char> {
     result.set.has(chars) == any text in texts { text.chars.remaining() == chars }
   }
 
-  var set = Set<List<Char>>(), sizes = Set<Int>(), longest: Size = 0
+  var set = Set<List<Char>>(), sizes = Set<Int>()
+  var shortest: Size = Size.largest(), longest: Size = 0
   for text in texts {
     word = text.char_list()
+    shortest = min(shortest, word.size)
     longest = max(longest, word.size)
     sizes.add(word.size)
     set.add(word)
   }
 
-  Words { set, sizes, longest }
+  Words { set, sizes, shortest, longest }
+}
+
+fn Words.has(self, chars: [Char]) -> Bool {
+  claim result == @set.has(chars)
+
+  // Comparing stops at the first difference, and hashing doesn't.
+  if @set.size == 1 { return @set.key_at(0) == chars }
+
+  // Hashing every stretch of a name, whatever its size, would take quadratic time.
+  @sizes.has(chars.size) and @set.has(chars)
+}
+
+// Returns the first position, from `earliest` to `latest`, where the name has one of the words.
+fn Words.first_start(self, name: [Char], earliest: Int, latest: Int) -> Int? {
+  proved require 0 <= earliest
+  claim if result is some(found) { earliest <= found <= latest }
+  claim every start in earliest..latest + 1 {
+    every end in start..name.size + 1 {
+      if @set.has(name[start..end]) { result is some(found) and found <= start }
+    }
+  }
+
+  for start in earliest..min(latest, name.size - @shortest) + 1 {
+    if @sizes.any(size => 0 <= size <= name.size - start and @has(name[start..start + size])) {
+      return start
+    }
+  }
+
+  none
 }
 
 // The positions at which a name is cut, from 0 to its size. Piece i is `cuts[i]..cuts[i + 1]`.
@@ -35,8 +66,7 @@ pub fn Piece.fits(self, chars: [Char]) -> Bool {
     :digits => chars.all(c => c is '0'..='9')
     :exact_digits(count) => chars.size == count and chars.all(c => c is '0'..='9')
     :without(banned) => banned.all(c => not chars.has(c))
-    // Hashing every stretch of a name, whatever its size, would take quadratic time.
-    :one_of(words) => words.sizes.has(chars.size) and words.set.has(chars)
+    :one_of(words) => words.has(chars)
   }
 }
 
@@ -44,7 +74,7 @@ pub fn Piece.fits(self, chars: [Char]) -> Bool {
 // the longest. Those are the same exactly when there's no other reading.
 pub fn read_name(pieces: [Piece], name: [Char]) -> Readings {
   claim if result is :unmatched {
-    every cuts: [Int] { not is_reading(pieces, name, cuts) }
+    every cuts: AnyCuts { not is_reading(pieces, name, cuts.at) }
   }
 
   claim if result is :one(only) {
@@ -57,11 +87,15 @@ pub fn read_name(pieces: [Piece], name: [Char]) -> Readings {
     a != b and is_reading(pieces, name, a) and is_reading(pieces, name, b)
   }
 
+  if not has_its_words(pieces, name) { return :unmatched }
+
   can_finish = finishing_table(pieces, name)
-  prove every cuts: [Int] {
-    if is_reading(pieces, name, cuts) { can_finish[0][0] }
+  prove every cuts: AnyCuts {
+    if is_reading(pieces, name, cuts.at) { can_finish[0][0] }
   } by {
-    if is_reading(pieces, name, cuts) { reading_is_in_table(pieces, name, can_finish, cuts, 0) }
+    if is_reading(pieces, name, cuts.at) {
+      reading_is_in_table(pieces, name, can_finish, cuts.at, 0)
+    }
   }
 
   if not can_finish[0][0] { return :unmatched }
@@ -77,6 +111,32 @@ pub fn read_name(pieces: [Piece], name: [Char]) -> Readings {
   }
 
   if shortest == longest { :one(shortest) } else { :several(shortest, longest) }
+}
+
+// Whether the name has a word from each list, in order, and roughly where it belongs. That rules
+// out most names that are meant for other pieces, at far less cost than the table.
+fn has_its_words(pieces: [Piece], name: [Char]) -> Bool {
+  claim every cuts: AnyCuts {
+    if is_reading(pieces, name, cuts.at) { result }
+  }
+
+  var earliest = 0, latest = 0
+  for i, piece in pieces {
+    invariant 0 <= earliest and latest <= name.size and every cuts: AnyCuts {
+      if is_reading(pieces, name, cuts.at) { earliest <= cuts.at[i] <= latest }
+    }
+
+    if piece is :one_of(words) {
+      start = words.first_start(name, earliest, latest) else return false
+      earliest = start + words.shortest
+      latest = min(latest + words.longest, name.size)
+    } else {
+      earliest += 1
+      latest = name.size
+    }
+  }
+
+  true
 }
 
 // Item [i][start] says whether `name[start..]` can be read as `pieces[i..]`.
@@ -221,6 +281,9 @@ pub spec fn is_reading(pieces: [Piece], name: [Char], cuts: [Int]) -> Bool {
     and cuts[pieces.size] == name.size
     and every i in 0..pieces.size { spans(pieces[i], name, cuts[i], cuts[i + 1]) }
 }
+
+// Cuts for a claim that there are none. Unlike a list in code, these have no limit on their number.
+pub spec data AnyCuts { at: List<Int> }
 
 pub spec fn spans(piece: Piece, name: [Char], start: Int, end: Int) -> Bool {
   0 <= start < end <= name.size and allows(piece, name[start..end])
