@@ -368,7 +368,6 @@ fn Form.new(
 fn Form.is_named(self, measure: Str) -> Bool {
   claim result == @names(measure)
 
-  proof decoded_is_chars_of(measure)
   has_field_part(@wide.parts)
     and @wide.parts.all(part => part is not :field(_) or part is :field(:one_of(_)))
     and @long.parse(measure, measure.char_list()) is not :unmatched
@@ -416,7 +415,6 @@ fn Layout.parse(self, name: Str) -> FormReading {
   claim (result is :ambiguous(_)) == @has_two_readings(name)
 
   chars = name.char_list()
-  proof chars_are_listed(name, chars)
   var found: FormReading = :unmatched
   for index, form in @forms {
     invariant @is_found_among(name, found, index)
@@ -516,11 +514,7 @@ fn NameFormat.parse(self, name: Str, chars: [Char]) -> Reading {
   match pattern.read_name(@pieces, chars) {
     :unmatched => {
       prove every texts: List<Text> { not reads_as(@parts, name, texts) } by {
-        if reads_as(@parts, name, texts) {
-          a_reading_makes_cuts(@parts, @pieces, name, texts)
-          spec cuts = pattern.AnyCuts { at: cuts_of(@parts, texts) }
-          prove not pattern.is_reading(@pieces, chars, cuts.at)
-        }
+        if reads_as(@parts, name, texts) { a_reading_makes_cuts(@parts, @pieces, name, texts) }
       }
 
       :unmatched

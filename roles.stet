@@ -154,7 +154,6 @@ fn Layout.long_role(self, name: Str) -> LongRole {
   if @parse(name) is :ambiguous(ambiguity) { return :whole(ambiguity) }
 
   chars = name.char_list()
-  proof chars_are_listed(name, chars)
   var by_form = TextsByForm()
   for index, form in @forms {
     match form.long.parse(name, chars) {

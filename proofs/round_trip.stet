@@ -81,8 +81,6 @@ proof fn Layout.long_rows_have_the_keys(self, records: [Record], rows: [Record])
     prove every i, record in records { @leads_back(i, record, rows[starts.at[i]]) } by {
       @a_row_leads_back(i, record, rows[starts.at[i]])
     }
-
-    if records.size > 0 { prove @leads_back(0, records[0], rows[0]) }
   }
 }
 

@@ -185,6 +185,7 @@ fn row_of_sizes(piece: Piece, sizes: [Int], name: [Char], can_follow: [Bool]) ->
 
   var row = List.filled(name.size + 1, false)
   for end in 0..name.size + 1 {
+    // The row has the start of each step that ends before here.
     invariant every start in 0..name.size + 1 {
       row[start] == any done in 0..end { is_step(piece, name, can_follow, start, done) }
     }
