@@ -33,6 +33,22 @@ test "the copies of a kept field are never added up" {
   expect wide.conflicts.map(conflict => conflict.field) == ["area"]
 }
 
+test "an empty kept field conflicts with a filled one, and an absent one doesn't" {
+  layout = Layout.new(sales_parts(), keys: ["store"], keep: ["manager"])
+  filled = records(["store=A manager=Kim year=2023 region=north sales=1"])
+
+  empty = records(["store=A manager= year=2024 region=north sales=2"])
+  contested = layout.to_wide_combining(filled + empty, combine.first)
+  expect contested.records == records(["store=A sales_2023_north=1 sales_2024_north=2"])
+  expect contested.conflicts.map(conflict => "{conflict}")
+    == [`manager of (store="A") could be "Kim" at index 0 or "" at index 1`]
+
+  absent = records(["store=A year=2024 region=north sales=2"])
+  wide = layout.to_wide_combining(filled + absent, combine.first)
+  expect wide.records == records(["store=A manager=Kim sales_2023_north=1 sales_2024_north=2"])
+  expect wide.ambiguous.is_empty() and wide.conflicts.is_empty()
+}
+
 test "different measurements that spell one name are never combined" {
   rows = records(["store=A year=a region=b_c x=1", "store=A year=a_b region=c x=2"])
   wide = loose_layout().to_wide_combining(rows, combine.sum)

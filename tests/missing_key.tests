@@ -43,6 +43,19 @@ test "it's enough for one record to have a key, even an empty one" {
   expect refusal_message(() => layout.to_wide(rows[..1])) == `no record has the key "till"`
 }
 
+test "a key that's misspelled in only some rows isn't caught, and those rows merge" {
+  rows = records([
+    "store=A year=2023 region=north sales=1",
+    "Store=2 year=2023 region=north sales=10",
+    "Store=3 year=2023 region=north sales=5",
+  ])
+
+  wide = sales_layout().to_wide_combining(rows, combine.sum)
+  expect wide.records
+    == records(["store=A sales_2023_north=1", "Store_2023_north=5 sales_2023_north=15"])
+  expect wide.ambiguous.is_empty() and wide.conflicts.is_empty()
+}
+
 test "an empty list lacks no key" {
   layout = keyed_by(["store", "till"], record_number: each<Str?>(none, "n"))
   expect layout.to_long([]).records.is_empty() and layout.to_wide([]).records.is_empty()

@@ -1,6 +1,8 @@
 // Measures that a form names, by giving a list of words for each of its :field parts.
 import reshape { Layout, Part, Shape }
-import ./helpers { mixed_forms, mixed_layout, records, refusal_message, sales_layout, sales_parts }
+import ./helpers {
+  mixed_forms, mixed_layout, records, refusal_message, sales_layout, sales_parts, yearly_parts,
+}
 
 fn two_fields(first: Shape, second: Shape) -> List<Part> {
   [:field(first), :literal("_"), :field(second), :literal("_"), :value("year", :digits)]
@@ -54,4 +56,11 @@ test "a form names no measure if one of its :field parts isn't a list of words" 
     "net_sales"
   )
   _ = Layout.new(parts, ["store"], keep: ["net_sales"])
+}
+
+test "of several fields with two jobs, a dimension is named first, then a key, then a kept field" {
+  parts = yearly_parts(:one_of(["sales", "returns", "staff"]))
+  expect Layout.new(parts, ["staff"], ["returns"], "sales") fails :repeated_name("staff")
+  expect Layout.new(parts, ["store"], ["returns"], "sales") fails :repeated_name("returns")
+  expect Layout.new(parts, ["staff"], keep: ["year"]) fails :repeated_name("year")
 }

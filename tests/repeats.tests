@@ -64,6 +64,16 @@ test "the keys still count beside a record number, as in rows from two batches" 
   expect numbered_layout().to_wide(rows).records == batches
 }
 
+test "each call numbers its records from 1, so the numbers don't part records from two calls" {
+  batches = records(["store=A sales_2023_north=1", "store=A sales_2024_north=2"])
+  rows = batches.flat_map(record => numbered_layout().to_long([record]).records)
+  expect rows.map(row => row["n"]) == ["1", "1"]
+
+  wide = numbered_layout().to_wide(rows)
+  expect wide.records == records(["store=A sales_2023_north=1 sales_2024_north=2"])
+  expect wide.ambiguous.is_empty() and wide.conflicts.is_empty()
+}
+
 test "going long reports an unsplit field that differs between records with the same keys" {
   layout = Layout.new(sales_parts(), keys: ["store"], keep: ["city", "boss"])
   long = layout.to_long(records([

@@ -26,6 +26,12 @@ test "an empty label is rejected, with one form or with two" {
   expect Layout.with_forms(mixed_forms(), keys: ["store"], total_label: "") fails :empty_label
 }
 
+test "an empty label is the error, whatever else is wrong with the layout" {
+  expect Layout.with_forms([], keys: ["store"], total_label: "") fails :empty_label
+  expect Layout.new([], keys: ["store"], total_label: "") fails :empty_label
+  expect Layout.new(sales_parts(), keys: ["year"], total_label: "") fails :empty_label
+}
+
 test "any other label is accepted, even a blank or a field's name" {
   label = each("all", " ", "store", "year")
   _ = Layout.new(sales_parts(), keys: ["store"], total_label: label)

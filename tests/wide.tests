@@ -1,4 +1,4 @@
-import reshape { Ambiguity, Conflict, Contender, Layout, Part }
+import reshape { Ambiguity, Conflict, Contender, Layout, Part, Reshaped }
 import ./helpers { loose_layout, records, sales_layout, sales_parts }
 
 test "rows with the same keys become one record, wherever they are" {
@@ -56,6 +56,25 @@ test "a new name that can be read two ways is written, and reported" {
   expect wide.ambiguous.map(ambiguity => ambiguity.name) == ["sales_2023_north_east"]
 }
 
+test "an ambiguous name that's kept is only reported if going wide builds it" {
+  layout = Layout.new(sales_parts(year: :text), keys: ["store"], keep: ["sales_2023_north_east"])
+  kept = records(["store=A sales_2023_north_east=1"])
+  unchanged = Reshaped { records: kept, ambiguous: [], conflicts: [] }
+  expect layout.to_long(kept) == unchanged and layout.to_wide(kept) == unchanged
+
+  built = layout.to_wide(records(["store=A year=2023 region=north_east sales=1"]))
+  expect built.records == kept and built.conflicts.is_empty()
+  expect built.ambiguous.map(ambiguity => "{ambiguity}") == [
+    "sales_2023_north_east could be "
+      + `("sales", "2023", "north_east") or ("sales_2023", "north", "east")`,
+  ]
+}
+
+test "ambiguous names are reported in the order of a row's fields, whether built or copied" {
+  wide = loose_layout().to_wide(records(["store=A a_b_c_d=1 year=1 region=n_e x=2 e_f_g_h=3"]))
+  expect wide.ambiguous.map(ambiguity => ambiguity.name) == ["a_b_c_d", "x_1_n_e", "e_f_g_h"]
+}
+
 test "different measurements that spell one name compete for its cell" {
   wide = loose_layout().to_wide(records([
     "store=A year=2023 region=north_east sales=1",
@@ -83,6 +102,16 @@ test "a measurement with no place to go is refused" {
     1,
     "id_1_a",
   )
+}
+
+test "the refusal names the first bad row of the first record that has one" {
+  rows = records([
+    "store=A year=2023 region=north sales=1",
+    "store=B year=2023 sales=2",
+    "store=A year=n/a region=north sales=3",
+  ])
+
+  expect sales_layout().to_wide(rows) fails :misfit(2, "year", "n/a")
 }
 
 test "going long and then wide restores the records" {
