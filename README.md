@@ -284,4 +284,4 @@ Besides the examples, both directions are compared with the slow, plain version 
 on random layouts of one to three forms, with and without a label, and records with awkward names,
 several keys and repeated keys. test/large.stet takes a million cells each way, in one form, in two and
 with a label. test/growth.stet checks how time grows with the size of the input, the length of its names
-and the number of forms, and test/quick.stet times tables with long names or hundreds of forms.
+and the number of forms, and test/time_limits.sh times tables with long names or hundreds of forms.
