@@ -2,19 +2,24 @@
 // and on enough small ones to take as long, so the machine's speed doesn't matter.
 import reshape { Layout, Part, Record, Shape }
 import reshape/combine
+import /timing/round_trip { WrongAnswer }
 
 const scale = 16
 const max_slowdown = 4.0
 
-data WrongAnswer { case: Text }
+// How fast a case's time may grow: in proportion to its size to this power.
+table Growth | power: Size {
+  linear     | 1
+  quadratic  | 2
+}
 
-// Whether the time of `run` is at most in proportion to its size to this power. `run` returns
+// Whether the time of `run` grows no faster than it's allowed to. `run` takes a size, and returns
 // whether it got the right answer.
-fn grows_gently<E>(case: Str, size: Int, power: Size, run: fn(Int) -> Bool fails E) -> Bool {
+fn grows_gently<E>(case: Str, size: Int, allowed: Growth, run: fn(Int) -> Bool fails E) -> Bool {
   // A busy machine may spoil one measurement.
   for _ in 0..3 {
     start = Clock.monotonic()
-    for _ in 0..scale.pow(power) { _ = run(size / scale) }
+    for _ in 0..scale.pow(allowed.power) { _ = run(size / scale) }
     middle = Clock.monotonic()
     if not run(size) { fail WrongAnswer { case } }
 
@@ -71,13 +76,16 @@ fn kept_fields(size: Int) -> Bool {
   comes_back(by_year(keep: record.keys()), [record])
 }
 
-// Each form has a dimension of its own, and each name is tried in every form.
+// Each form has a name and a dimension of its own. This may be quadratic, since each name is tried
+// in every form.
 fn many_forms(size: Int) -> Bool {
   forms: List<List<Part>> =
     List.filled_by(size, n => [:literal("x"), :value("d{n}", :one_of(["{n}"]))])
   comes_back(Layout.with_forms(forms, keys: ["store"]), [record_of("x", size)])
 }
 
+// The words grow with the name. This may be quadratic, since a word may be tried at each place in
+// the name, and each try reads the whole word.
 fn long_choices(size: Int) -> Bool {
   questions = List.filled_by(50, n => "q".repeat(size) + "{n}?")
   layout = Layout.new([:field(:one_of(questions)), :value("who", :text)], keys: [])
@@ -97,13 +105,15 @@ fn ShapeKind.shape(self, size: Int) -> Shape {
   }
 }
 
-// Nearly every stretch of this name fits each shape, or only just fails to.
+// Nearly every stretch of this name fits each shape, or only just fails to. This may be quadratic
+// as `long_choices` may, since an :exact_digits or a :one_of grows with the name.
 fn adjacent_shapes(first: ShapeKind, second: ShapeKind, size: Int) -> Bool {
   layout = Layout.new([:field(first.shape(size)), :value("k", second.shape(size))], keys: [])
   layout.read_name("1".repeat(2 * size)) is not :unmatched
 }
 
-// The names grow while the shapes stay small. Each shape fits nearly anywhere in them.
+// Each shape fits nearly anywhere in these names. This has to be linear, since the shapes stay
+// small while the names grow, so trying one at each place costs no more in a longer name.
 fn long_names(kinds: [ShapeKind], size: Int) -> Bool {
   parts: List<Part> = List.filled_by(kinds.size, i => :value("d{i}", kinds[i].shape(2)))
   var record = record_of("x", 0)
@@ -128,37 +138,39 @@ fn lopsided_sum(side: LongSide, percent: Int, size: Int) -> Bool {
 
 fn main() -> u8 {
   var results: List<Bool> = [
-    grows_gently("a repeated record", 64_000, 1, repeated_record),
-    grows_gently("a repeated row", 64_000, 1, repeated_row),
-    grows_gently("a crowded cell", 64_000, 1, crowded_cell),
-    grows_gently("many records", 64_000, 1, many_records),
-    grows_gently("many fields to split", 64_000, 1, split_fields),
-    grows_gently("many ambiguous fields", 64_000, 1, ambiguous_fields),
-    grows_gently("many kept fields", 64_000, 1, kept_fields),
-    grows_gently("many forms", 800, 2, many_forms),
-    grows_gently("long choices", 4_000, 2, long_choices),
+    grows_gently("a repeated record", 64_000, :linear, repeated_record),
+    grows_gently("a repeated row", 64_000, :linear, repeated_row),
+    grows_gently("a crowded cell", 64_000, :linear, crowded_cell),
+    grows_gently("many records", 64_000, :linear, many_records),
+    grows_gently("many fields to split", 64_000, :linear, split_fields),
+    grows_gently("many ambiguous fields", 64_000, :linear, ambiguous_fields),
+    grows_gently("many kept fields", 64_000, :linear, kept_fields),
+    grows_gently("many forms", 800, :quadratic, many_forms),
+    grows_gently("long choices", 4_000, :quadratic, long_choices),
   ]
 
   for first in ShapeKind.all {
     for second in ShapeKind.all {
       case = "{first.name} and then {second.name}"
-      results.push(grows_gently(case, 1_600, 2, size => adjacent_shapes(first, second, size)))
+      results.push(
+        grows_gently(case, 1_600, :quadratic, size => adjacent_shapes(first, second, size))
+      )
     }
   }
 
   for first in ShapeKind.all {
     alone = "long names of {first.name}"
-    results.push(grows_gently(alone, 8_000, 1, size => long_names([first], size)))
+    results.push(grows_gently(alone, 8_000, :linear, size => long_names([first], size)))
     for second in ShapeKind.all {
       case = "{alone} and then {second.name}"
-      results.push(grows_gently(case, 8_000, 1, size => long_names([first, second], size)))
+      results.push(grows_gently(case, 8_000, :linear, size => long_names([first, second], size)))
     }
   }
 
   for side in LongSide.all {
     for percent in [0, 50, 100] {
       case = "a sum with a long {side.name} part at {percent}%"
-      results.push(grows_gently(case, 32_000, 1, size => lopsided_sum(side, percent, size)))
+      results.push(grows_gently(case, 32_000, :linear, size => lopsided_sum(side, percent, size)))
     }
   }
 

@@ -1,12 +1,7 @@
 // Takes large inputs of several kinds long and then wide again, and says how long each way took.
 import reshape { Layout, Part, Record, Shape }
 import reshape/combine
-
-type Mismatch { case: Text }
-
-Mismatch is Shown {
-  fn text(self) -> Text { "wrong records for {@case}" }
-}
+import /timing/round_trip { WrongAnswer, time_round_trip }
 
 const yearly: List<Part> = [:field(:text), :literal("_"), :value("year", :digits)]
 
@@ -37,34 +32,27 @@ fn with_staff(take records: List<Record>) -> List<Record> {
   records
 }
 
-fn round_trip(case: Str, layout: Layout, original: [Record]) {
-  start = Clock.monotonic()
-  long = layout.to_long(original)
-  middle = Clock.monotonic()
-  wide = layout.to_wide(long.records)
-  Console.print("{case}: long in {middle - start}, wide in {Clock.monotonic() - middle}")
-  if wide.records != original { fail Mismatch { case } }
-}
-
 fn main() {
   layout = sales_layout(:text)
   regions: List<Text> = ["north", "south", "east", "west", "center"]
-  round_trip("a million cells", layout, sales(10_000, regions))
+  _ = time_round_trip("a million cells", layout, sales(10_000, regions))
 
   mixed = Layout.with_forms([regional(:text), yearly], keys: ["store"])
-  round_trip("a million cells in two forms", mixed, with_staff(sales(9_000, regions)))
+  _ = time_round_trip("a million cells in two forms", mixed, with_staff(sales(9_000, regions)))
 
   labeled = Layout.with_forms([regional(:text), yearly], keys: ["store"], total_label: "all")
-  round_trip("a million cells with a label", labeled, with_staff(sales(9_000, regions)))
+  _ = time_round_trip("a million cells with a label", labeled, with_staff(sales(9_000, regions)))
 
   counties = List.filled_by(5_000, n => "county{n}")
-  round_trip("100,000 names", sales_layout(:one_of(counties)), sales(1, counties))
+  _ = time_round_trip("100,000 names", sales_layout(:one_of(counties)), sales(1, counties))
 
   long_names = ["7".repeat(5_000) + "x", "1_".repeat(2_500)]
-  round_trip("names of 5,000 characters", layout, sales(1, long_names))
+  _ = time_round_trip("names of 5,000 characters", layout, sales(1, long_names))
 
   row: Record =
     Map.of_pairs([("store", "A"), ("year", "2023"), ("region", "north"), ("sales", "0.01")])
   total = layout.to_wide_combining(List.filled(200_000, row), combine.sum)
-  if total.records[0]["sales_2023_north"] != "2000.00" { fail Mismatch { case: "a crowded cell" } }
+  if total.records[0]["sales_2023_north"] != "2000.00" {
+    fail WrongAnswer { case: "a crowded cell" }
+  }
 }

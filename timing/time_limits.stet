@@ -1,12 +1,14 @@
 // Checks that tables with long names or many forms go long and wide in a second or two.
+// test/time_limits.sh builds and runs it.
 import random
-import reshape { Layout, Part, Record, Shape }
+import reshape { Layout, Part, Record, Reshaped, Shape }
+import ./round_trip { WrongAnswer, time_round_trip }
 
-data WrongAnswer { case: Text }
+fn has_reports(result: Reshaped) -> Bool { result.ambiguous.size + result.conflicts.size > 0 }
 
 // Whether the record becomes `row_count` rows of `field_count` fields, and comes back, in time. The
 // usual limit is twice what a user is promised, since other scripts run beside this one.
-fn is_quick(
+fn is_in_time(
   case: Str,
   layout: Layout,
   record: Record,
@@ -18,22 +20,15 @@ fn is_quick(
 
   // A busy machine may spoil one measurement.
   for _ in 0..2 {
-    start = Clock.monotonic()
-    long = layout.to_long(original)
-    middle = Clock.monotonic()
-    wide = layout.to_wide(long.records)
-    end = Clock.monotonic()
-    Console.print("{case}: long in {middle - start}, wide in {end - middle}")
-
-    if long.records.size != row_count
-        or long.records.any(row => row.size != field_count)
-        or wide.records != original
-        or long.ambiguous.size + long.conflicts.size + wide.ambiguous.size + wide.conflicts.size
-          > 0 {
+    trip = time_round_trip(case, layout, original)
+    if trip.long.records.size != row_count
+        or trip.long.records.any(row => row.size != field_count)
+        or has_reports(trip.long)
+        or has_reports(trip.wide) {
       fail WrongAnswer { case }
     }
 
-    if max(middle - start, end - middle) <= time_limit { return true }
+    if trip.longest_time <= time_limit { return true }
   }
 
   false
@@ -70,16 +65,16 @@ fn record_of(count: Int, per_form: Int, name: fn(Int, Int) -> Text) -> Record {
 const wording = "Thinking about your most recent visit to one of our stores in the last twelve "
   + "months, how satisfied or dissatisfied were you with each of the following?"
 
-fn survey_is_quick() -> Bool {
+fn survey_is_in_time() -> Bool {
   layout = layout_of(300, n => {
     [:field(:one_of(["Q{n}. {wording}"])), :literal(" - "), :value("item", :text)]
   })
 
   record = record_of(300, 10, (n, i) => "Q{n}. {wording} - item {i}")
-  is_quick("a form for each question", layout, record, 10, 302, time_limit: 2s)
+  is_in_time("a form for each question", layout, record, 10, 302, time_limit: 2s)
 }
 
-fn measures_are_quick() -> Bool {
+fn measures_are_in_time() -> Bool {
   rest: List<Part> = [
     :literal("_"),
     :value("year", :digits),
@@ -88,7 +83,7 @@ fn measures_are_quick() -> Bool {
   ]
   layout = layout_of(400, n => [Part.field(:one_of(["measure{n}"]))] + rest)
   record = record_of(400, 40, (n, i) => "measure{n}_{2000 + i}_north_east")
-  is_quick("a form for each measure", layout, record, 40, 403, time_limit: 2s)
+  is_in_time("a form for each measure", layout, record, 40, 403, time_limit: 2s)
 }
 
 type Place = first | middle | last
@@ -96,7 +91,7 @@ type Job = measure | dimension
 type Length = short | long
 
 // The forms differ only at the end of one word, which may be anywhere in a name and have any job.
-fn forms_are_quick(place: Place, job: Job, length: Length) -> Bool {
+fn forms_are_in_time(place: Place, job: Job, length: Length) -> Bool {
   (stem, per_form) = if length is :short { ("measure", 40) } else { (wording, 10) }
   layout = layout_of(400, n => {
     word = Shape.one_of(["{stem}{n}."])
@@ -112,7 +107,7 @@ fn forms_are_quick(place: Place, job: Job, length: Length) -> Bool {
   })
 
   (row_count, field_count) = if job is :measure { (per_form, 403) } else { (400 * per_form, 5) }
-  is_quick("a {length.name} {job.name}, {place.name}", layout, record, row_count, field_count)
+  is_in_time("a {length.name} {job.name}, {place.name}", layout, record, row_count, field_count)
 }
 
 fn main() -> u8 {
@@ -120,15 +115,15 @@ fn main() -> u8 {
   any_text = Layout.new([:value("sequence", :text)], keys: ["sample"])
   no_gap = Layout.new([:value("sequence", :without("_"))], keys: ["sample"])
   var results: List<Bool> = [
-    is_quick("sequences", any_text, counts, 50_000, 3),
-    is_quick("sequences without _", no_gap, counts, 50_000, 3),
-    survey_is_quick(),
-    measures_are_quick(),
+    is_in_time("sequences", any_text, counts, 50_000, 3),
+    is_in_time("sequences without _", no_gap, counts, 50_000, 3),
+    survey_is_in_time(),
+    measures_are_in_time(),
   ]
 
   for place in Place.all {
     for job in Job.all {
-      for length in Length.all { results.push(forms_are_quick(place, job, length)) }
+      for length in Length.all { results.push(forms_are_in_time(place, job, length)) }
     }
   }
 
