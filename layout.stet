@@ -21,37 +21,11 @@ pub type Reading = unmatched | one(List<Text>) | ambiguous(Ambiguity)
 // `forms` has the index of each reading's form, and the lower one comes first.
 pub data Ambiguity { name: Text, first: List<Text>, second: List<Text>, forms: (Int, Int)? = none }
 
-Ambiguity is Shown {
-  fn text(self) -> Text {
-    (first, second) = (quote_each(@first), quote_each(@second))
-    match @forms {
-      some((a, b)) => "{@name} could be ({first}) in form {a} or ({second}) in form {b}"
-      none => "{@name} could be ({first}) or ({second})"
-    }
-  }
-}
-
-// A text may hold a comma or a quote, so it takes quotes and escapes to show where each one ends.
-fn quote(text: Str) -> Text { `"` + text.replace(`\`, `\\`).replace(`"`, `\"`) + `"` }
-
-fn quote_each(texts: [Text]) -> Text { texts.map(text => quote(text)).join(", ") }
-
 pub type LayoutError =
   | no_value_part
   | empty_shape(Int)  // The index of a part whose shape asks for no text, or allows none.
   | repeated_name(Text)
   | empty_label
-
-LayoutError is Shown {
-  fn text(self) -> Text {
-    match self {
-      :no_value_part => "at least one part of the name has to become a value"
-      :empty_shape(index) => "the part at index {index} has to match at least one character"
-      :repeated_name(name) => "the layout gives the field {name} two jobs"
-      :empty_label => "the total label can't be empty"
-    }
-  }
-}
 
 // Why a list of forms makes no layout.
 pub type FormsError =
@@ -61,19 +35,6 @@ pub type FormsError =
   // The index of a form that has a :field part while form 0 has none, or the other way around.
   | mixed_forms(Int)
   | empty_label
-
-FormsError is Shown {
-  fn text(self) -> Text {
-    match self {
-      :no_forms => "a layout needs at least one form"
-      :bad_form(index, error) => "in form {index}, {error}"
-      :mixed_forms(index) => {
-        "only one of forms 0 and {index} has a :field part: give one to every form, or to none"
-      }
-      :empty_label => "{LayoutError.empty_label}"
-    }
-  }
-}
 
 // Describes a set of records both wide and long, so one layout serves for both directions.
 pub type Layout {

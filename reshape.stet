@@ -5,7 +5,7 @@
 
 pub module
 
-part layout, roles, groups, long, wide
+part layout, roles, groups, long, wide, messages
 part meaning, laws
 part proofs/names, proofs/roles, proofs/long, proofs/groups, proofs/wide, proofs/cells
 part proofs/points, proofs/spelling, proofs/round_trip, proofs/losses, proofs/labels
@@ -43,14 +43,6 @@ pub data Conflict { keys: Record, field: Text, contenders: List<Contender> }
 // A value, and the index in the input of the record that had it.
 pub data Contender { index: Int, value: Text }
 
-Conflict is Shown {
-  fn text(self) -> Text {
-    keys = @keys.map((key, value) => "{key}={quote(value)}").join(", ")
-    values = @contenders.map(contender => "{quote(contender.value)} at index {contender.index}")
-    "{@field} of ({keys}) could be {values.join(" or ")}"
-  }
-}
-
 // Why records couldn't be reshaped without losing a value or changing its meaning.
 pub type Refusal =
   // The first key that no record has. Going wide, the record number counts, and comes first.
@@ -78,40 +70,3 @@ pub type Refusal =
   | no_form_fits(Int, Text, List<(Text, Text)>)
   // A row's index, a measure, and the lowest two of the forms that fit it there.
   | several_forms_fit(Int, Text, Int, Int)
-
-Refusal is Shown {
-  fn text(self) -> Text {
-    match self {
-      :missing_key(name) => "no record has the key {quote(name)}"
-      :name_taken(name) => "the long rows need the name {name} for a field of their own"
-      :stray_field(name) => {
-        "{name} can't be split, and would pass for a measurement: list it in the layout's keep"
-      }
-      :stray_measure(name) => "{name} can't be split, and would pass for a measurement: rename it"
-      :irreversible(name, long_name) => {
-        "{name} would become {long_name}, which has another meaning in a long row"
-      }
-      :label_in_name(name, dimension) => {
-        "{name} has the total label as its {dimension}, and would pass for a total: "
-          + "choose another label or list it in the layout's keep"
-      }
-      :missing_dimension(index, name) => "the row at index {index} has no {name}"
-      :misfit(index, name, value) => {
-        "the row at index {index} has the {name} {quote(value)}, which doesn't fit that part's shape"
-      }
-      :overwrites_key(index, name) => "the row at index {index} would overwrite the key {name}"
-      :not_a_measure(index, name) => {
-        "the row at index {index} has dimensions, but {name} isn't a measure: "
-          + "correct its name or list it in the layout's keep"
-      }
-      :no_form_fits(index, measure, dimensions) => {
-        pairs = dimensions.map(((name, value)) => "{name}={quote(value)}")
-        shown = if pairs.is_empty() { "no dimensions" } else { pairs.join(", ") }
-        "the row at index {index} has {measure} with {shown}, which no form fits"
-      }
-      :several_forms_fit(index, measure, first, second) => {
-        "the row at index {index} has {measure}, which forms {first} and {second} both fit"
-      }
-    }
-  }
-}
