@@ -5,7 +5,7 @@
 
 pub module
 
-part layout, roles, groups, long, wide, messages
+part layout, form, names, roles, groups, long, wide, messages
 part meaning, laws
 part proofs/names, proofs/roles, proofs/long, proofs/groups, proofs/wide, proofs/cells
 part proofs/points, proofs/spelling, proofs/round_trip, proofs/losses, proofs/labels
@@ -28,6 +28,27 @@ pub fn field_names(records: [Record]) -> List<Text> {
   names.into_list()
 }
 
+// What a part of a name may be. A part always has at least one character.
+pub type Shape =
+  | text               // Any characters.
+  | digits             // Any number of the digits 0 to 9.
+  | exact_digits(Int)  // This many of them.
+  | without(Text)      // Any characters but these.
+  | one_of(List<Text>)
+
+// One part of a wide field's name.
+pub type Part =
+  | literal(Text)       // Text that every name has here, such as "_".
+  | value(Text, Shape)  // In a long row, this part is the value of the field that's named here.
+  | field(Shape)        // In a long row, this part remains in the field's name.
+
+// How a name reads. A reading has the text of each part that isn't a literal.
+pub type Reading = unmatched | one(List<Text>) | ambiguous(Ambiguity)
+
+// A name and two different ways to read it. There may be more. If the layout has several forms,
+// `forms` has the index of each reading's form, and the lower one comes first.
+pub data Ambiguity { name: Text, first: List<Text>, second: List<Text>, forms: (Int, Int)? = none }
+
 // The new records, and what has to be looked at before they're relied on.
 pub data Reshaped {
   records: List<Record>,
@@ -42,6 +63,22 @@ pub data Conflict { keys: Record, field: Text, contenders: List<Contender> }
 
 // A value, and the index in the input of the record that had it.
 pub data Contender { index: Int, value: Text }
+
+// Why a list of parts makes no layout.
+pub type LayoutError =
+  | no_value_part
+  | empty_shape(Int)  // The index of a part whose shape asks for no text, or allows none.
+  | repeated_name(Text)
+  | empty_label
+
+// Why a list of forms makes no layout.
+pub type FormsError =
+  | no_forms
+  // The index of a form that wouldn't be accepted alone, and why not.
+  | bad_form(Int, LayoutError)
+  // The index of a form that has a :field part while form 0 has none, or the other way around.
+  | mixed_forms(Int)
+  | empty_label
 
 // Why records couldn't be reshaped without losing a value or changing its meaning.
 pub type Refusal =
