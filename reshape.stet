@@ -7,8 +7,9 @@ pub module
 
 part layout, form, names, roles, groups, long, wide, messages
 part meaning, laws
-part proofs/names, proofs/roles, proofs/long, proofs/groups, proofs/wide, proofs/cells
-part proofs/points, proofs/spelling, proofs/round_trip, proofs/losses, proofs/labels
+part proofs/form, proofs/parts, proofs/names, proofs/spelling, proofs/roles, proofs/points
+part proofs/groups, proofs/long, proofs/wide, proofs/cells
+part proofs/round_trip, proofs/losses, proofs/labels
 
 import unicode
 import ./src/cell { Entry, Origin }

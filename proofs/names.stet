@@ -185,3 +185,18 @@ proof fn same_texts_same_cuts(
 
   if count > 0 { same_texts_same_cuts(parts, chars, a, b, texts, count - 1) }
 }
+
+// The rest of this file is for reading a name in each form in turn.
+
+// Whether `found` has the only reading that the first `count` forms give, or says there's none.
+spec fn Layout.is_found_among(self, name: Str, found: FormReading, count: Int) -> Bool {
+  found is not :ambiguous(_)
+    and (if found is :one(form, texts) { form < count and @has_reading(name, form, texts) })
+    and every form in 0..count {
+      every texts: List<Text> {
+        if @has_reading(name, form, texts) {
+          found is :one(at, only) and at == form and only == texts
+        }
+      }
+    }
+}

@@ -1,6 +1,45 @@
 part of reshape
 
-// Why a name that a form has spelled can be read in that form, as the dimensions that it was given.
+// Why spelling a name undoes reading it, and why reading a name undoes spelling it.
+
+proof fn spelled_is_joined(
+  parts: [Part],
+  texts: [Text],
+  point: [Text],
+  field_texts: [Text],
+  count: Int,
+) {
+  require every i in 0..count {
+    text_from(parts, point, field_texts, i) == text_at(parts, texts, i)
+  }
+
+  decreases max(count, 0)
+  claim spelled(parts, point, field_texts, count) == joined(parts, texts, count)
+
+  if count > 0 {
+    spelled_is_joined(parts, texts, point, field_texts, count - 1)
+  }
+}
+
+proof fn Form.spelling_undoes_reading(self, name: Str, texts: [Text], row: Record) {
+  require reads_as(@wide.parts, name, texts), has_values_from(row, @wide.parts, texts)
+
+  spec field_texts = field_texts_of(@wide.parts, texts, @wide.parts.size)
+  claim spelled(@wide.parts, @values_in(row), field_texts, @wide.parts.size) == name.bytes
+
+  dimensions_are_counted(@wide.parts, @wide.parts.size)
+  field_texts_are_counted(@wide.parts, texts, @wide.parts.size)
+
+  // Each part says the same in both, so the whole names are equal.
+  spelled_is_joined(@wide.parts, texts, @values_in(row), field_texts, @wide.parts.size)
+}
+
+proof fn a_measure_is_spelled(parts: [Part], name: Str, texts: [Text]) {
+  require reads_as(parts, name, texts), every part in parts { part is not :value(_, _) }
+  claim spelled(parts, [], texts, parts.size) == name.bytes
+
+  prove every i in 0..parts.size { text_from(parts, [], texts, i) == text_at(parts, texts, i) }
+}
 
 // The reading that gives each of the first `count` parts the text that it was spelled with.
 spec fn merged(parts: [Part], values: [Text], field_texts: [Text], count: Int) -> [Text] {
@@ -25,25 +64,6 @@ proof fn merging_keeps_each_text(parts: [Part], values: [Text], field_texts: [Te
   if count > 0 {
     merging_keeps_each_text(parts, values, field_texts, count - 1)
   }
-}
-
-proof fn field_parts_are_counted(parts: [Part], count: Int) {
-  require 0 <= count <= parts.size
-  decreases count
-  claim field_parts(parts[..count]).size == holes(parts, count) - values_before(parts, count)
-  claim every i in 0..count {
-    if parts[i] is :field(_) {
-      field_parts(parts[..count]).get(holes(parts, i) - values_before(parts, i)) == parts[i]
-    }
-  }
-
-  claim every n, field in field_parts(parts[..count]) {
-    any i in 0..count {
-      parts[i] == field and holes(parts, i) - values_before(parts, i) == n
-    }
-  }
-
-  if count > 0 { field_parts_are_counted(parts, count - 1) }
 }
 
 proof fn a_measure_fits_its_fields(parts: [Part], measure: Str, texts: [Text]) {
