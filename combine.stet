@@ -69,6 +69,6 @@ fn Number.units_at(self, places: Size) -> Integer {
 fn Number.text(self) -> Text {
   sign = if @units.negative { "-" } else { "" }
   digits = @units.abs().decimal().pad_start(@places + 1, '0')
-  point = digits.size - @places
-  if @places == 0 { sign + digits } else { "{sign}{digits[..point]}.{digits[point..]}" }
+  whole_size = digits.size - @places
+  if @places == 0 { sign + digits } else { "{sign}{digits[..whole_size]}.{digits[whole_size..]}" }
 }

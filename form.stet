@@ -98,15 +98,15 @@ fn Form.new(
 
   // Going wide would copy such a measure, or drop it, and its value would lose its dimensions.
   for name in keys + keep {
-    if form.is_named(name) { fail :repeated_name(name) }
+    if form.names_measure(name) { fail :repeated_name(name) }
   }
 
-  if record_number is some(name) and form.is_named(name) { fail :repeated_name(name) }
+  if record_number is some(name) and form.names_measure(name) { fail :repeated_name(name) }
   form
 }
 
 // Whether the form spells this measure from :field parts that are all lists of words.
-fn Form.is_named(self, measure: Str) -> Bool {
+fn Form.names_measure(self, measure: Str) -> Bool {
   claim result == @names(measure)
 
   has_field_part(@wide.parts)

@@ -23,7 +23,7 @@ pub proof fn round_trip_restores_records(layout: Layout, records: [Record]) {
   }
 
   if layout.to_long(records) returns long and layout.to_wide(long.records) returns wide {
-    layout.forms_are_inverse(records, long.records, wide)
+    layout.going_wide_undoes_going_long(records, long.records, wide)
   }
 }
 
@@ -37,7 +37,7 @@ pub proof fn round_trip_loses_no_value(layout: Layout, records: [Record]) {
 
   if layout.to_long(records) returns long and layout.to_wide(long.records) returns wide {
     layout.values_land(long.records, wide)
-    layout.long_form_comes_back(records, long.records, wide)
+    layout.values_come_back(records, long.records, wide)
   }
 }
 
@@ -104,6 +104,6 @@ pub proof fn a_label_counts_as_absent(layout: Layout, a: [Record], b: [Record]) 
 
   layout.alike_rows_arrive_alike(a, b)
   if layout.to_wide(a) returns from_a and layout.to_wide(b) returns from_b {
-    layout.wide_forms_agree(a, b, from_a, from_b)
+    layout.wide_tables_agree(a, b, from_a, from_b)
   }
 }

@@ -16,7 +16,7 @@ pub fn Layout.to_long(self, records: [Record]) -> Reshaped fails Refusal {
 
   // The rows have every value, unchanged, and add only dimensions, labels and the record number.
   claim if succeeds {
-    any starts: Marks { @is_long_form(records, result.records, starts.at) }
+    any starts: Marks { @is_long_table(records, result.records, starts.at) }
   }
 
   // Each name with two readings is reported, unless it's listed, and the readings are real.
@@ -39,7 +39,7 @@ pub fn Layout.to_long(self, records: [Record]) -> Reshaped fails Refusal {
   var roles = Map<Text, WideRole>(), rows = List<Record>()
   spec var starts = Marks { at: [0] }
   for index, record in records {
-    invariant @are_wide_roles(roles) and @is_long_form(records[..index], rows, starts.at)
+    invariant @are_wide_roles(roles) and @is_long_table(records[..index], rows, starts.at)
     invariant every i in 0..index {
       every name, _ in records[i] { roles.has(name) }
     }

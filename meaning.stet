@@ -189,19 +189,19 @@ spec fn field_texts_of(parts: [Part], texts: [Text], count: Int) -> [Text] {
 }
 
 // What part i says, given a text for each :value part and a text for each :field part.
-spec fn text_from(parts: [Part], point: [Text], field_texts: [Text], i: Int) -> Text {
+spec fn text_from(parts: [Part], value_texts: [Text], field_texts: [Text], i: Int) -> Text {
   part = parts.get(i) else return ""
   match part {
     :literal(text) => text
-    :value(_, _) => point.get(values_before(parts, i)) else ""
+    :value(_, _) => value_texts.get(values_before(parts, i)) else ""
     :field(_) => field_texts.get(holes(parts, i) - values_before(parts, i)) else ""
   }
 }
 
-spec fn spelled(parts: [Part], point: [Text], field_texts: [Text], count: Int) -> [u8] {
+spec fn spelled(parts: [Part], value_texts: [Text], field_texts: [Text], count: Int) -> [u8] {
   if count <= 0 { return [] }
-  spelled(parts, point, field_texts, count - 1)
-    + text_from(parts, point, field_texts, count - 1).bytes
+  spelled(parts, value_texts, field_texts, count - 1)
+    + text_from(parts, value_texts, field_texts, count - 1).bytes
 }
 
 spec fn Layout.lists(self, name: Str) -> Bool { @keys.has(name) or @keep.has(name) }
@@ -476,7 +476,7 @@ spec fn Layout.is_only_place(self, rows: [Record], at: Int, name: Str, field: St
 spec data Marks { at: List<Int> }
 
 // The rows from `starts[i]` up to `starts[i + 1]` are those of record i.
-spec fn Layout.is_long_form(self, records: [Record], rows: [Record], starts: [Int]) -> Bool {
+spec fn Layout.is_long_table(self, records: [Record], rows: [Record], starts: [Int]) -> Bool {
   starts.size == records.size + 1
     and starts[0] == 0
     and starts[records.size] == rows.size
@@ -668,7 +668,7 @@ spec fn Layout.are_firsts(self, rows: [Record], firsts: [Int]) -> Bool {
 }
 
 // There's one record for each set of keys, in the order that those first appear.
-spec fn Layout.is_wide_form(
+spec fn Layout.is_wide_table(
   self,
   rows: [Record],
   firsts: [Int],

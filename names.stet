@@ -189,8 +189,8 @@ fn NameFormat.texts(self, chars: [Char], cuts: Cuts) -> List<Text> {
 }
 
 // Builds a name from a text for each :value part and a text for each :field part.
-fn NameFormat.spell(self, dimensions: [Text], field_texts: [Text]) -> Text {
-  claim result.bytes == spelled(@parts, dimensions, field_texts, @parts.size)
+fn NameFormat.spell(self, value_texts: [Text], field_texts: [Text]) -> Text {
+  claim result.bytes == spelled(@parts, value_texts, field_texts, @parts.size)
 
   var name = "", values_used = 0, fields_used = 0
   for i, part in @parts {
@@ -200,7 +200,7 @@ fn NameFormat.spell(self, dimensions: [Text], field_texts: [Text]) -> Text {
     match part {
       :literal(text) => name.add(text)
       :value(_, _) => {
-        name.add(dimensions[values_used])
+        name.add(value_texts[values_used])
         values_used += 1
       }
       :field(_) => {

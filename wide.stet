@@ -8,7 +8,7 @@ pub fn Layout.to_wide(self, rows: [Record]) -> Reshaped fails Refusal {
   claim if succeeds { @reports_names(rows, result.ambiguous) }
   claim if succeeds { @keeps_dimensions(rows, result.ambiguous) }
   claim if succeeds {
-    any firsts: Marks { @is_wide_form(rows, firsts.at, result, never_combine) }
+    any firsts: Marks { @is_wide_table(rows, firsts.at, result, never_combine) }
   }
 
   claim if succeeds {
@@ -33,7 +33,7 @@ pub fn Layout.to_wide_combining(self, rows: [Record], combine: fn(Str, [Text]) -
   claim if succeeds { @reports_names(rows, result.ambiguous) }
   claim if succeeds { @keeps_dimensions(rows, result.ambiguous) }
   claim if succeeds {
-    any firsts: Marks { @is_wide_form(rows, firsts.at, result, combine) }
+    any firsts: Marks { @is_wide_table(rows, firsts.at, result, combine) }
   }
 
   claim if succeeds {
@@ -170,8 +170,8 @@ fn Layout.place(
   var first_plain: Str? = none
   for name, value in row {
     invariant names.are_right(self) and names.still_report(old names)
-    invariant if known_point is some(point) {
-      names.has_point(self, row, point) and @has_measure(row)
+    invariant if known_point is some(point_number) {
+      names.has_point(self, row, point_number) and @has_measure(row)
     }
 
     invariant if first_plain is some(column) { row.has(column) and @is_plain_column(column) }
@@ -195,17 +195,19 @@ fn Layout.place(
       }
     }
 
-    field = names.field_number(self, name)
-    if first_plain is none and names.fields.value_at(field) is :whole(none) { first_plain = name }
+    field_number = names.field_number(self, name)
+    if first_plain is none and names.fields.value_at(field_number) is :whole(none) {
+      first_plain = name
+    }
 
-    match names.fields.value_at(field) {
+    match names.fields.value_at(field_number) {
       :dimension | :record_number => {}
       :listed | :whole(_) =>
         cells.add(name, Entry { index, name: proof_only(name), origin: :copied, value })
       :measure(_) => {
-        point = known_point else names.point_number(self, row)
-        known_point = point
-        number = names.measurement_number(self, index, row, point, field)
+        point_number = known_point else names.point_number(self, row)
+        known_point = point_number
+        number = names.measurement_number(self, index, row, point_number, field_number)
         prove every other: Text {
           if @measures(row, name, other) { other == names.measurements.value_at(number) }
         } by {
@@ -297,36 +299,37 @@ fn Names.measurement_number(
   layout: Layout,
   index: Int,
   row: Record,
-  point: Int,
-  field: Int,
+  point_number: Int,
+  field_number: Int,
 ) -> Int fails Refusal {
-  proved require @are_right(layout) and @has_point(layout, row, point) and 0 <= field < @fields.size
+  proved require @are_right(layout) and @has_point(layout, row, point_number)
+  proved require 0 <= field_number < @fields.size
   claim if fails {
-    not layout.has_one_fit(row, @fields.key_at(field))
-      or any key in layout.keys { layout.is_wide_name(row, @fields.key_at(field), key) }
+    not layout.has_one_fit(row, @fields.key_at(field_number))
+      or any key in layout.keys { layout.is_wide_name(row, @fields.key_at(field_number), key) }
   }
 
   claim if succeeds {
     @are_right(layout)
       and @still_report(old self)
       and 0 <= result < @measurements.size
-      and @measurements.key_at(result) == (point, field)
+      and @measurements.key_at(result) == (point_number, field_number)
   }
 
   claim identical(@fields, old @fields) and identical(@points, old @points)
 
-  if @measurements.position((point, field)) is some(number) { return number }
+  if @measurements.position((point_number, field_number)) is some(number) { return number }
 
-  :measure(by_form) = @fields.value_at(field) else panic("the field is a measure")
-  name = layout.wide_name(index, row, @fields.key_at(field), by_form)
-  proof layout.a_point_decides_the_name(row, @fields.key_at(field), name)
+  :measure(by_form) = @fields.value_at(field_number) else panic("the field is a measure")
+  name = layout.wide_name(index, row, @fields.key_at(field_number), by_form)
+  proof layout.a_point_decides_the_name(row, @fields.key_at(field_number), name)
   if layout.keys.has(name) { fail :overwrites_key(index, name) }
   if layout.parse(name) is :ambiguous(ambiguity) { @ambiguous[name] = ambiguity }
-  @measurements.position_or_insert((point, field), name)
+  @measurements.position_or_insert((point_number, field_number), name)
 }
 
 // Returns the name of the long field that a measurement came from.
 fn Names.measure_of(self, measurement: Int) -> Str {
-  (_, field) = @measurements.key_at(measurement)
-  @fields.key_at(field)
+  (_, field_number) = @measurements.key_at(measurement)
+  @fields.key_at(field_number)
 }

@@ -112,8 +112,8 @@ proof fn Layout.same_arrivals_same_records(
   from_b: Reshaped,
 ) {
   require @arrive_alike(a, b)
-  require @is_wide_form(a, of_a.at, from_a, never_combine)
-  require @is_wide_form(b, of_b.at, from_b, never_combine)
+  require @is_wide_table(a, of_a.at, from_a, never_combine)
+  require @is_wide_table(b, of_b.at, from_b, never_combine)
   claim have_same_cells(from_a.records, from_b.records)
 
   @same_keys_same_firsts(a, b, of_a.at, of_b.at)
@@ -129,7 +129,7 @@ proof fn Layout.same_arrivals_same_records(
   }
 }
 
-proof fn Layout.wide_forms_agree(
+proof fn Layout.wide_tables_agree(
   self,
   a: [Record],
   b: [Record],
@@ -137,14 +137,14 @@ proof fn Layout.wide_forms_agree(
   from_b: Reshaped,
 ) {
   require @arrive_alike(a, b)
-  require any firsts: Marks { @is_wide_form(a, firsts.at, from_a, never_combine) }
-  require any firsts: Marks { @is_wide_form(b, firsts.at, from_b, never_combine) }
+  require any firsts: Marks { @is_wide_table(a, firsts.at, from_a, never_combine) }
+  require any firsts: Marks { @is_wide_table(b, firsts.at, from_b, never_combine) }
   claim from_a.records == from_b.records
 
   prove every of_a: Marks {
     every of_b: Marks {
-      if @is_wide_form(a, of_a.at, from_a, never_combine)
-          and @is_wide_form(b, of_b.at, from_b, never_combine) {
+      if @is_wide_table(a, of_a.at, from_a, never_combine)
+          and @is_wide_table(b, of_b.at, from_b, never_combine) {
         have_same_cells(from_a.records, from_b.records)
       }
     }

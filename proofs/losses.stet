@@ -48,7 +48,7 @@ proof fn Layout.a_value_lands(
   name: Str,
   field: Str,
 ) {
-  require @is_wide_form(rows, firsts.at, wide, never_combine),
+  require @is_wide_table(rows, firsts.at, wide, never_combine),
     every row in rows { @can_go_wide(row) }
   require 0 <= at < rows.size, @lands_in(rows[at], name, field)
   claim @has_landed(wide, at, rows[at], field, rows[at][name])
@@ -67,12 +67,12 @@ proof fn Layout.a_value_lands(
 }
 
 proof fn Layout.values_land(self, rows: [Record], wide: Reshaped) {
-  require any firsts: Marks { @is_wide_form(rows, firsts.at, wide, never_combine) }
+  require any firsts: Marks { @is_wide_table(rows, firsts.at, wide, never_combine) }
   require every row in rows { @can_go_wide(row) }
   claim @have_landed(rows, wide)
 
   prove every firsts: Marks {
-    if @is_wide_form(rows, firsts.at, wide, never_combine) { @have_landed(rows, wide) }
+    if @is_wide_table(rows, firsts.at, wide, never_combine) { @have_landed(rows, wide) }
   } by {
     prove every at, row in rows {
       every name, value in row {
@@ -87,12 +87,12 @@ proof fn Layout.values_land(self, rows: [Record], wide: Reshaped) {
 }
 
 proof fn Layout.keys_land(self, rows: [Record], wide: Reshaped) {
-  require any firsts: Marks { @is_wide_form(rows, firsts.at, wide, never_combine) }
+  require any firsts: Marks { @is_wide_table(rows, firsts.at, wide, never_combine) }
   require not @misses_a_key(rows), every row in rows { @can_go_wide(row) }
   claim every key in @keys { not is_missing(wide.records, key) }
 
   prove every firsts: Marks {
-    if @is_wide_form(rows, firsts.at, wide, never_combine) {
+    if @is_wide_table(rows, firsts.at, wide, never_combine) {
       every key in @keys { not is_missing(wide.records, key) }
     }
   } by {
@@ -113,7 +113,7 @@ proof fn Layout.a_value_comes_back(
   i: Int,
   field: Str,
 ) {
-  require @is_long_form(records, rows, starts.at), @all_go_long(records), @have_landed(rows, wide)
+  require @is_long_table(records, rows, starts.at), @all_go_long(records), @have_landed(rows, wide)
   require 0 <= i < records.size, records[i].has(field)
   claim @is_back_or_reported(wide, records[i], field, records[i][field])
 
@@ -130,8 +130,8 @@ proof fn Layout.a_value_comes_back(
   }
 }
 
-proof fn Layout.long_form_comes_back(self, records: [Record], rows: [Record], wide: Reshaped) {
-  require any starts: Marks { @is_long_form(records, rows, starts.at) }
+proof fn Layout.values_come_back(self, records: [Record], rows: [Record], wide: Reshaped) {
+  require any starts: Marks { @is_long_table(records, rows, starts.at) }
   require @all_go_long(records), @have_landed(rows, wide)
   claim every record in records {
     every field, value in record { @is_back_or_reported(wide, record, field, value) }
@@ -140,7 +140,7 @@ proof fn Layout.long_form_comes_back(self, records: [Record], rows: [Record], wi
   prove every starts: Marks {
     every i, record in records {
       every field, value in record {
-        if @is_long_form(records, rows, starts.at) {
+        if @is_long_table(records, rows, starts.at) {
           @is_back_or_reported(wide, record, field, value)
         }
       }

@@ -1,6 +1,6 @@
 part of reshape
 
-// Why the wide form of a long form is the records that it came from.
+// Why a long table goes wide as the records that it came from.
 
 spec fn Layout.all_go_long(self, records: [Record]) -> Bool {
   every record in records {
@@ -41,12 +41,12 @@ spec fn owner(starts: [Int], at: Int) -> Int {
 }
 
 proof fn Layout.starts_increase(self, records: [Record], rows: [Record], starts: [Int]) {
-  require @is_long_form(records, rows, starts)
+  require @is_long_table(records, rows, starts)
   claim is_increasing(starts)
 }
 
 proof fn Layout.row_has_its_owner(self, records: [Record], rows: [Record], starts: [Int], at: Int) {
-  require @is_long_form(records, rows, starts), @all_go_long(records), 0 <= at < rows.size
+  require @is_long_table(records, rows, starts), @all_go_long(records), 0 <= at < rows.size
   claim 0 <= owner(starts, at) < records.size
   claim @leads_back(owner(starts, at), records[owner(starts, at)], rows[at])
 
@@ -55,11 +55,11 @@ proof fn Layout.row_has_its_owner(self, records: [Record], rows: [Record], start
 }
 
 proof fn Layout.long_rows_go_wide(self, records: [Record], rows: [Record]) {
-  require @all_go_long(records), any starts: Marks { @is_long_form(records, rows, starts.at) }
+  require @all_go_long(records), any starts: Marks { @is_long_table(records, rows, starts.at) }
   claim every row in rows { @can_go_wide(row) }
 
   prove every starts: Marks {
-    if @is_long_form(records, rows, starts.at) {
+    if @is_long_table(records, rows, starts.at) {
       every at in 0..rows.size { @can_go_wide(rows[at]) }
     }
   } by {
@@ -71,12 +71,12 @@ proof fn Layout.long_rows_go_wide(self, records: [Record], rows: [Record]) {
 
 // A record's first row has its keys and its number.
 proof fn Layout.long_rows_have_the_keys(self, records: [Record], rows: [Record]) {
-  require @all_go_long(records), any starts: Marks { @is_long_form(records, rows, starts.at) }
+  require @all_go_long(records), any starts: Marks { @is_long_table(records, rows, starts.at) }
   require not @misses_a_key(records)
   claim not @misses_a_key_or_number(rows)
 
   prove every starts: Marks {
-    if @is_long_form(records, rows, starts.at) { not @misses_a_key_or_number(rows) }
+    if @is_long_table(records, rows, starts.at) { not @misses_a_key_or_number(rows) }
   } by {
     prove every i, record in records { @leads_back(i, record, rows[starts.at[i]]) } by {
       @a_row_leads_back(i, record, rows[starts.at[i]])
@@ -85,7 +85,7 @@ proof fn Layout.long_rows_have_the_keys(self, records: [Record], rows: [Record])
 }
 
 spec fn Layout.is_apart(self, records: [Record], rows: [Record], starts: [Int]) -> Bool {
-  @is_long_form(records, rows, starts) and @all_go_long(records) and @tells_apart(records)
+  @is_long_table(records, rows, starts) and @all_go_long(records) and @tells_apart(records)
 }
 
 proof fn Layout.keys_find_the_owner(
@@ -210,7 +210,7 @@ proof fn Layout.records_come_back(
   firsts: Marks,
   wide: Reshaped,
 ) {
-  require @is_apart(records, rows, starts.at), @is_wide_form(rows, firsts.at, wide, never_combine)
+  require @is_apart(records, rows, starts.at), @is_wide_table(rows, firsts.at, wide, never_combine)
   require @are_real_conflicts(rows, wide.conflicts)
   claim have_same_cells(wide.records, records) and wide.conflicts.is_empty()
 
@@ -230,16 +230,21 @@ proof fn Layout.records_come_back(
   }
 }
 
-proof fn Layout.forms_are_inverse(self, records: [Record], rows: [Record], wide: Reshaped) {
+proof fn Layout.going_wide_undoes_going_long(
+  self,
+  records: [Record],
+  rows: [Record],
+  wide: Reshaped,
+) {
   require @all_go_long(records), @tells_apart(records), @are_real_conflicts(rows, wide.conflicts)
-  require any starts: Marks { @is_long_form(records, rows, starts.at) }
-  require any firsts: Marks { @is_wide_form(rows, firsts.at, wide, never_combine) }
+  require any starts: Marks { @is_long_table(records, rows, starts.at) }
+  require any firsts: Marks { @is_wide_table(rows, firsts.at, wide, never_combine) }
   claim wide.records == records and wide.conflicts.is_empty()
 
   prove every starts: Marks {
     every firsts: Marks {
-      if @is_long_form(records, rows, starts.at)
-          and @is_wide_form(rows, firsts.at, wide, never_combine) {
+      if @is_long_table(records, rows, starts.at)
+          and @is_wide_table(rows, firsts.at, wide, never_combine) {
         have_same_cells(wide.records, records) and wide.conflicts.is_empty()
       }
     }

@@ -5,19 +5,19 @@ part of reshape
 proof fn spelled_is_joined(
   parts: [Part],
   texts: [Text],
-  point: [Text],
+  value_texts: [Text],
   field_texts: [Text],
   count: Int,
 ) {
   require every i in 0..count {
-    text_from(parts, point, field_texts, i) == text_at(parts, texts, i)
+    text_from(parts, value_texts, field_texts, i) == text_at(parts, texts, i)
   }
 
   decreases max(count, 0)
-  claim spelled(parts, point, field_texts, count) == joined(parts, texts, count)
+  claim spelled(parts, value_texts, field_texts, count) == joined(parts, texts, count)
 
   if count > 0 {
-    spelled_is_joined(parts, texts, point, field_texts, count - 1)
+    spelled_is_joined(parts, texts, value_texts, field_texts, count - 1)
   }
 }
 
@@ -42,27 +42,32 @@ proof fn a_measure_is_spelled(parts: [Part], name: Str, texts: [Text]) {
 }
 
 // The reading that gives each of the first `count` parts the text that it was spelled with.
-spec fn merged(parts: [Part], values: [Text], field_texts: [Text], count: Int) -> [Text] {
+spec fn merged(parts: [Part], value_texts: [Text], field_texts: [Text], count: Int) -> [Text] {
   claim result.size == holes(parts, count)
 
   if not (0 < count <= parts.size) { return [] }
-  before = merged(parts, values, field_texts, count - 1)
+  before = merged(parts, value_texts, field_texts, count - 1)
   if parts[count - 1] is :literal(_) { return before }
-  before + [text_from(parts, values, field_texts, count - 1)]
+  before + [text_from(parts, value_texts, field_texts, count - 1)]
 }
 
-proof fn merging_keeps_each_text(parts: [Part], values: [Text], field_texts: [Text], count: Int) {
+proof fn merging_keeps_each_text(
+  parts: [Part],
+  value_texts: [Text],
+  field_texts: [Text],
+  count: Int,
+) {
   require 0 <= count <= parts.size
   decreases count
   claim every i in 0..count {
     if parts[i] is not :literal(_) {
-      merged(parts, values, field_texts, count).get(holes(parts, i))
-        == text_from(parts, values, field_texts, i)
+      merged(parts, value_texts, field_texts, count).get(holes(parts, i))
+        == text_from(parts, value_texts, field_texts, i)
     }
   }
 
   if count > 0 {
-    merging_keeps_each_text(parts, values, field_texts, count - 1)
+    merging_keeps_each_text(parts, value_texts, field_texts, count - 1)
   }
 }
 
@@ -101,18 +106,18 @@ proof fn Form.reading_undoes_spelling(
   }
 
   parts = @wide.parts
-  values = @values_in(row)
-  texts = merged(parts, values, field_texts, parts.size)
-  merging_keeps_each_text(parts, values, field_texts, parts.size)
+  value_texts = @values_in(row)
+  texts = merged(parts, value_texts, field_texts, parts.size)
+  merging_keeps_each_text(parts, value_texts, field_texts, parts.size)
   prove every i, part in parts {
-    text_at(parts, texts, i) == text_from(parts, values, field_texts, i)
+    text_at(parts, texts, i) == text_from(parts, value_texts, field_texts, i)
       and fits_part(text_at(parts, texts, i), part)
       and if part is :value(name, _) { row.get(name) == text_at(parts, texts, i) }
   } by {
     @each_text_fits(row, measure, field_texts, i)
   }
 
-  spelled_is_joined(parts, texts, values, field_texts, parts.size)
+  spelled_is_joined(parts, texts, value_texts, field_texts, parts.size)
   prove reads_as(parts, field, texts) and has_values_from(row, parts, texts)
 }
 

@@ -6,10 +6,10 @@ spec fn Names.are_right(self, layout: Layout) -> Bool {
   (every name, role in @fields {
     layout.is_long_role(name, role) and if layout.is_unclear_in_row(name) { @ambiguous.has(name) }
   })
-    and (every (point, field), name in @measurements {
-      0 <= point < @points.size
-        and 0 <= field < @fields.size
-        and layout.is_wide_name_at(@points.key_at(point), @fields.key_at(field), name)
+    and (every (point_number, field_number), name in @measurements {
+      0 <= point_number < @points.size
+        and 0 <= field_number < @fields.size
+        and layout.is_wide_name_at(@points.key_at(point_number), @fields.key_at(field_number), name)
         and not layout.keys.has(name)
         and if layout.has_two_readings(name) { @ambiguous.has(name) }
     })

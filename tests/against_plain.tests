@@ -103,7 +103,7 @@ fn random_record(edit rng: Rng, plan: Plan, forms: [List<Part>]) -> Record {
 fn random_row(edit rng: Rng, plan: Plan) -> Record {
   parts = pick(edit rng, plan.forms)
   var row = random_record(edit rng, plan, [plan.long_parts(parts)])
-  for (name, shape) in plain.dimensions(parts) {
+  for (name, shape) in plain.value_parts(parts) {
     if rng.below(30) > 0 { row[name] = random_text(edit rng, shape) }
   }
 
@@ -310,8 +310,8 @@ test "a measurement's wide name has just the dimensions that its row had" {
     for name, _ in wide.records[0] {
       if row.has(name) { continue }
 
-      points = plan.readings(name).map(((form, texts)) => plain.split(plan.forms[form], texts).0)
-      expect points.has(plan.dimensions_of(row))
+      in_name = plan.readings(name).map(((form, texts)) => plain.split(plan.forms[form], texts).0)
+      expect in_name.has(plan.dimensions_of(row))
       checked += 1
     }
   }

@@ -70,7 +70,7 @@ pub fn Plan.readings(self, name: Str) -> List<(Int, List<Text>)> {
 }
 
 // The name and the shape of each dimension.
-pub fn dimensions(parts: [Part]) -> List<(Text, Shape)> {
+pub fn value_parts(parts: [Part]) -> List<(Text, Shape)> {
   parts.filter_map(part => if part is :value(name, shape) { (name, shape) } else { none })
 }
 
@@ -83,7 +83,7 @@ pub fn Plan.long_parts(self, parts: [Part]) -> List<Part> {
 fn Plan.is_listed(self, name: Str) -> Bool { (@keys + @keep).has(name) }
 
 pub fn Plan.dimension_names(self) -> List<Text> {
-  @forms.flat_map(parts => dimensions(parts).map(((name, _)) => name))
+  @forms.flat_map(parts => value_parts(parts).map(((name, _)) => name))
 }
 
 fn Plan.is_dimension(self, name: Str) -> Bool { @dimension_names().has(name) }
@@ -121,23 +121,23 @@ pub fn Plan.names(self, parts: [Part], measure: Str) -> Bool {
 }
 
 // The indexes of the forms that fit a measure with these dimensions.
-fn Plan.fitting(self, measure: Str, point: Record) -> List<Int> {
+fn Plan.fitting(self, measure: Str, dimensions: Record) -> List<Int> {
   List.filled_by(@forms.size, form => form).filter(form => {
-    wanted = dimensions(@forms[form])
+    wanted = value_parts(@forms[form])
     readings(@long_parts(@forms[form]), measure).size == 1
-      and wanted.map(((name, _)) => name).sorted() == point.keys().sorted()
-      and wanted.all(((name, shape)) => has_shape(point[name], shape))
+      and wanted.map(((name, _)) => name).sorted() == dimensions.keys().sorted()
+      and wanted.all(((name, shape)) => has_shape(dimensions[name], shape))
   })
 }
 
 // A reading's dimensions, and the texts of its :field parts.
 pub fn split(parts: [Part], texts: [Text]) -> (Record, List<Text>) {
-  var point = Record(), fields = List<Text>()
+  var dimensions = Record(), fields = List<Text>()
   for i, hole in parts.filter(part => part is not :literal(_)) {
-    if hole is :value(dimension, _) { point[dimension] = texts[i] } else { fields.push(texts[i]) }
+    if hole is :value(name, _) { dimensions[name] = texts[i] } else { fields.push(texts[i]) }
   }
 
-  (point, fields)
+  (dimensions, fields)
 }
 
 fn Plan.keys_of(self, record: Record) -> Record {
@@ -145,20 +145,20 @@ fn Plan.keys_of(self, record: Record) -> Record {
 }
 
 // A value on its way to a cell of a wide record. A `source` is a measure and its dimensions.
-data Claim { keys: Record, field: Text, source: (Text, Record)?, by: Contender }
+data Arrival { keys: Record, field: Text, source: (Text, Record)?, by: Contender }
 
 // Gives each cell its value or its conflict.
 fn settle(
   edit out: Expected,
   keys: Record,
-  claims: [Claim],
+  arrivals: [Arrival],
   combine: fn(Str, [Text]) -> Text?,
 ) -> Record {
   var record = Record(), fields = Set<Text>()
-  for mine in claims {
+  for mine in arrivals {
     if mine.keys != keys or not fields.add(mine.field) { continue }
 
-    rivals = claims.filter(other => other.keys == keys and other.field == mine.field)
+    rivals = arrivals.filter(other => other.keys == keys and other.field == mine.field)
     values = rivals.map(rival => rival.by.value)
     value: Text? = if rivals.size == 1 {
       mine.by.value
@@ -199,7 +199,7 @@ fn missing_key(keys: [Text], records: [Record]) -> Expected? {
 pub fn Plan.to_long(self, records: [Record]) -> Expected {
   if missing_key(@keys, records) is some(refused) { return refused }
 
-  var out = Expected {}, claims = List<Claim>()
+  var out = Expected {}, arrivals = List<Arrival>()
   for index, record in records {
     var whole = Record(), splits = List<(Record, Text, Text)>()
     if @record_number is some(name) { whole[name] = "{index + 1}" }
@@ -207,20 +207,20 @@ pub fn Plan.to_long(self, records: [Record]) -> Expected {
     for name, value in record {
       var source: (Text, Record)? = none
       if not @is_listed(name) and @readings(name) is [(form, texts)] {
-        (point, fields) = split(@forms[form], texts)
+        (dimensions, fields) = split(@forms[form], texts)
         measure = if fields.is_empty() { copy @value_field } else { fields.join(@joiner) }
         if not @is_measure(measure)
             or readings(@long_parts(@forms[form]), measure) != [fields]
-            or @fitting(measure, point).size > 1 {
+            or @fitting(measure, dimensions).size > 1 {
           out.refusals.push(:irreversible(name, measure))
         }
 
-        for dimension, text in point {
+        for dimension, text in dimensions {
           if @total_label == text { out.refusals.push(:label_in_name(name, dimension)) }
         }
 
-        splits.push((point, measure, value))
-        source = (measure, point)
+        splits.push((dimensions, measure, value))
+        source = (measure, dimensions)
       } else {
         if @is_added(name) or @is_value_field(name) {
           out.refusals.push(:name_taken(name))
@@ -234,21 +234,21 @@ pub fn Plan.to_long(self, records: [Record]) -> Expected {
       }
 
       by = Contender { index, value }
-      claims.push(Claim { keys: @keys_of(record), field: name, source, by })
+      arrivals.push(Arrival { keys: @keys_of(record), field: name, source, by })
     }
 
-    var points = List<Record>()
-    for (point, _, _) in splits { points.push_unique(point) }
-    if points.is_empty() { out.records.push(whole) }
-    for point in points {
+    var combinations = List<Record>()
+    for (dimensions, _, _) in splits { combinations.push_unique(dimensions) }
+    if combinations.is_empty() { out.records.push(whole) }
+    for dimensions in combinations {
       var row = copy whole
       if @total_label is some(label) {
         for name in @dimension_names() { row[name] = label }
       }
 
-      for name, text in point { row[name] = text }
+      for name, text in dimensions { row[name] = text }
       for (at, measure, value) in splits {
-        if at == point { row[measure] = value }
+        if at == dimensions { row[measure] = value }
       }
 
       out.records.push(row)
@@ -256,7 +256,7 @@ pub fn Plan.to_long(self, records: [Record]) -> Expected {
   }
 
   if @record_number is none {
-    for keys in @distinct_keys(records) { _ = settle(edit out, keys, claims, (_, _) => none) }
+    for keys in @distinct_keys(records) { _ = settle(edit out, keys, arrivals, (_, _) => none) }
   }
 
   out
@@ -266,7 +266,7 @@ pub fn Plan.to_wide(self, rows: [Record], combine: fn(Str, [Text]) -> Text?) -> 
   keys_in_order = if @record_number is some(name) { [name] + @keys } else { @keys }
   if missing_key(keys_in_order, rows) is some(refused) { return refused }
 
-  var out = Expected {}, claims = List<Claim>()
+  var out = Expected {}, arrivals = List<Arrival>()
   for index, row in rows {
     var plain_columns = List<Text>()
     for name, value in row {
@@ -283,7 +283,7 @@ pub fn Plan.to_wide(self, rows: [Record], combine: fn(Str, [Text]) -> Text?) -> 
         if not out.ambiguous.has(name) { plain_columns.push(name) }
       }
 
-      claims.push(Claim { keys: @keys_of(row), field, source, by: Contender { index, value } })
+      arrivals.push(Arrival { keys: @keys_of(row), field, source, by: Contender { index, value } })
     }
 
     if not @dimensions_of(row).is_empty()
@@ -294,20 +294,20 @@ pub fn Plan.to_wide(self, rows: [Record], combine: fn(Str, [Text]) -> Text?) -> 
   }
 
   for keys in @distinct_keys(rows) {
-    record = settle(edit out, keys, claims, combine)
+    record = settle(edit out, keys, arrivals, combine)
     out.records.push(record)
   }
 
   out
 }
 
-fn Plan.wide_name(self, edit out: Expected, index: Int, measure: Str, point: Record) -> Text? {
+fn Plan.wide_name(self, edit out: Expected, index: Int, measure: Str, dimensions: Record) -> Text? {
   // A single form is spelled whether or not it fits, which finds the dimensions that are wrong.
-  if @forms is [parts] { return @spell(edit out, index, parts, measure, point) }
+  if @forms is [parts] { return @spell(edit out, index, parts, measure, dimensions) }
 
-  match @fitting(measure, point) {
-    [only] => return @spell(edit out, index, @forms[only], measure, point)
-    [] => out.refusals.push(:no_form_fits(index, measure, point.into_list()))
+  match @fitting(measure, dimensions) {
+    [only] => return @spell(edit out, index, @forms[only], measure, dimensions)
+    [] => out.refusals.push(:no_form_fits(index, measure, dimensions.into_list()))
     [a, b, ..] => out.refusals.push(:several_forms_fit(index, measure, a, b))
   }
 
@@ -320,14 +320,14 @@ fn Plan.spell(
   index: Int,
   parts: [Part],
   measure: Str,
-  point: Record,
+  dimensions: Record,
 ) -> Text {
   var name = "", left = readings(@long_parts(parts), measure)[0].reversed()
   for part in parts {
     match part {
       :literal(text) => name += text
       :field(_) => name += left.pop() else panic("a measure has a text for each :field part")
-      :value(dimension, shape) => if point.get(dimension) is some(text) {
+      :value(dimension, shape) => if dimensions.get(dimension) is some(text) {
         if not has_shape(text, shape) { out.refusals.push(:misfit(index, dimension, text)) }
         name += text
       } else {
