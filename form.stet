@@ -17,7 +17,7 @@ type Form {
 fn Form.new(
   parts: [Part],
   keys: [Text],
-  keep: [Text],
+  keep: Set<Text>,
   record_number: Str?,
   value_field: Str,
   joiner: Str,
@@ -26,23 +26,56 @@ fn Form.new(
 
   // No field has two jobs.
   claim if succeeds {
-    every name in result.dimensions {
-      not keys.has(name) and not keep.has(name) and record_number != name
-    }
+    every name in result.dimensions { not is_reserved(name, keys, keep, record_number) }
   }
 
-  claim if succeeds { result.names_none_of(keys, keep, record_number) }
+  claim if succeeds { result.names_nothing_reserved(keys, keep, record_number) }
   claim if succeeds and record_number is some(name) { not keys.has(name) and not keep.has(name) }
   claim if succeeds and not parts.any(part => part is :field(_)) {
-    not keys.has(value_field)
-      and not keep.has(value_field)
+    not is_reserved(value_field, keys, keep, record_number)
       and not result.dimensions.has(value_field)
-      and record_number != value_field
   }
 
-  var dimensions = List<Text>(), long_parts = List<Part>()
+  if parts.find_where(part => part.has_empty_shape()) is some(index) { fail :empty_shape(index) }
+
+  dimensions = dimensions_of(parts)
+  if dimensions.is_empty() { fail :no_value_part }
+
+  long = measure_format(parts, value_field, joiner)
+  added_fields = if has_field_part(parts) { dimensions } else { dimensions + [value_field] }
+  check_jobs(added_fields, long, keys, keep, record_number)
+
+  proof empty_literals_name_nothing(parts)
+  form = Form { wide: NameFormat.new(parts), long, dimensions }
+  proof word_fields_depend_on_field_parts(form.wide.parts, form.long.parts)
+  form
+}
+
+fn dimensions_of(parts: [Part]) -> List<Text> {
+  claim result == dimension_names(parts)
+
+  var dimensions = List<Text>()
   for index, part in parts {
     invariant dimensions == dimension_names(parts[..index])
+
+    if part is :value(name, _) { dimensions.push(name) }
+  }
+
+  dimensions
+}
+
+// A measure's name is the :field parts with the joiner between every two, or else `value_field`.
+fn measure_format(parts: [Part], value_field: Str, joiner: Str) -> NameFormat {
+  claim every part in result.parts { part is not :value(_, _) }
+  claim field_parts(result.parts) == field_parts(parts)
+  claim if parts.any(part => part is :field(_)) {
+    is_joined(result.parts, field_parts(parts), joiner)
+  } else {
+    reads_only_as(result.parts, value_field, [])
+  }
+
+  var long_parts = List<Part>()
+  for index, part in parts {
     invariant field_parts(long_parts) == field_parts(parts[..index])
     invariant every long_part in long_parts { long_part is not :value(_, _) }
     invariant long_parts.is_empty() == parts[..index].filter(done => done is :field(_)).is_empty()
@@ -52,69 +85,88 @@ fn Form.new(
       joiner,
     )
 
-    match part {
-      :literal(_) => {}
-      :value(name, shape) => {
-        if shape.is_empty() { fail :empty_shape(index) }
-        dimensions.push(name)
-      }
-      :field(shape) => {
-        if shape.is_empty() { fail :empty_shape(index) }
-        if not long_parts.is_empty() { long_parts.push(:literal(joiner)) }
-        long_parts.push(part)
-      }
-    }
+    if part is not :field(_) { continue }
+    if not long_parts.is_empty() { long_parts.push(:literal(joiner)) }
+    long_parts.push(part)
   }
 
-  if dimensions.is_empty() { fail :no_value_part }
-
-  var added_fields = copy dimensions
-  has_value_field = long_parts.is_empty()
-  if has_value_field {
+  if long_parts.is_empty() {
     long_parts.push(:literal(value_field))
-    added_fields.push(value_field)
+    proof a_literal_has_one_reading(long_parts, value_field)
   }
 
-  if record_number is some(name) { added_fields.push(name) }
+  proof empty_literals_name_nothing(long_parts)
+  NameFormat.new(long_parts)
+}
 
-  var taken = Set.of(keys + keep)
-  for done, name in added_fields {
-    invariant every listed in keys + keep { taken.has(listed) }
-    invariant every i in 0..done {
-      taken.has(added_fields[i]) and not keys.has(added_fields[i]) and not keep.has(added_fields[i])
+// Fails with the first field that would have two jobs in a long row. `added_fields` are a form's
+// dimensions and any value field, and `long` spells its measures.
+fn check_jobs(
+  added_fields: [Text],
+  long: NameFormat,
+  keys: [Text],
+  keep: Set<Text>,
+  record_number: Str?,
+) fails LayoutError {
+  claim if succeeds {
+    every j, name in added_fields {
+      not is_reserved(name, keys, keep, record_number)
+        and every i in 0..j { added_fields[i] != name }
     }
+  }
 
+  claim if succeeds and record_number is some(name) { not keys.has(name) and not keep.has(name) }
+  claim if succeeds {
+    every name: Text {
+      if spells_from_words(long.parts, name) { not is_reserved(name, keys, keep, record_number) }
+    }
+  }
+
+  listed = keys + keep.keys()
+  number: List<Text> = if record_number is some(name) { [name] } else { [] }
+
+  // Going wide would copy or drop a named measure with one of these names, and its value would lose
+  // its dimensions. The others aren't checked, and may be too many to list.
+  named_measures = (listed + number).filter(name => long.names_measure(name))
+  check_unique(listed, added_fields + number + named_measures)
+}
+
+// Fails with the first of the names that's listed, or that repeats an earlier one.
+fn check_unique(listed: [Text], names: [Text]) fails LayoutError {
+  claim if succeeds {
+    every j, name in names {
+      not listed.has(name) and every i in 0..j { names[i] != name }
+    }
+  }
+
+  var taken = Set.of(listed)
+  for done, name in names {
+    invariant every other in listed { taken.has(other) }
     invariant every j in 0..done {
-      every i in 0..j { added_fields[i] != added_fields[j] }
+      taken.has(names[j]) and not listed.has(names[j]) and every i in 0..j { names[i] != names[j] }
     }
 
     if not taken.add(name) { fail :repeated_name(name) }
   }
-
-  proof empty_literals_name_nothing(parts)
-  proof empty_literals_name_nothing(long_parts)
-  proof if has_value_field { a_literal_has_one_reading(long_parts, value_field) }
-  form = Form { wide: NameFormat.new(parts), long: NameFormat.new(long_parts), dimensions }
-
-  // Going wide would copy such a measure, or drop it, and its value would lose its dimensions.
-  for name in keys + keep {
-    if form.names_measure(name) { fail :repeated_name(name) }
-  }
-
-  if record_number is some(name) and form.names_measure(name) { fail :repeated_name(name) }
-  form
 }
 
-// Whether the form spells this measure from :field parts that are all lists of words.
-fn Form.names_measure(self, measure: Str) -> Bool {
-  claim result == @names(measure)
+// Whether this long format spells the measure from :field parts that are all lists of words.
+fn NameFormat.names_measure(self, measure: Str) -> Bool {
+  claim result == spells_from_words(@parts, measure)
 
-  has_field_part(@wide.parts)
-    and @wide.parts.all(part => part is not :field(_) or part is :field(:one_of(_)))
-    and @long.parse(measure, measure.char_list()) is not :unmatched
+  has_field_part(@parts)
+    and @parts.all(part => part is not :field(_) or part is :field(:one_of(_)))
+    and @parse(measure, measure.char_list()) is not :unmatched
 }
 
 fn has_field_part(parts: [Part]) -> Bool { parts.any(part => part is :field(_)) }
+
+fn Part.has_empty_shape(self) -> Bool {
+  match self {
+    :literal(_) => false
+    :value(_, shape) | :field(shape) => shape.is_empty()
+  }
+}
 
 fn Shape.is_empty(self) -> Bool {
   match self {

@@ -24,17 +24,9 @@ pub type Layout {
   claim every j in 0..@dimensions.size {
     every i in 0..j { @dimensions[i] != @dimensions[j] }
   }
-  claim every name in @dimensions {
-    not @keys.has(name) and not @keep.has(name) and @record_number != name
-  }
+  claim every name in @dimensions { not is_reserved(name, @keys, @keep, @record_number) }
   claim if @record_number is some(name) { not @keys.has(name) and not @keep.has(name) }
-  claim every form in @forms {
-    every name: Text {
-      if form.names(name) {
-        not @keys.has(name) and not @keep.has(name) and @record_number != name
-      }
-    }
-  }
+  claim every form in @forms { form.names_nothing_reserved(@keys, @keep, @record_number) }
   claim if @value_field is some(name) {
     every form in @forms { reads_only_as(form.long.parts, name, []) }
   }
@@ -125,6 +117,7 @@ pub fn Layout.with_forms(
   if total_label == "" { fail :empty_label }
 
   first = forms.first() else fail :no_forms
+  kept = Set.of(keep)
   var accepted = List<Form>(), dimensions = Set<Text>()
   for index, parts in forms {
     invariant accepted.size == index and every i, made in accepted {
@@ -140,21 +133,18 @@ pub fn Layout.with_forms(
       any made in accepted { made.dimensions.has(name) }
     }
 
-    invariant every name in dimensions {
-      not keys.has(name) and not keep.has(name) and record_number != name
-    }
-
-    invariant every made in accepted { made.names_none_of(keys, keep, record_number) }
+    invariant every name in dimensions { not is_reserved(name, keys, kept, record_number) }
+    invariant every made in accepted { made.names_nothing_reserved(keys, kept, record_number) }
     invariant if index > 0 and record_number is some(name) {
-      not keys.has(name) and not keep.has(name)
+      not keys.has(name) and not kept.has(name)
     }
 
     invariant has_field_part(first) or not dimensions.has(value_field)
     invariant if index > 0 and not has_field_part(first) {
-      not keys.has(value_field) and not keep.has(value_field) and record_number != value_field
+      not is_reserved(value_field, keys, kept, record_number)
     }
 
-    form = Form.new(parts, keys, keep, record_number, value_field, joiner) catch error {
+    form = Form.new(parts, keys, kept, record_number, value_field, joiner) catch error {
       fail :bad_form(index, error)
     }
 
@@ -175,7 +165,7 @@ pub fn Layout.with_forms(
     forms: accepted,
     dimensions: sorted_dimensions,
     keys,
-    keep: Set.of(keep),
+    keep: kept,
     record_number,
     value_field: if has_field_part(first) { none } else { value_field },
     total_label,

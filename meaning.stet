@@ -243,6 +243,22 @@ spec fn Form.names(self, measure: Str) -> Bool {
   has_word_fields(@wide.parts) and @has_measure(measure)
 }
 
+// Whether the name is a key, is kept or is the record number, so that no form may give it a job.
+spec fn is_reserved(name: Str, keys: [Text], keep: Set<Text>, record_number: Str?) -> Bool {
+  keys.has(name) or keep.has(name) or record_number == name
+}
+
+spec fn Form.names_nothing_reserved(
+  self,
+  keys: [Text],
+  keep: Set<Text>,
+  record_number: Str?,
+) -> Bool {
+  every name: Text {
+    if @names(name) { not is_reserved(name, keys, keep, record_number) }
+  }
+}
+
 // A long name is only a measure if some form reads it as one, and none does in two ways.
 spec fn Layout.is_measure(self, name: Str) -> Bool {
   opaque

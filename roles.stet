@@ -39,7 +39,7 @@ fn Layout.wide_role(self, name: Str) -> WideRole fails Refusal {
     :listed | :whole(_) => :whole(ambiguity)
     :dimension | :record_number => fail :name_taken(name)
     :measure(_) if @value_field == name => fail :name_taken(name)
-    :measure(_) if @forms.any(form => form.names_measure(name)) => fail :stray_measure(name)
+    :measure(_) if @forms.any(form => form.long.names_measure(name)) => fail :stray_measure(name)
     :measure(_) => fail :stray_field(name)
   }
 }

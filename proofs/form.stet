@@ -2,12 +2,16 @@ part of reshape
 
 // The steps for making a layout's forms.
 
-spec fn Form.names_none_of(self, keys: [Text], keep: [Text], record_number: Str?) -> Bool {
-  every name: Text {
-    if @names(name) {
-      not keys.has(name) and not keep.has(name) and record_number != name
-    }
-  }
+// `Form.names`, for the long parts of a form that's still being made.
+spec fn spells_from_words(long_parts: [Part], measure: Str) -> Bool {
+  opaque
+
+  has_word_fields(long_parts) and any texts: List<Text> { reads_as(long_parts, measure, texts) }
+}
+
+proof fn word_fields_depend_on_field_parts(a: [Part], b: [Part]) {
+  require field_parts(a) == field_parts(b)
+  claim has_word_fields(a) == has_word_fields(b)
 }
 
 proof fn empty_literals_name_nothing(parts: [Part]) {
