@@ -134,7 +134,7 @@ fn Layout.cells_of(self, rows: [Record], indexes: [Int], edit names: Names) -> C
   for done, index in indexes {
     invariant every i in indexes[..done] { @is_row_checked(rows[i], names.ambiguous) }
 
-    @place(
+    contents = @place(
       proof_only(rows),
       proof_only(indexes[..done]),
       index,
@@ -142,13 +142,15 @@ fn Layout.cells_of(self, rows: [Record], indexes: [Int], edit names: Names) -> C
       edit names,
       edit cells,
     )
+
+    @check_for_measure(index, rows[index], contents, names)
   }
 
   cells
 }
 
-// Adds each of a row's values to the cell that it lands in. The row is `rows[index]`, and the cells
-// already have the values of the `earlier` rows.
+// Adds each of a row's values to the cell that it lands in, and says what kinds of field it has.
+// The row is `rows[index]`, and the cells already have the values of the `earlier` rows.
 fn Layout.place(
   self,
   rows: ProofOnly<List<Record>>,
@@ -157,31 +159,27 @@ fn Layout.place(
   row: Record,
   edit names: Names,
   edit cells: Cells,
-) fails Refusal {
+) -> RowContents fails Refusal {
   from row
   proved require names.are_right(self) and @are_cells(rows, earlier, cells)
   proved require 0 <= index < rows.size and identical(rows[index], row) and not earlier.has(index)
   claim if fails { not @can_go_wide(row) }
   claim if succeeds { names.are_right(self) and names.still_report(old names) }
   claim if succeeds { @are_cells(rows, earlier + [index], cells) }
-  claim if succeeds { @is_row_checked(row, names.ambiguous) }
+  claim if succeeds { @are_contents(row, result) }
+  claim if succeeds {
+    every name, _ in row { @is_checked(row, name, names.ambiguous) }
+  }
 
-  var known_point: Int? = none  // It stays none if the row has no measure.
-  var first_plain: Str? = none
+  var contents = RowContents {}
+  var known_point_number: Int? = none  // All of the row's measures share it.
   for name, value in row {
     invariant names.are_right(self) and names.still_report(old names)
-    invariant if known_point is some(point_number) {
-      names.has_point(self, row, point_number) and @has_measure(row)
-    }
-
-    invariant if first_plain is some(column) { row.has(column) and @is_plain_column(column) }
-    invariant every done, _ in row {
-      if not _rest.has(done) {
-        (if @is_measure(done) { known_point is not none })
-          and if @is_plain_column(done) { first_plain is not none }
-      }
-    }
-
+    invariant if known_point_number is some(number) { names.has_point(self, row, number) }
+    invariant contents.has_measure
+      == any done, _ in row { not _rest.has(done) and @is_measure(done) }
+    invariant contents.has_plain_column
+      == any done, _ in row { not _rest.has(done) and @is_plain_column(done) }
     invariant every done, _ in row { _rest.has(done) or @is_checked(row, done, names.ambiguous) }
     invariant every done, _ in row { _rest.has(done) or @is_entered(cells, index, row, done) }
     invariant every i in earlier {
@@ -196,17 +194,14 @@ fn Layout.place(
     }
 
     field_number = names.field_number(self, name)
-    if first_plain is none and names.fields.value_at(field_number) is :whole(none) {
-      first_plain = name
-    }
-
+    contents.add(names.fields.value_at(field_number))
     match names.fields.value_at(field_number) {
       :dimension | :record_number => {}
       :listed | :whole(_) =>
         cells.add(name, Entry { index, name: proof_only(name), origin: :copied, value })
       :measure(_) => {
-        point_number = known_point else names.point_number(self, row)
-        known_point = point_number
+        point_number = known_point_number else names.point_number(self, row)
+        known_point_number = point_number
         number = names.measurement_number(self, index, row, point_number, field_number)
         prove every other: Text {
           if @measures(row, name, other) { other == names.measurements.value_at(number) }
@@ -220,12 +215,29 @@ fn Layout.place(
     }
   }
 
-  // A plain column may be a misspelled measure, whose value would lose the row's dimensions.
-  if known_point is none
-      and first_plain is some(column)
-      and @dimensions.any(name => @is_present(row, name)) {
-    fail :not_a_measure(index, column)
-  }
+  contents
+}
+
+// The kinds of field that a row has, so that checking it needn't look up each name a second time.
+type RowContents { has_measure: Bool = false, has_plain_column: Bool = false }
+
+fn RowContents.add(edit self, role: LongRole) {
+  if role is :measure(_) { @has_measure = true }
+  if role is :whole(none) { @has_plain_column = true }
+}
+
+// Refuses a row that has a dimension and a plain column, but no measure. That column may be a
+// misspelled measure, whose value would lose the row's dimensions.
+fn Layout.check_for_measure(self, index: Int, row: Record, contents: RowContents, names: Names)
+    fails Refusal {
+  proved require @are_contents(row, contents)
+  claim fails == @lacks_its_measure(row)
+
+  if contents.has_measure or not contents.has_plain_column { return }
+  if not @dimensions.any(name => @is_present(row, name)) { return }
+
+  plain_columns = row.keys().filter(name => names.fields[name] is :whole(none))
+  fail :not_a_measure(index, plain_columns[0])
 }
 
 // Spells a measurement's name in the one form that fits it.

@@ -40,6 +40,11 @@ spec fn Layout.is_row_checked(self, row: Record, reported: Map<Text, Ambiguity>)
   not @lacks_its_measure(row) and every name, _ in row { @is_checked(row, name, reported) }
 }
 
+spec fn Layout.are_contents(self, row: Record, contents: RowContents) -> Bool {
+  contents.has_measure == @has_measure(row)
+    and contents.has_plain_column == any name, _ in row { @is_plain_column(name) }
+}
+
 spec fn Names.has_point(self, layout: Layout, row: Record, number: Int) -> Bool {
   0 <= number < @points.size and @points.key_at(number) == layout.point_of(row)
 }
