@@ -1,24 +1,14 @@
 // Going long with several forms of name, and back.
 import reshape { Layout, Part }
 import ./helpers {
-  cases_layout, in_order, mixed_forms, mixed_layout, quarterly_parts, records, yearly_parts,
-}
-
-// The record and the rows turn into each other with no reports, and the rows' fields are in order.
-fn expect_both_ways(layout: Layout, record: Str, rows: [Str]) {
-  long = layout.to_long(records([record]))
-  expect in_order(long.records) == in_order(records(rows))
-  expect long.ambiguous.is_empty() and long.conflicts.is_empty()
-
-  wide = layout.to_wide(records(rows))
-  expect wide.records == records([record])
-  expect wide.ambiguous.is_empty() and wide.conflicts.is_empty()
+  cases_layout, expect_round_trip, mixed_forms, mixed_layout, quarterly_parts, records,
+  yearly_parts,
 }
 
 test "a value's row has just the dimensions of its name's form" {
-  expect_both_ways(
+  expect_round_trip(
     mixed_layout(),
-    "store=A sales_2023_north=10 staff_2023=4 sales_2023_south=20 sales_2023=30 staff_2024=",
+    ["store=A sales_2023_north=10 staff_2023=4 sales_2023_south=20 sales_2023=30 staff_2024="],
     [
       "store=A year=2023 region=north sales=10",
       "store=A year=2023 staff=4 sales=30",
@@ -37,19 +27,20 @@ test "forms with the same dimensions share a row, whatever order they have them 
     :field(:one_of(["rent"])),
   ]
 
-  expect_both_ways(
+  expect_round_trip(
     each(mixed_layout([rent]), Layout.with_forms([rent] + mixed_forms(), keys: ["store"])),
-    "store=A sales_2023_north=10 north.2023.rent=7",
+    ["store=A sales_2023_north=10 north.2023.rent=7"],
     ["store=A year=2023 region=north sales=10 rent=7"],
   )
 }
 
 test "the same value of different dimensions doesn't share a row" {
   layout = mixed_layout([[:field(:one_of(["sales"])), :literal("#"), :value("till", :digits)]])
-  expect_both_ways(layout, "store=A sales_7=1 sales#7=2", [
-    "store=A year=7 sales=1",
-    "store=A till=7 sales=2",
-  ])
+  expect_round_trip(
+    layout,
+    ["store=A sales_7=1 sales#7=2"],
+    ["store=A year=7 sales=1", "store=A till=7 sales=2"],
+  )
 }
 
 test "a name that two forms match is reported and copied" {
@@ -63,9 +54,9 @@ test "a name that two forms match is reported and copied" {
 }
 
 test "a dimension's shape may decide the form" {
-  expect_both_ways(
+  expect_round_trip(
     cases_layout(:one_of(["sp", "sn", "ep"])),
-    "country=AF new_sp_m014=1 newrel_m014=856",
+    ["country=AF new_sp_m014=1 newrel_m014=856"],
     [
       "country=AF diagnosis=sp sex=m age=014 cases=1",
       "country=AF diagnosis=rel sex=m age=014 cases=856",
@@ -77,9 +68,11 @@ test "a name is refused if two forms would fit its measurement on the way back" 
   layout = cases_layout(:without("_"))
   original = records(["country=AF new_sp_m014=1 newrel_m014=856"])
   expect layout.to_long(original) fails :irreversible("newrel_m014", "cases")
-  expect_both_ways(layout, "country=AF new_sp_m014=1", [
-    "country=AF diagnosis=sp sex=m age=014 cases=1",
-  ])
+  expect_round_trip(
+    layout,
+    ["country=AF new_sp_m014=1"],
+    ["country=AF diagnosis=sp sex=m age=014 cases=1"],
+  )
 }
 
 test "no field may pass for another form's dimension or measure" {

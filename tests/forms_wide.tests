@@ -1,12 +1,7 @@
 // Going wide with several forms of name.
-import reshape { Conflict, Contender, Layout, Part, Refusal }
+import reshape { Conflict, Contender, Layout, Part }
 import reshape/combine
 import ./helpers { cases_layout, mixed_layout, quarterly_parts, records, sales_parts, yearly_parts }
-
-fn refusal_of(layout: Layout, lines: [Str]) -> Refusal? {
-  _ = layout.to_wide(records(lines)) catch refusal { return refusal }
-  none
-}
 
 test "a measurement is spelled by the form that has just its row's dimensions" {
   wide = mixed_layout().to_wide(records([
@@ -27,8 +22,9 @@ test "a measurement that no form fits is refused, with its row's dimensions" {
     ("", "sales=30", "sales"),
   )
 
-  expect refusal_of(mixed_layout(), ["store=A {dimensions} {measures}"])
-    == :no_form_fits(0, refused, records([dimensions])[0].into_list())
+  rows = records(["store=A {dimensions} {measures}"])
+  pairs = records([dimensions])[0].into_list()
+  expect mixed_layout().to_wide(rows) fails :no_form_fits(0, refused, pairs)
 }
 
 test "a measurement that two forms fit is refused" {
@@ -40,14 +36,14 @@ test "a measurement that two forms fit is refused" {
 
 test "it's refused even if both forms would spell the same name" {
   layout = mixed_layout([yearly_parts(:one_of(["staff"]))])
-  expect refusal_of(layout, ["store=A year=2023 sales=30 staff=4"])
-    == :several_forms_fit(0, "staff", 1, 2)
+  rows = records(["store=A year=2023 sales=30 staff=4"])
+  expect layout.to_wide(rows) fails :several_forms_fit(0, "staff", 1, 2)
 }
 
 test "a list of one form gives the refusals of a single form" {
   layout = Layout.with_forms([sales_parts()], keys: [])
-  expect refusal_of(layout, ["year=n/a sales=1"]) == :missing_dimension(0, "region")
-  expect refusal_of(layout, ["year=n/a region= sales=1"]) == :misfit(0, "year", "n/a")
+  expect layout.to_wide(records(["year=n/a sales=1"])) fails :missing_dimension(0, "region")
+  expect layout.to_wide(records(["year=n/a region= sales=1"])) fails :misfit(0, "year", "n/a")
 }
 
 test "a total competes and combines with other totals, and not with a region's figure" {
@@ -96,6 +92,6 @@ test "a long name is only ambiguous if a single form reads it as a measure in tw
 }
 
 test "a dimension of any form needs a measure beside a plain column" {
-  expect refusal_of(mixed_layout([quarterly_parts()]), ["store=A quarter=q1 Sales=5"])
-    == :not_a_measure(0, "Sales")
+  rows = records(["store=A quarter=q1 Sales=5"])
+  expect mixed_layout([quarterly_parts()]).to_wide(rows) fails :not_a_measure(0, "Sales")
 }

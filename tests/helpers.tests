@@ -58,3 +58,15 @@ pub fn refusal_message(call: fn() -> Reshaped fails Refusal) -> Text? {
   _ = call() catch refusal { return "{refusal}" }
   none
 }
+
+// The wide records go long as these rows, with their fields in this order, and come back. Neither
+// direction reports anything.
+pub fn expect_round_trip(layout: Layout, wide_lines: [Str], long_lines: [Str]) {
+  long = layout.to_long(records(wide_lines))
+  expect in_order(long.records) == in_order(records(long_lines))
+  expect long.ambiguous.is_empty() and long.conflicts.is_empty()
+
+  wide = layout.to_wide(long.records)
+  expect wide.records == records(wide_lines)
+  expect wide.ambiguous.is_empty() and wide.conflicts.is_empty()
+}

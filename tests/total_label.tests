@@ -1,23 +1,14 @@
 // Marking a total's row with a label.
 import reshape { Conflict, Contender, Layout, Part }
 import reshape/combine
-import ./helpers { in_order, mixed_forms, mixed_layout, records, sales_parts }
+import ./helpers {
+  expect_round_trip, in_order, mixed_forms, mixed_layout, records, refusal_message, sales_parts,
+}
 
 const area_parts: List<Part> = [:field(:one_of(["area"])), :literal("."), :value("region", :text)]
 
 fn labeled(forms: [List<Part>] = mixed_forms(), keep: [Text] = []) -> Layout {
   Layout.with_forms(forms, keys: ["store"], keep: keep, total_label: "all")
-}
-
-// The wide records go long as these rows and come back, with no reports.
-fn expect_round_trip(layout: Layout, wide_lines: [Str], long_lines: [Str]) {
-  long = layout.to_long(records(wide_lines))
-  expect long.records == records(long_lines)
-  expect long.ambiguous.is_empty() and long.conflicts.is_empty()
-
-  wide = layout.to_wide(long.records)
-  expect wide.records == records(wide_lines)
-  expect wide.ambiguous.is_empty() and wide.conflicts.is_empty()
 }
 
 test "an empty label is rejected, with one form or with two" {
@@ -81,33 +72,31 @@ test "a labeled total competes and combines with one that leaves the dimension o
   expect summed.ambiguous.is_empty() and summed.conflicts.is_empty()
 }
 
-fn refusal_message(layout: Layout, line: Str) -> Text? {
-  _ = layout.to_wide(records([line])) catch refusal { return "{refusal}" }
-  none
-}
-
 test "a refusal for want of a form leaves a labeled dimension out" {
-  expect refusal_message(labeled(), "store=A year=2023 region=all returns=2")
+  layout = labeled()
+  expect refusal_message(() => layout.to_wide(records(["store=A year=2023 region=all returns=2"])))
     == `the row at index 0 has returns with year="2023", which no form fits`
-  expect refusal_message(labeled(), "store=A year=all region=all sales=2")
+  expect refusal_message(() => layout.to_wide(records(["store=A year=all region=all sales=2"])))
     == "the row at index 0 has sales with no dimensions, which no form fits"
 }
 
 test "an empty dimension is still one that the row has" {
-  expect refusal_message(labeled(), "store=A year=2023 region= staff=4")
+  layout = labeled()
+  expect refusal_message(() => layout.to_wide(records(["store=A year=2023 region= staff=4"])))
     == `the row at index 0 has staff with year="2023", region="", which no form fits`
 }
 
 test "a layout has no label unless it's given one" {
-  expect refusal_message(mixed_layout(), "store=A year=2023 region=all staff=4")
+  layout = mixed_layout()
+  expect refusal_message(() => layout.to_wide(records(["store=A year=2023 region=all staff=4"])))
     == `the row at index 0 has staff with year="2023", region="all", which no form fits`
 }
 
 test "with one form, a labeled dimension is missing, whether or not the label has its shape" {
   layout = labeled([mixed_forms()[0]])
-  expect refusal_message(layout, "store=A year=2023 region=all sales=30")
+  expect refusal_message(() => layout.to_wide(records(["store=A year=2023 region=all sales=30"])))
     == "the row at index 0 has no region"
-  expect refusal_message(layout, "store=A year=all region=north sales=30")
+  expect refusal_message(() => layout.to_wide(records(["store=A year=all region=north sales=30"])))
     == "the row at index 0 has no year"
 }
 
@@ -135,7 +124,7 @@ test "the label serves every dimension, whatever its shape" {
   expect_round_trip(
     labeled(mixed_forms() + [area_parts]),
     ["store=A area.north=120 staff_2023=4"],
-    ["store=A year=all region=north area=120", "store=A year=2023 region=all staff=4"],
+    ["store=A region=north year=all area=120", "store=A year=2023 region=all staff=4"],
   )
 }
 
