@@ -1,7 +1,10 @@
 // Going wide with several forms of name.
-import reshape { Conflict, Contender, Layout, Part }
+import random
+import reshape { Conflict, Contender, Layout, Part, Refusal }
 import reshape/combine
 import ./helpers { cases_layout, mixed_layout, quarterly_parts, records, sales_parts, yearly_parts }
+import ./plain
+import ./random_inputs { random_plan, random_row }
 
 test "a measurement is spelled by the form that has just its row's dimensions" {
   wide = mixed_layout().to_wide(records([
@@ -94,4 +97,22 @@ test "a long name is only ambiguous if a single form reads it as a measure in tw
 test "a dimension of any form needs a measure beside a plain column" {
   rows = records(["store=A quarter=q1 Sales=5"])
   expect mixed_layout([quarterly_parts()]).to_wide(rows) fails :not_a_measure(0, "Sales")
+}
+
+test "a measurement's wide name has just the dimensions that its row had" {
+  var rng = random.new(1), checked = 0
+  for _ in 0..1_000 {
+    plan = random_plan(edit rng, 3)
+    row = random_row(edit rng, plan)
+    wide = plan.layout().to_wide([row]) catch Refusal(_) { continue }
+    for name, _ in wide.records[0] {
+      if row.has(name) { continue }
+
+      in_name = plan.readings(name).map(((form, texts)) => plain.split(plan.forms[form], texts).0)
+      expect in_name.has(plan.dimensions_of(row))
+      checked += 1
+    }
+  }
+
+  expect checked >= 300
 }

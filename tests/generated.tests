@@ -3,6 +3,7 @@
 import random
 import reshape { Layout, Record }
 import ./helpers { loose_layout, sales_layout }
+import ./random_inputs { pick }
 
 type Cell = empty | x | y
 
@@ -10,7 +11,7 @@ fn Cell.value(self) -> Text {
   if self is :empty { "" } else { @name }
 }
 
-fn pick(edit rng: random.Rng, texts: [Str]) -> Text { texts[rng.below(texts.size)] }
+const characters: List<Text> = ["a", "k", "_", "1", "é"]
 
 fn awkward_layouts() -> List<Layout> {
   [
@@ -32,8 +33,8 @@ test "whatever goes long comes back exactly, however awkward its names" {
     for id in 0..1 + rng.below(2) {
       var record = Map.of_pairs([(copy "id", "{id}")])
       for _ in 0..rng.below(3) {
-        name = List.filled_by(rng.below(5), _ => pick(edit rng, ["a", "k", "_", "1", "é"])).join("")
-        record[name] = pick(edit rng, ["", "x", "y"])
+        name = List.filled_by(rng.below(5), _ => pick(edit rng, characters)).join("")
+        record[name] = pick<Text>(edit rng, ["", "x", "y"])
       }
 
       original.push(record)

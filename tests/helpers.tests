@@ -53,6 +53,15 @@ pub fn records(lines: [Str]) -> List<Record> {
 // Lists each record's fields, since `==` on records ignores their order.
 pub fn in_order(all: [Record]) -> List<List<(Text, Text)>> { all.map(record => record.into_list()) }
 
+// A combiner whose answer shows all that it was given, and may be empty or none.
+pub fn revealing(measure: Str, given: [Text]) -> Text? {
+  match given[0] {
+    "y" => none
+    "" => ""
+    else => "{measure}:{given.join(";")}"
+  }
+}
+
 // The message that a call is refused with, or none if it isn't refused.
 pub fn refusal_message(call: fn() -> Reshaped fails Refusal) -> Text? {
   _ = call() catch refusal { return "{refusal}" }

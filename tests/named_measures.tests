@@ -1,8 +1,11 @@
 // Measures that a form names, by giving a list of words for each of its :field parts.
+import random
 import reshape { Layout, Part, Shape }
 import ./helpers {
   mixed_forms, mixed_layout, records, refusal_message, sales_layout, sales_parts, yearly_parts,
 }
+import ./plain { Plan }
+import ./random_inputs { pick, random_name, random_plan }
 
 fn two_fields(first: Shape, second: Shape) -> List<Part> {
   [:field(first), :literal("_"), :field(second), :literal("_"), :value("year", :digits)]
@@ -63,4 +66,39 @@ test "of several fields with two jobs, a dimension is named first, then a key, t
   expect Layout.new(parts, ["staff"], ["returns"], "sales") fails :repeated_name("staff")
   expect Layout.new(parts, ["store"], ["returns"], "sales") fails :repeated_name("returns")
   expect Layout.new(parts, ["staff"], keep: ["year"]) fails :repeated_name("year")
+}
+
+type Job = key | kept | record_number
+
+fn with_job(plan: Plan, name: Text, job: Job) -> Plan {
+  match job {
+    :key => Plan { ..plan, keys: plan.keys + [name] }
+    :kept => Plan { ..plan, keep: plan.keep + [name] }
+    :record_number => Plan { ..plan, record_number: name }
+  }
+}
+
+test "a measure can be given another job exactly when no form names it" {
+  job = each(Job.all)
+  var rng = random.new(1), rejected = 0, accepted = 0
+  for _ in 0..1_000 {
+    plan = random_plan(edit rng, 3)
+    parts = pick(edit rng, plan.forms)
+    name = random_name(edit rng, plan.long_parts(parts))
+
+    // tests/layout.tests covers the fields that the layout adds to a row.
+    is_added = (plan.dimension_names() + [plan.value_field]).has(name) or plan.record_number == name
+    if is_added or (plan.keys + plan.keep).has(name) { continue }
+
+    changed = with_job(plan, name, job)
+    if plan.forms.find_where(form => plan.names(form, name)) is some(first) {
+      expect changed.layout() fails :bad_form(first, :repeated_name(name))
+      rejected += 1
+    } else {
+      _ = changed.layout()
+      accepted += 1
+    }
+  }
+
+  expect min(rejected, accepted) >= 50
 }

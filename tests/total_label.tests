@@ -1,9 +1,13 @@
 // Marking a total's row with a label.
-import reshape { Conflict, Contender, Layout, Part }
+import random
+import reshape { Conflict, Contender, Layout, Part, Refusal, Reshaped }
 import reshape/combine
 import ./helpers {
-  expect_round_trip, in_order, mixed_forms, mixed_layout, records, refusal_message, sales_parts,
+  expect_round_trip, in_order, mixed_forms, mixed_layout, records, refusal_message, revealing,
+  sales_parts,
 }
+import ./plain { Plan }
+import ./random_inputs { labels, random_plan, random_row }
 
 const area_parts: List<Part> = [:field(:one_of(["area"])), :literal("."), :value("region", :text)]
 
@@ -155,4 +159,31 @@ test "labels follow a row's own dimensions, sorted by name" {
   by_till: List<Part> = [:field(:one_of(["cash"])), :value("till", :digits)]
   long = labeled(mixed_forms() + [by_till]).to_long(records(["store=A cash7=5"]))
   expect in_order(long.records) == in_order(records(["store=A till=7 region=all year=all cash=5"]))
+}
+
+// All that a call gives, in order, or its refusal's message.
+fn answer_of(call: fn() -> Reshaped fails Refusal) -> Text {
+  reshaped = call() catch refusal { return "{refusal}" }
+  "{in_order(reshaped.records)} {reshaped.ambiguous} {reshaped.conflicts}"
+}
+
+test "going wide gives the same answer whether a dimension is labeled or left out" {
+  (form_count, label) = (each(1..=3), each(labels))
+  var rng = random.new(1), labeled = 0
+  for _ in 0..500 {
+    plan = random_plan(edit rng, form_count, label)
+    rows = List.filled_by(rng.below(7), _ => random_row(edit rng, plan))
+    bare_rows = rows.map(row => plan.without_labels(row))
+    if bare_rows != rows { labeled += 1 }
+
+    // Once the labels are gone, it doesn't matter whether the layout has one.
+    layout = plan.layout()
+    for other in [plan.layout(), (Plan { ..plan, total_label: none }).layout()] {
+      expect answer_of(() => layout.to_wide(rows)) == answer_of(() => other.to_wide(bare_rows))
+      expect answer_of(() => layout.to_wide_combining(rows, revealing))
+        == answer_of(() => other.to_wide_combining(bare_rows, revealing))
+    }
+  }
+
+  expect labeled >= 50
 }
