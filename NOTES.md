@@ -44,6 +44,7 @@ Each holds however many forms of name the layout has.
 - A field that's a dimension in one form is a dimension even if another would read it as a measure.
 
 ### Going long
+- A record with nothing to split becomes exactly one row, so that it isn't lost.
 - A record's rows are in the order that their first values appear. A row's dimensions are in the order
   that they have in its first value's name. Its labels follow them, sorted by name, so that the order
   of the forms doesn't show (rule 7).
@@ -57,6 +58,6 @@ Each holds however many forms of name the layout has.
   ones that spell the same wide name are a conflict, even with a combiner.
 - If several rows could be refused, the refusal names the first such row of the first record with one.
 - A conflict's `keys` has any record number first, and then the keys in the layout's order.
-- Indexes in reports count from 0, and record numbers from 1.
+- Indexes in reports count from 0.
 - `combine.sum` skips empty values, and gives an empty total if there are no others. It doesn't read
   exponents or thousands separators.

@@ -1,16 +1,36 @@
 # reshape
 
-Converts between wide records, with a field for each measurement such as `sales_2023_north`, and long
-records, with a row for each year and region. You describe the parts of a field name once, and that
-layout serves for both directions.
+This package converts a table between two shapes. A *wide* record has a field for each measurement, with
+a name such as `sales_2023_north`. The *long* rows have the same values, with a row for each year and
+region. You describe the parts of a field name once, and that *layout* serves for both directions. The
+package never guesses: it reports a name that can be read two ways, and rows that compete for one cell.
 
-Add it to a project with `stet add DIR local/reshape`, where DIR is this folder.
+- To use it, read [A first example](#a-first-example), [Records](#records) and [Layouts](#layouts).
+- For tables with totals, read [Several forms of name](#several-forms-of-name) and
+  [Marking totals with a label](#marking-totals-with-a-label).
+- To understand an answer, read [Reports](#reports), [Combining](#combining) and [Refusals](#refusals).
+- Before you rely on it, read [Limits](#limits), [Speed](#speed), [What's proved](#whats-proved) and
+  [What's only tested](#whats-only-tested).
+
+## A first example
+Add the package to a project with `stet add DIR local/reshape`, where DIR is this folder. This program
+takes one store's figures long with `to_long`, and wide again with `to_wide`.
 
 ```stet
-import local/reshape { Layout, Record }
-import local/reshape/combine
+import local/reshape { Layout, Record, Reshaped }
+
+fn show(title: Str, result: Reshaped) {
+  Console.print(title)
+  for record in result.records {
+    Console.print("  " + record.map((name, value) => "{name}={value}").join(" "))
+  }
+
+  for ambiguity in result.ambiguous { Console.print("  Ambiguous: {ambiguity}") }
+  for conflict in result.conflicts { Console.print("  Conflict: {conflict}") }
+}
 
 fn main() {
+  // A name is a measure, a year and a region, and `store` tells one record from another.
   layout = Layout.new(
     [:field(:text), :literal("_"), :value("year", :digits), :literal("_"), :value("region", :text)],
     keys: ["store"],
@@ -20,28 +40,32 @@ fn main() {
     Map.of_pairs([("store", "A"), ("sales_2023_north", "10"), ("returns_2024_south", "2")]),
   ]
 
-  // store=A year=2023 region=north sales=10
-  // store=A year=2024 region=south returns=2
   long = layout.to_long(stores)
-  for ambiguity in long.ambiguous { Console.print("{ambiguity}") }
-
-  wide = layout.to_wide(long.records)
-  for conflict in wide.conflicts { Console.print("{conflict}") }
-  Console.print("{wide.records == stores}")  // true
-
-  doubled = layout.to_wide_combining(long.records + long.records, combine.sum)
-  Console.print(doubled.records[0]["sales_2023_north"])  // 20
+  show("Long", long)
+  show("Wide again", layout.to_wide(long.records))
 }
 ```
 
-demo/main.stet also shows an ambiguous name and a conflict. Build it with
-`stet build demo/main.stet -o tmp/demo`.
+It prints this:
+
+```text
+Long
+  store=A year=2023 region=north sales=10
+  store=A year=2024 region=south returns=2
+Wide again
+  store=A sales_2023_north=10 returns_2024_south=2
+```
+
+To see an ambiguous name, a conflict and a sum as well, run `stet run demo/main.stet` in this folder.
 
 ## Records
 A `Record` is a `Map<Text, Text>`. An absent cell has no entry, and an empty one holds `""`. Values
-are never interpreted, so `007` stays `007`. `reshape.field_names(records)` gives a table's header.
+are never interpreted, so `007` stays `007`. `reshape.field_names(records)` gives a table's header, with
+the names in the order that they first appear.
 
 ## Layouts
+`Layout.new` takes the parts of a wide name, from left to right. Such a list is a *form* of name.
+
 | Part | In a long row |
 |-|-|
 | `:literal("_")` | It's gone |
@@ -154,7 +178,7 @@ fn main() {
 since its row would pass for the total `sales_2023`. That's `:label_in_name`, with the name and the
 dimension. Choose another label, or list the field in `keep`.
 
-## Results
+## Reports
 Each direction returns the new `records` and two reports. Look at both before you rely on the records.
 
 - **`ambiguous`** has each name that can be read two ways, with two of its readings. Going long copies
@@ -168,35 +192,82 @@ Each direction returns the new `records` and two reports. Look at both before yo
 
 Wherever a message quotes a text, each double quote or backslash in it has a backslash before it.
 
-To settle conflicts, pass `to_wide_combining` one of `combine.sum` (exact, for decimals),
-`combine.first`, `combine.last` and `combine.agreed`, or your own `(measure, values) => …`. If it
-returns none, as `sum` does for `n/a`, the conflict is reported.
+## Combining
+To settle conflicts going wide, give `to_wide_combining` a *combiner*, as in
+`layout.to_wide_combining(rows, combine.sum)`. `import local/reshape/combine` provides four.
+
+| Combiner | The cell gets |
+|-|-|
+| `combine.sum` | The exact total of decimal numbers |
+| `combine.first` | The value from the earliest row |
+| `combine.last` | The value from the latest row |
+| `combine.agreed` | The value that all the rows have, if they agree |
+
+You can also pass your own `(measure, values) => …`. If a combiner returns none, as `sum` does for `n/a`,
+the conflict is reported. A field that isn't split is never combined, since a sum would count it once for
+each row. It's a conflict unless it's equal in all of a record's rows that have it.
+
+## Refusals
+Where there's no safe result, a call fails with a `Refusal` that names the field.
 
 **Both directions refuse a key that none of the records has,** such as `Store` for the column `store`,
 since records that it should tell apart would merge. That's `:missing_key`, and it comes before any other
 refusal. It names the first such key: going wide, any record number, and then the `keys` in order. An
-empty key counts as present, and an empty list is never refused. **A key that's misspelled in only some
-records isn't caught.** Those records lack the key, and merge if their other keys are the same.
+empty key counts as present, and an empty list is never refused.
 
-Where there's no safe result, a call fails with a `Refusal` that names the field. Going long refuses a
-name that wouldn't survive the way back, such as a wide field called `year`. Going wide refuses a
-measurement that would overwrite a key, or that doesn't have exactly one form that fits. With a single
-form, that refusal names the dimension that's absent or has the wrong shape.
+**Going long refuses a name that wouldn't survive the way back.**
 
-Going wide also refuses a row that has a dimension and a plain column, even empty ones, but no measure,
-such as the misspelled `year=2024 region=north Sales=10`. That's `:not_a_measure`, with the row's index
-and its first plain column. Correct the name, or list it in `keep`. If all else in a row is a key, in
-`keep`, the record number or reported as ambiguous, its dimensions are dropped without being checked.
+| Refusal | What it means |
+|-|-|
+| `:name_taken` | The long rows need this name for a field of their own, as they need `year`. |
+| `:stray_field` | The field can't be split, and would pass for a measure. List it in `keep`. |
+| `:stray_measure` | The field can't be split, and has a named measure's name. Rename it. |
+| `:irreversible` | Its measure would be read as something else, or a second form would fit it. |
+| `:label_in_name` | The name has the total label as a dimension. |
 
-**Beside a real measure, a misspelled one can't be told from a plain column,** so it's copied, with no
-report: `year=2024 region=north Sales=10 returns=2` gives `Sales=10 returns_2024_north=2`.
+**Going wide refuses a value that has no safe place,** and gives its row's index.
 
-A million cells take about half a second each way, in memory. Reading a name takes time in proportion
-to its length, for each part of each form. At worst, a literal, an `:exact_digits` or a `:one_of`
-multiplies that by the sum of the different lengths that it allows. A form is passed over quickly if
-the name lacks its literals or its words, and the reading is remembered for the rest of the call. So
-50,000 names of 1,500 letters, or 16,000 names in 400 forms, take about a second each way at most. A
-cell's time also grows with the number of dimensions in all the forms together.
+| Refusal | What it means |
+|-|-|
+| `:missing_dimension` | With a single form, the row has a measure but lacks this dimension. |
+| `:misfit` | With a single form, the row has a measure, and this dimension has the wrong shape. |
+| `:no_form_fits` | With several forms, none fits the measurement. |
+| `:several_forms_fit` | More than one form fits the measurement. The lowest two are named. |
+| `:overwrites_key` | The measurement's wide name is a key's. |
+| `:not_a_measure` | The row has a dimension and a plain column, even empty ones, but no measure. |
+
+`:not_a_measure` catches a misspelling such as `year=2024 region=north Sales=10`, and names the row's
+first plain column. Correct the name, or list it in `keep`. If all else in a row is a key, in `keep`, the
+record number or reported as ambiguous, its dimensions are dropped without being checked.
+
+## Limits
+- **A key that's misspelled in only some records isn't caught.** Those records lack the key, and merge
+  if their other keys are the same.
+- **Beside a real measure, a misspelled one can't be told from a plain column,** so it's copied, with no
+  report. If the measures are `sales` and `returns`, `year=2024 region=north Sales=10 returns=2` gives
+  `Sales=10 returns_2024_north=2`.
+- **A misspelled dimension may be copied as a plain column too.** With a form for totals,
+  `year=2023 Region=north sales=10` goes wide as `Region=north` and the total `sales_2023=10`.
+- **A blank from a CSV file is an empty cell,** and not an absent one. So an empty measure that no form
+  fits is refused, and an empty kept field conflicts with a filled one.
+- **A combiner isn't asked about a cell with one value,** so it can't count rows.
+- **Ambiguous names are copied to each of a record's rows,** so many of them can fill memory.
+- **Each call numbers its records from 1,** so the numbers don't part records from two calls.
+- **A total over every dimension is refused,** such as `year=all region=all sales=99`, since each form
+  needs at least one dimension.
+- **A name may be refused as `:irreversible` just because of the `joiner`,** and then another one cures
+  it. With a `:field(:text)` on each side of the year, `net_sales_2023_usd` would get the measure
+  `net_sales_usd`, which reads two ways. With `joiner: "."`, it goes long as `net_sales.usd`.
+
+## Speed
+The package works in memory, and a million cells take about half a second each way. 50,000 names of 1,500
+letters take about a second each way. 16,000 names in 400 forms take under a second if the forms differ
+at the start of a name, and up to a few seconds if they only differ later.
+
+Reading a name takes time in proportion to its length, for each part of each form. At worst, a literal,
+an `:exact_digits` or a `:one_of` multiplies that by the sum of the different lengths that it allows. A
+form is passed over quickly if the name lacks its literals or its words, and the reading is remembered
+for the rest of the call. A cell's time also grows with the number of dimensions in all the forms together.
 
 ## What's proved
 These hold for every layout, with any number of forms, with or without a total label, and every input.
@@ -248,9 +319,7 @@ themselves and in laws.stet, and meaning.stet defines their terms.
 
 The proofs stop here:
 - They're about calls that return. That a call never panics, and how long it takes, aren't proved.
-- They take names as you spelled them, so a misspelled measure or dimension may be copied as a plain
-  column, with no report. With a form for totals, `year=2023 Region=north sales=10` goes wide as
-  `Region=north` and the total `sales_2023=10`.
+- They take names as you spelled them, so they don't rule out the misspellings under [Limits](#limits).
 - They take a combiner to have no effects, and to give the same answer to the same question.
   proved.stet stands in for any such combiner with a table of answers.
 - Which layouts `Layout.new` and `Layout.with_forms` accept, and their errors, are only tested. One
@@ -265,6 +334,7 @@ meaning, that no second form would fit it, and that none of its dimensions is th
 refuses the name otherwise. The proof of the round trip rests on that check.
 
 ## What's only tested
+Tests check these, and no proof covers them:
 - That the order of the forms changes neither the records, nor which names and cells are reported, nor
   whether a call is refused. The tests try every order of three random forms.
 - That labeled and left-out dimensions also give the same reports, messages, combined values and order
@@ -285,3 +355,15 @@ on random layouts of one to three forms, with and without a label, and records w
 several keys and repeated keys. test/large.stet takes a million cells each way, in one form, in two and
 with a label. test/growth.stet checks how time grows with the size of the input, the length of its names
 and the number of forms, and test/time_limits.sh times tables with long names or hundreds of forms.
+
+## Where the code is
+| Files | What they have |
+|-|-|
+| reshape.stet, messages.stet | The public data types, and how they print |
+| layout.stet, form.stet | Making a layout, and each of its forms |
+| names.stet, src/pattern.stet | Reading and spelling names |
+| roles.stet | What a field's name means in a wide record or a long row |
+| long.stet, wide.stet | The two directions |
+| groups.stet, src/cell.stet, combine.stet | Grouping records by their keys, and settling each cell |
+| laws.stet, meaning.stet, proved.stet, proofs/ | The laws, the claims' terms, and the steps of the proofs |
+| tests/, test/, timing/ | The tests, the scripts, and the timing code that those use |

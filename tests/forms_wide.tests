@@ -19,6 +19,7 @@ test "a measurement is spelled by the form that has just its row's dimensions" {
 test "a measurement that no form fits is refused, with its row's dimensions" {
   (dimensions, measures, refused) = each(
     ("year=2023 region=north", "sales=10 staff=4", "staff"),
+    ("year=2023 region=north", "sales=10 staff=", "staff"),
     ("year=2023", "returns=2", "returns"),
     ("year=2023 region=", "sales=30", "sales"),
     ("year=n/a", "staff=4", "staff"),

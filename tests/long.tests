@@ -1,5 +1,5 @@
 import reshape { Layout, Part, Record }
-import ./helpers { loose_layout, records, sales_layout, sales_parts }
+import ./helpers { expect_round_trip, loose_layout, records, sales_layout, sales_parts }
 
 test "there's one row for each year and region" {
   long = sales_layout().to_long(records([
@@ -107,6 +107,12 @@ test "a long name has to lead back to the wide one" {
     "net_sales_2023_north",
     "net_sales_north",
   )
+}
+
+test "another joiner can cure a name that's refused as irreversible" {
+  line = "net_sales_2023_usd=1"
+  expect by_year("_").to_long(records([line])) fails :irreversible(_, "net_sales_usd")
+  expect_round_trip(by_year("."), [line], ["year=2023 net_sales.usd=1"])
 }
 
 test "values go long and come back byte for byte, in cells, keys and kept fields" {
