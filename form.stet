@@ -55,9 +55,7 @@ fn dimensions_of(parts: [Part]) -> List<Text> {
   claim result == dimension_names(parts)
 
   var dimensions = List<Text>()
-  for index, part in parts {
-    invariant dimensions == dimension_names(parts[..index])
-
+  for part in parts {
     if part is :value(name, _) { dimensions.push(name) }
   }
 
